@@ -1,0 +1,60 @@
+// A candidate, and everything that has been written down about them.
+import ./interviewer { InterviewerId }
+import ./skill { SkillId }
+import ./words { Words }
+
+pub type CandidateId = distinct Text
+
+// A candidate at `offer` has an open offer, and one at `hired` has accepted theirs.
+pub table Stage | label: Str {
+  screening     | "Screening"
+  interviews    | "Interviews"
+  offer         | "Offer"
+  hired         | "Hired"
+}
+
+// Why someone dropped out. Either they withdrew, or the team turned them down.
+pub table Exit       | label: Str                 | is_withdrawal: Bool {
+  below_the_bar      | "Skills below the bar"     | false
+  wrong_experience   | "Not the right experience" | false
+  stronger_candidate | "We chose someone else"    | false
+  other_offer        | "Took another offer"       | true
+  pay                | "Pay or terms"             | true
+  too_slow           | "We took too long"         | true
+  lost_interest      | "Lost interest"            | true
+}
+
+// There's no zero. A skill that nobody asked about has no score at all.
+pub type Score = Int where 1 <= it <= 4
+
+pub data Rating { score: Score, note: Text = "", question: Text? = none }
+
+// `ratings` has only the skills that the interviewer asked about.
+pub data Scorecard { interviewer: InterviewerId, ratings: Map<SkillId, Rating> }
+
+// A written, signed reason to make an offer although a required skill has no rating.
+pub data Exception { reason: Words, signed_by: Words }
+
+// Scorecards are kept oldest first. Someone who has an `exit` keeps the stage that they left from.
+pub data Candidate {
+  key id: CandidateId,
+  name: Words,
+  background: Text = "",
+  stage: Stage = :screening,
+  exit: Exit? = none,
+  scorecards: List<Scorecard> = [],
+  exceptions: Map<SkillId, Exception> = Map(),
+}
+
+pub fn Candidate.is_at(self, stage: Stage) -> Bool { @exit is none and @stage == stage }
+
+// Whether they have an offer that's open or accepted.
+pub fn Candidate.holds_offer(self) -> Bool {
+  claim result == (@is_at(:offer) or @is_at(:hired))
+
+  @exit is none and @stage is :offer | :hired
+}
+
+pub fn Candidate.is_rated_on(self, skill: SkillId) -> Bool {
+  @scorecards.any(card => card.ratings.has(skill))
+}
