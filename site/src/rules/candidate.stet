@@ -1,6 +1,6 @@
 // A candidate, and everything that has been written down about them.
 import ./interviewer { InterviewerId }
-import ./skill { SkillId }
+import ./skill { Skill, SkillId }
 import ./words { Words }
 
 pub type CandidateId = distinct Text
@@ -57,4 +57,9 @@ pub fn Candidate.holds_offer(self) -> Bool {
 
 pub fn Candidate.is_rated_on(self, skill: SkillId) -> Bool {
   @scorecards.any(card => card.ratings.has(skill))
+}
+
+// Whether this skill stands between the candidate and an offer.
+pub fn Candidate.is_held_up_by(self, skill: Skill) -> Bool {
+  skill.is_required and not @is_rated_on(skill.id) and not @exceptions.has(skill.id)
 }

@@ -1,6 +1,7 @@
 // Short ways to build records for the rules' tests. Each record's id is its name.
 import ./candidate { Candidate, CandidateId, Rating, Score, Scorecard }
 import ./interviewer { InterviewerId }
+import ./job { Job, JobId, Openings }
 import ./skill { Skill, SkillId }
 
 pub fn required(name: Str) -> Skill { Skill { id: SkillId(name), name, is_required: true } }
@@ -13,4 +14,15 @@ pub fn card(interviewer: Str, scores: List<(Text, Score)>) -> Scorecard {
 
 pub fn person(name: Str, scorecards: List<Scorecard> = []) -> Candidate {
   Candidate { id: CandidateId(name), name, scorecards }
+}
+
+pub fn job_with(skills: List<Skill>, candidates: List<Candidate>, openings: Openings = 1) -> Job {
+  var job = Job(JobId("job"), "Engineer", openings)
+  for skill in skills { job.put_skill(skill) }
+  for candidate in candidates {
+    job.add_candidate(candidate.id, candidate.name, "")
+    job.update_candidate(candidate)
+  }
+
+  job
 }

@@ -1,0 +1,138 @@
+// A job, with the two rules about offers. Other files can't write its openings, skills or
+// candidates, so nothing that the page does can break those rules.
+import ./candidate { Candidate, CandidateId, Stage }
+import ./interviewer { Interviewer }
+import ./skill { Skill, SkillId }
+import ./words { Words }
+
+pub type JobId = distinct Text
+
+pub type Openings = Int where it >= 1, "A job needs at least one opening."
+
+pub type Job {
+  pub readonly id: JobId,
+  pub title: Words,
+  pub readonly openings: Openings,
+  pub readonly skills: List<Skill> = [],
+  pub readonly candidates: List<Candidate> = [],
+  pub panel: List<Interviewer> = [],
+}
+  // Nobody has an offer with a required skill unrated, unless a written exception is attached.
+  claim every candidate in @candidates {
+    every skill in @skills {
+      if candidate.holds_offer() and skill.is_required {
+        candidate.scorecards.any(card => card.ratings.has(skill.id))
+          or candidate.exceptions.has(skill.id)
+      }
+    }
+  }
+  // Open and accepted offers together never exceed the number of openings.
+  claim @candidates.count(candidate => candidate.holds_offer()) <= @openings
+
+// Why a change wasn't made.
+pub type Refusal =
+  | not_found        // Another tab may have removed it.
+  | unrated_skill    // Someone would hold an offer with a required skill unrated.
+  | too_many_offers  // There would be more offers than openings.
+
+pub fn Job.new(id: JobId, title: Words, openings: Openings) -> Job { Job { id, title, openings } }
+
+pub fn Job.candidate(self, id: CandidateId) -> read Candidate? {
+  @candidates.first_where(candidate => candidate.id == id)
+}
+
+pub fn Job.skill(self, id: SkillId) -> read Skill? { @skills.first_where(skill => skill.id == id) }
+
+// The candidates in one column of the board.
+pub fn Job.column(self, stage: Stage) -> List<Candidate> {
+  @candidates.filter(candidate => candidate.is_at(stage))
+}
+
+pub fn Job.offers_held(self) -> Int { @candidates.count(candidate => candidate.holds_offer()) }
+
+pub fn Job.free_openings(self) -> Int {
+  // If everyone in the offer column says yes, there's a place for each of them.
+  claim result == @openings - @column(:offer).size - @column(:hired).size and result >= 0
+
+  @openings - @offers_held()
+}
+
+// The required skills that have neither a rating nor an exception.
+pub fn Job.blockers(self, candidate: Candidate) -> List<Skill> {
+  @skills.filter(skill => candidate.is_held_up_by(skill))
+}
+
+pub fn Job.set_openings(edit self, openings: Openings) {
+  claim succeeds == (openings >= old @offers_held())
+  claim if fails { identical(self, old self) } else { @openings == openings }
+
+  if openings < @offers_held() { fail Refusal.too_many_offers }
+  @openings = openings
+}
+
+pub fn Job.add_candidate(edit self, id: CandidateId, name: Words, background: Str) {
+  @candidates.push(Candidate { id, name, background })
+}
+
+pub fn Job.remove_candidate(edit self, id: CandidateId) {
+  at = @candidates.find_where(candidate => candidate.id == id) else fail Refusal.not_found
+  _ = @candidates.remove(at)
+}
+
+// Every change to a candidate comes through here. It's refused only if it would break a rule.
+pub fn Job.update_candidate(edit self, changed: Candidate) {
+  spec is_covered = every skill in old @skills { not changed.is_held_up_by(skill) }
+  claim if (old self).candidate(changed.id) is some(before) {
+    succeeds
+      == (not changed.holds_offer()
+        or (is_covered and (before.holds_offer() or old @offers_held() < old @openings)))
+  }
+
+  claim if fails { identical(self, old self) } else { @candidates.has(changed) }
+
+  at = @candidates.find_where(other => other.id == changed.id) else fail Refusal.not_found
+  if changed.holds_offer() {
+    if @skills.any(skill => changed.is_held_up_by(skill)) { fail Refusal.unrated_skill }
+    if not @candidates[at].holds_offer() and @offers_held() >= @openings {
+      fail Refusal.too_many_offers
+    }
+  }
+
+  @candidates[at] = changed
+}
+
+// Puts a candidate just before another, or last.
+pub fn Job.reorder_candidate(edit self, id: CandidateId, before: CandidateId?) {
+  from = @candidates.find_where(other => other.id == id) else fail Refusal.not_found
+  moved = @candidates.remove(from)
+  to = @candidates.find_where(other => other.id == before) else @candidates.size
+  @candidates.insert(to, moved)
+}
+
+// Adds a skill, or replaces the one that has its id. The rule looks backward too, so a skill can't
+// become required while someone who holds an offer has no rating or exception for it.
+pub fn Job.put_skill(edit self, skill: Skill) {
+  claim fails
+    == any holder in old @candidates { holder.holds_offer() and holder.is_held_up_by(skill) }
+  claim if fails { identical(self, old self) } else { @skills.has(skill) }
+
+  if @candidates.any(other => other.holds_offer() and other.is_held_up_by(skill)) {
+    fail Refusal.unrated_skill
+  }
+
+  if @skills.find_where(other => other.id == skill.id) is some(at) {
+    @skills[at] = skill
+  } else {
+    @skills.push(skill)
+  }
+}
+
+pub fn Job.remove_skill(edit self, id: SkillId) { @skills.retain(skill => skill.id != id) }
+
+// Puts a skill just before another, or last.
+pub fn Job.reorder_skill(edit self, id: SkillId, before: SkillId?) {
+  from = @skills.find_where(other => other.id == id) else fail Refusal.not_found
+  moved = @skills.remove(from)
+  to = @skills.find_where(other => other.id == before) else @skills.size
+  @skills.insert(to, moved)
+}
