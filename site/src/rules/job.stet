@@ -31,9 +31,12 @@ pub type Job {
 
 // Why a change wasn't made.
 pub type Refusal =
-  | not_found        // Another tab may have removed it.
-  | unrated_skill    // Someone would hold an offer with a required skill unrated.
-  | too_many_offers  // There would be more offers than openings.
+  | not_found           // Another tab may have removed it.
+  | unrated_skill       // Someone would hold an offer with a required skill unrated.
+  | too_many_offers     // There would be more offers than openings.
+  | no_offer_to_accept  // Only someone who has had an offer can be hired.
+  | has_left            // They'd have to be brought back first.
+  | empty_scorecard
 
 pub fn Job.new(id: JobId, title: Words, openings: Openings) -> Job { Job { id, title, openings } }
 

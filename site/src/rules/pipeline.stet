@@ -1,0 +1,74 @@
+// The things that a hiring team does to a candidate. Each either happens in full, or fails with a
+// Refusal and changes nothing.
+import ./candidate { Candidate, CandidateId, Exception, Exit, Scorecard, Stage }
+import ./job { Job, Refusal }
+import ./skill { Skill, SkillId }
+
+fn find(job: Job, id: CandidateId) -> Candidate { job.candidate(id) else fail Refusal.not_found }
+
+pub fn move(edit job: Job, id: CandidateId, to: Stage) {
+  claim if fails { identical(job, old job) }
+
+  candidate = find(job, id)
+  if candidate.exit is not none { fail Refusal.has_left }
+  if to == :hired and not candidate.holds_offer() { fail Refusal.no_offer_to_accept }
+  job.update_candidate(Candidate { ..candidate, stage: to })
+}
+
+// A hire who backs out counts as an offer that fell through.
+pub fn drop_out(edit job: Job, id: CandidateId, exit: Exit) {
+  // No rule ever traps someone in the process.
+  claim succeeds == ((old job).candidate(id) is not none)
+
+  candidate = find(job, id)
+  stage = if candidate.stage == :hired { Stage.offer } else { candidate.stage }
+  job.update_candidate(Candidate { ..candidate, stage, exit })
+}
+
+// An offer doesn't come back with its candidate, since the opening may have gone to someone else.
+pub fn bring_back(edit job: Job, id: CandidateId) {
+  candidate = find(job, id)
+  if candidate.exit is none { return }
+  stage = if candidate.stage == :screening { Stage.screening } else { Stage.interviews }
+  job.update_candidate(Candidate { ..candidate, stage, exit: none })
+}
+
+pub fn add_scorecard(edit job: Job, id: CandidateId, card: Scorecard) {
+  if card.ratings.is_empty() { fail Refusal.empty_scorecard }
+  var candidate = find(job, id)
+  candidate.scorecards.push(card)
+  job.update_candidate(candidate)
+}
+
+pub fn remove_scorecard(edit job: Job, id: CandidateId, position: Size) {
+  var candidate = find(job, id)
+  if position >= candidate.scorecards.size { fail Refusal.not_found }
+  _ = candidate.scorecards.remove(position)
+  job.update_candidate(candidate)
+}
+
+pub fn attach_exception(edit job: Job, id: CandidateId, skill: SkillId, exception: Exception) {
+  var candidate = find(job, id)
+  candidate.exceptions[skill] = exception
+  job.update_candidate(candidate)
+}
+
+pub fn remove_exception(edit job: Job, id: CandidateId, skill: SkillId) {
+  var candidate = find(job, id)
+  _ = candidate.exceptions.swap_remove(skill)
+  job.update_candidate(candidate)
+}
+
+// Those who hold an offer, and would need an exception if the job listed this skill.
+pub fn caught_out_by(job: Job, skill: Skill) -> List<Candidate> {
+  job.candidates.filter(candidate => candidate.holds_offer() and candidate.is_held_up_by(skill))
+}
+
+// Requires a skill after offers have gone out, with the same exception for each that needs one.
+pub fn require_late(edit job: Job, skill: Skill, exception: Exception) {
+  for holder in caught_out_by(job, skill) {
+    attach_exception(edit job, holder.id, skill.id, exception)
+  }
+
+  job.put_skill(skill)
+}

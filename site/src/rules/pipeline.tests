@@ -1,0 +1,55 @@
+import ./helpers { card, job_with, optional, person, required }
+
+const ada = CandidateId("Ada")
+const bo = CandidateId("Bo")
+const sql = SkillId("SQL")
+const excuse = Exception { reason: "She wrote the book on it.", signed_by: "Mo" }
+
+test "an exception covers one skill of one candidate" {
+  var job = job_with([required("SQL"), required("Go")], [person("Ada"), person("Bo")], openings: 2)
+  attach_exception(edit job, ada, sql, excuse)
+  expect move(edit job, ada, :offer) fails :unrated_skill
+  attach_exception(edit job, ada, SkillId("Go"), excuse)
+  move(edit job, ada, :offer)
+  expect move(edit job, bo, :offer) fails :unrated_skill
+}
+
+test "what an offer rests on can't be taken away until something else covers the skill" {
+  var job = job_with([required("SQL")], [person("Ada", [card("Ivo", [("SQL", 3)])])])
+  move(edit job, ada, :offer)
+  expect remove_scorecard(edit job, ada, 0) fails :unrated_skill
+  attach_exception(edit job, ada, sql, excuse)
+  remove_scorecard(edit job, ada, 0)
+  expect remove_exception(edit job, ada, sql) fails :unrated_skill
+  expect add_scorecard(edit job, ada, card("Ivo", [])) fails :empty_scorecard
+  add_scorecard(edit job, ada, card("Ivo", [("SQL", 2)]))
+  remove_exception(edit job, ada, sql)
+}
+
+test "a hire needs an offer first, and takes no second opening" {
+  var job = job_with([], [person("Ada")])
+  expect move(edit job, ada, :hired) fails :no_offer_to_accept
+  move(edit job, ada, :offer)
+  move(edit job, ada, :hired)
+  expect job.free_openings() == 0
+}
+
+test "a hire who backs out frees the opening, and comes back without an offer" {
+  var job = job_with([], [Candidate { ..person("Ada"), stage: :hired }, person("Bo")])
+  drop_out(edit job, ada, :pay)
+  expect find(job, ada).stage == :offer
+  expect move(edit job, ada, :offer) fails :has_left
+  move(edit job, bo, :offer)
+  bring_back(edit job, ada)
+  expect find(job, ada).is_at(:interviews)
+}
+
+test "a late requirement gives an exception only to the offers that need one" {
+  rated = person("Bo", [card("Ivo", [("SQL", 3)])])
+  var job = job_with([optional("SQL")], [person("Ada"), rated, person("Cy")], openings: 2)
+  move(edit job, ada, :offer)
+  move(edit job, bo, :offer)
+  require_late(edit job, required("SQL"), excuse)
+  expect job.skills == [required("SQL")]
+  expect job.candidates.map(it => it.exceptions.size) == [1, 0, 0]
+}
