@@ -1,6 +1,6 @@
 // Short ways to build records for the rules' tests. Each record's id is its name.
 import ./candidate { Candidate, CandidateId, Rating, Score, Scorecard }
-import ./interviewer { InterviewerId }
+import ./interviewer { Interviewer, InterviewerId }
 import ./job { Job, JobId, Openings }
 import ./skill { Skill, SkillId }
 
@@ -25,4 +25,8 @@ pub fn job_with(skills: List<Skill>, candidates: List<Candidate>, openings: Open
   }
 
   job
+}
+
+pub fn judge(name: Str, skills: List<Text>) -> Interviewer {
+  Interviewer { id: InterviewerId(name), name, skills: skills.map(skill => SkillId(skill)) }
 }

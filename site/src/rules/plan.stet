@@ -1,0 +1,126 @@
+// Builds a candidate's next interview from whatever is still unknown about them.
+import ./candidate { Candidate }
+import ./evidence { finding }
+import ./interviewer { Interviewer, InterviewerId }
+import ./job { Job }
+import ./skill { Skill }
+
+pub const minutes_per_skill = 15
+
+pub data Topic { skill: Skill, interviewer: Interviewer }
+
+// `later` has the gaps that there's no time for, and `unstaffed` those that nobody can ask about.
+pub data Plan { topics: List<Topic>, later: List<Skill>, unstaffed: List<Skill> }
+
+// One interviewer's share of a plan.
+pub data Session { interviewer: Interviewer, skills: List<Skill> }
+
+// What holds up an offer comes first, then the other required skills, and then the rest.
+fn urgency(candidate: Candidate, skill: Skill) -> Int {
+  if candidate.is_held_up_by(skill) { 0 } else if skill.is_required { 1 } else { 2 }
+}
+
+// The skills that are untested or disputed, most urgent first, and otherwise in the job's order.
+pub fn gaps(job: Job, candidate: Candidate) -> List<Skill> {
+  claim is_permutation(
+    result,
+    job.skills.filter(skill => finding(candidate, skill.id) is not :established(_)),
+  )
+  claim every i in 1..result.size {
+    if candidate.is_held_up_by(result[i]) { candidate.is_held_up_by(result[i - 1]) }
+  }
+
+  unknown = job.skills.filter(skill => finding(candidate, skill.id) is not :established(_))
+  unknown.sorted_by(skill => urgency(candidate, skill))
+}
+
+// A dispute needs a new voice, so nobody is asked to rate the same skill again.
+pub fn can_ask(interviewer: Interviewer, candidate: Candidate, skill: Skill) -> Bool {
+  has_rated = candidate.scorecards.any(
+    card => card.interviewer == interviewer.id and card.ratings.has(skill.id)
+  )
+  not interviewer.is_away and interviewer.skills.has(skill.id) and not has_rated
+}
+
+// How many scorecards someone has written for this job.
+pub fn workload(job: Job, id: InterviewerId) -> Int {
+  job.candidates.sum(candidate => candidate.scorecards.count(card => card.interviewer == id))
+}
+
+// Chooses who asks about the first of the `remaining` skills. To keep the interview small, that's
+// someone who's already in it, or else whoever can cover most. A tie goes to the least busy.
+fn choose(job: Job, candidate: Candidate, remaining: [Skill], so_far: [Topic]) -> Interviewer {
+  require remaining.size > 0
+  claim job.panel.has(result) and can_ask(result, candidate, remaining[0])
+
+  able = job.panel.filter(person => can_ask(person, candidate, remaining[0]))
+  best = able.min_by(person => {
+    is_extra = not so_far.any(topic => topic.interviewer.id == person.id)
+    reach = remaining.count(skill => can_ask(person, candidate, skill))
+    (is_extra, -reach, workload(job, person.id))
+  })
+
+  best else panic("only a skill that someone can ask about is on the agenda")
+}
+
+// `room` is how many skills there's time for.
+pub fn next_interview(job: Job, candidate: Candidate, room: Size) -> Plan {
+  claim result.topics.size <= room and (result.later.is_empty() or result.topics.size == room)
+  claim every topic in result.topics {
+    finding(candidate, topic.skill.id) is not :established(_)
+      and job.panel.has(topic.interviewer)
+      and can_ask(topic.interviewer, candidate, topic.skill)
+  }
+
+  claim every skill in result.unstaffed {
+    not job.panel.any(person => can_ask(person, candidate, skill))
+  }
+
+  // No gap is forgotten.
+  claim every skill in job.skills {
+    finding(candidate, skill.id) is :established(_)
+      or result.topics.any(topic => topic.skill == skill)
+      or result.later.has(skill)
+      or result.unstaffed.has(skill)
+  }
+
+  unknown = gaps(job, candidate)
+  staffed = unknown.filter(skill => is_staffed(job, candidate, skill))
+  unstaffed = unknown.filter(skill => not is_staffed(job, candidate, skill))
+  agenda = staffed[..min(room, staffed.size)]
+
+  var topics = List<Topic>()
+  for at, skill in agenda {
+    topics.push(Topic { skill, interviewer: choose(job, candidate, agenda[at..], topics) })
+  }
+
+  Plan { topics, later: staffed[agenda.size..], unstaffed }
+}
+
+fn is_staffed(job: Job, candidate: Candidate, skill: Skill) -> Bool {
+  job.panel.any(person => can_ask(person, candidate, skill))
+}
+
+pub fn Plan.sessions(self) -> List<Session> {
+  var sessions = Map<InterviewerId, Session>()
+  for topic in @topics {
+    empty = Session { interviewer: topic.interviewer, skills: [] }
+    sessions.get_or_insert(topic.interviewer.id, empty).skills.push(topic.skill)
+  }
+
+  sessions.values()
+}
+
+// The skill's own questions and some that suit any skill, less those that this candidate has
+// already been asked. Once they've heard them all, every one is offered again.
+pub fn questions(candidate: Candidate, skill: Skill) -> List<Text> {
+  claim result.size > 0
+
+  var all: List<Text> = skill.questions.map(question => "{question}")
+  all.push("Tell me about recent work where “{skill.name}” mattered. What was your own part?")
+  all.push("When has “{skill.name}” gone wrong for you, and what do you do differently now?")
+
+  asked = candidate.scorecards.filter_map(card => card.ratings.get(skill.id)?.question)
+  fresh = all.filter(question => not asked.has(question))
+  if fresh.is_empty() { all } else { fresh }
+}

@@ -1,0 +1,60 @@
+import ./candidate { Exception }
+import ./helpers { card, job_with, judge, optional, person, required }
+import ./skill { SkillId }
+
+fn names(skills: [Skill]) -> Text { skills.map(skill => skill.name).join(", ") }
+
+fn outline(plan: Plan) -> List<Text> {
+  plan.sessions().map(session => "{session.interviewer.name}: {names(session.skills)}")
+}
+
+test "what holds up an offer comes before a dispute, an excepted skill or a nice-to-have" {
+  var ada = person("Ada", [card("Ivo", [("SQL", 4), ("Go", 3)]), card("Jo", [("SQL", 2)])])
+  ada.exceptions[SkillId("Maths")] = Exception { reason: "She has a PhD.", signed_by: "Mo" }
+  skills = [optional("CSS"), required("SQL"), required("Go"), required("Maths"), required("Tact")]
+  expect names(gaps(job_with(skills, [ada]), ada)) == "Tact, SQL, Maths, CSS"
+}
+
+test "a dispute goes to someone who hasn't rated the skill, and isn't away" {
+  ada = person("Ada", [card("Ivo", [("SQL", 4)]), card("Jo", [("SQL", 2)])])
+  var job = job_with([required("SQL")], [ada])
+  job.panel = [judge("Ivo", ["SQL"]), judge("Jo", ["SQL"]), judge("Kit", ["SQL"])]
+  expect outline(next_interview(job, ada, 3)) == ["Kit: SQL"]
+  job.panel[2].is_away = true
+  expect names(next_interview(job, ada, 3).unstaffed) == "SQL"
+}
+
+test "one person who can cover everything is preferred to two" {
+  var job = job_with([required("SQL"), required("Go")], [])
+  job.panel = [judge("Ivo", ["SQL"]), judge("Jo", ["Go"]), judge("Kit", ["SQL", "Go"])]
+  expect outline(next_interview(job, person("Ada"), 2)) == ["Kit: SQL, Go"]
+}
+
+test "between equals, the one with fewer scorecards is asked" {
+  var job = job_with([required("SQL")], [person("Bo", [card("Ivo", [("SQL", 3)])])])
+  job.panel = [judge("Ivo", ["SQL"]), judge("Jo", ["SQL"])]
+  expect outline(next_interview(job, person("Ada"), 2)) == ["Jo: SQL"]
+}
+
+test "a skill that nobody can ask about takes none of the time" {
+  var job = job_with([required("Tact"), required("SQL"), required("Go")], [])
+  job.panel = [judge("Ivo", ["SQL", "Go"])]
+  plan = next_interview(job, person("Ada"), 1)
+  expect outline(plan) == ["Ivo: SQL"]
+    and names(plan.later) == "Go"
+    and names(plan.unstaffed) == "Tact"
+}
+
+test "a question isn't proposed again until all have been asked" {
+  sql = Skill { ..required("SQL"), questions: ["Why an index?", "Why a join?"] }
+  var ada = person("Ada"), asked = List<Text>()
+  for _ in 0..5 {
+    var next = card("Ivo", [("SQL", 3)])
+    asked.push(questions(ada, sql)[0])
+    if edit next.ratings.get(sql.id) is some(rating) { rating.question = asked.last() }
+    ada.scorecards.push(next)
+  }
+
+  expect asked[..2] == ["Why an index?", "Why a join?"]
+  expect Set.of(asked).size == 4 and asked[4] == asked[0]
+}
