@@ -54,13 +54,11 @@ fn choose(job: Job, candidate: Candidate, remaining: [Skill], so_far: [Topic]) -
   claim job.panel.has(result) and can_ask(result, candidate, remaining[0])
 
   able = job.panel.filter(person => can_ask(person, candidate, remaining[0]))
-  best = able.min_by(person => {
+  able.min_by(person => {
     is_extra = not so_far.any(topic => topic.interviewer.id == person.id)
     reach = remaining.count(skill => can_ask(person, candidate, skill))
     (is_extra, -reach, workload(job, person.id))
-  })
-
-  best else panic("only a skill that someone can ask about is on the agenda")
+  }) else panic("only a skill that someone can ask about is on the agenda")
 }
 
 // `room` is how many skills there's time for.
