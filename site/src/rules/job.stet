@@ -1,7 +1,8 @@
 // A job, with the two rules about offers. Other files can't write its openings, skills or
 // candidates, so nothing that the page does can break those rules.
+import json { Json }
 import ./candidate { Candidate, CandidateId, Stage }
-import ./interviewer { Interviewer }
+import ./interviewer { Interviewer, InterviewerId }
 import ./skill { Skill, SkillId }
 import ./words { Words }
 
@@ -28,6 +29,8 @@ pub type Job {
   }
   // Open and accepted offers together never exceed the number of openings.
   claim @candidates.count(candidate => candidate.holds_offer()) <= @openings
+
+pub Job is Json
 
 // Why a change wasn't made.
 pub type Refusal =
@@ -138,4 +141,8 @@ pub fn Job.reorder_skill(edit self, id: SkillId, before: SkillId?) {
   moved = @skills.remove(from)
   to = @skills.find_where(other => other.id == before) else @skills.size
   @skills.insert(to, moved)
+}
+
+pub fn Job.interviewer_name(self, id: InterviewerId) -> Text {
+  @panel.first_where(person => person.id == id)?.name else "A former interviewer"
 }

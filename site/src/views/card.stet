@@ -1,0 +1,43 @@
+import avatar { Avatar }
+import icons { Icon }
+import ../rules/candidate { Candidate }
+import ../rules/evidence { finding, scores }
+import ../rules/job { Job }
+import ../rules/skill { Skill }
+import ./marks { FindingChip, Scale }
+import ./wording { standing }
+
+pub view Card(job: Job, candidate: Candidate) {
+  <article class="candidate" data-candidate={candidate.name}>
+    <header>
+      <Avatar name={candidate.name} aria-hidden="true"/>
+      <div>
+        <h3>{candidate.name}</h3>
+        <p>{candidate.background}</p>
+      </div>
+    </header>
+    <ul>
+      for skill in job.skills { <SkillLine candidate={candidate} skill={skill}/> }
+    </ul>
+    <footer>
+      (tone, text) = standing(job, candidate)
+      <span class="standing" data-tone={tone}>{text}</span>
+    </footer>
+  </article>
+}
+
+view SkillLine(candidate: Candidate, skill: Skill) {
+  live found = finding(candidate, skill.id)
+
+  <li class="skill-line" class.optional={not skill.is_required}>
+    <span>
+      {skill.name} if not skill.is_required { <small>" (bonus)"</small> }
+    </span>
+    if @found is :untested and candidate.exceptions.has(skill.id) {
+      <span class="excepted"><Icon name={icons.signature}/>"Exception"</span>
+    } else {
+      <Scale scores={scores(candidate, skill.id)}/>
+    }
+    <FindingChip found={@found}/>
+  </li>
+}

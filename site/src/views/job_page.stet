@@ -1,0 +1,32 @@
+import ../rules/job { Job }
+import ./board { Board }
+
+pub view JobPage(job: Job) {
+  <main>
+    <header>
+      <h1>{job.title}</h1>
+      <Openings job={job}/>
+    </header>
+    <Board job={job}/>
+  </main>
+}
+
+// A bar as long as the job's openings, which accepted and open offers fill.
+view Openings(job: Job) {
+  live accepted = job.column(:hired).size
+  live open = job.column(:offer).size
+
+  <div class="openings">
+    <p>
+      <strong>"{job.openings.with_noun("opening", "openings")}: "</strong>
+      "{@accepted} hired, {@open} offered, {job.free_openings()} free"
+    </p>
+    <div class="seats" aria-hidden="true">
+      if @accepted > 0 { <span class="accepted" style.flex-grow="{@accepted}"></span> }
+      if @open > 0 { <span class="offered" style.flex-grow="{@open}"></span> }
+      if job.free_openings() > 0 {
+        <span class="free" style.flex-grow="{job.free_openings()}"></span>
+      }
+    </div>
+  </div>
+}

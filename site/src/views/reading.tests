@@ -1,0 +1,12 @@
+// Ways for the page tests to read the board.
+import test_tabs { BrowserTab, css }
+
+pub fn column(tab: BrowserTab, stage: Str) -> List<Text> {
+  tab.texts(css("[data-stage={stage}] h3"))
+}
+
+pub fn on_card(tab: BrowserTab, name: Str, part: Str) -> Text {
+  tab.texts(css("[data-candidate='{name}'] {part}")).join(" ")
+}
+
+pub fn openings(tab: BrowserTab) -> Text { tab.texts(css(".openings p")).join("") }

@@ -1,0 +1,63 @@
+// How the page puts the rules' answers into words.
+import ../rules/candidate { Candidate, Score }
+import ../rules/evidence { Finding, Level, finding }
+import ../rules/job { Job }
+import ../rules/skill { Skill }
+
+pub table score_label(score: Score) -> Str {
+  1    => "Well below"
+  2    => "Below the bar"
+  3    => "Meets the bar"
+  else => "Well above"
+}
+
+pub fn level_text(level: Level) -> Text { "{level / 10}.{level % 10}" }
+
+pub fn finding_text(found: Finding) -> Text {
+  match found {
+    :untested => "Untested"
+    :disputed => "Disputed"
+    :established(level) => level_text(level)
+  }
+}
+
+// The style sheet has a color for each tone. Untested is plain gray, and never a warning's color.
+pub type Tone = untested | disputed | meets | below
+
+pub fn tone(found: Finding) -> Tone {
+  match found {
+    :untested => :untested
+    :disputed => :disputed
+    :established(_) => if found.is_below_bar() { :below } else { :meets }
+  }
+}
+
+pub fn listed(names: [Text]) -> Text {
+  if names.size < 2 { return names.join("") }
+  "{names[..names.size - 1].join(", ")} and {names[names.size - 1]}"
+}
+
+pub fn skill_list(skills: [Skill]) -> Text { listed(skills.map(skill => "{skill.name}")) }
+
+// The one line at the foot of a card, which says what matters most about it now.
+pub fn standing(job: Job, candidate: Candidate) -> (Tone, Text) {
+  if candidate.stage == :hired { return (:meets, "Offer accepted") }
+  if candidate.stage == :offer { return (:meets, "Awaiting their answer") }
+
+  unrated = job.blockers(candidate).size
+  required =
+    job.skills.filter(skill => skill.is_required).map(skill => finding(candidate, skill.id))
+  if unrated > 0 {
+    return (:untested, "{unrated.with_noun("required skill", "required skills")} to test")
+  }
+
+  if required.has(:disputed) { return (:disputed, "Covered, with a dispute") }
+  if required.any(found => found.is_below_bar()) { return (:below, "Covered, with a weak skill") }
+  if required.is_empty() { return (:untested, "No skills are required") }
+  (
+    :meets,
+    if job.free_openings() > 0 { "Ready for an offer" } else { "Ready, but no opening is free" },
+  )
+}
+
+expect listed([]) == "" and listed(["A"]) == "A" and listed(["A", "B", "C"]) == "A, B and C"
