@@ -1,7 +1,31 @@
 // A hiring board that shows what's known about each candidate, and what nobody has asked yet.
+import widgets/shortcuts { Command, Listener }
+import widgets/toasts { ToastList }
+import widgets/tooltips { Tooltips }
 import ./state/workspace
 import ./views/job_page { JobPage }
+import ./views/top_bar { TopBar }
+
+type Shortcut = undo | redo
+
+const commands = [
+  Command { id: Shortcut.undo, label: "Undo", keys: "mod+z" },
+  Command { id: Shortcut.redo, label: "Redo", keys: "mod+shift+z" },
+]
 
 view Page() {
-  if workspace.job is some(job) { <JobPage key={job.id} job={job}/> }
+  var listener = Listener()
+
+  <div
+    on.keydown={match @listener.press(event, commands) {
+      some(:undo) => workspace.undo()
+      some(:redo) => workspace.redo()
+      none => {}
+    }}
+  >
+    <TopBar/>
+    if workspace.job is some(job) { <JobPage key={job.id} job={job}/> }
+    <ToastList/>
+    <Tooltips/>
+  </div>
 }

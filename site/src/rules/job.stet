@@ -68,6 +68,11 @@ pub fn Job.blockers(self, candidate: Candidate) -> List<Skill> {
   @skills.filter(skill => candidate.is_held_up_by(skill))
 }
 
+// Whether a new offer to this candidate would be allowed.
+pub fn Job.can_offer(self, candidate: Candidate) -> Bool {
+  @blockers(candidate).is_empty() and @free_openings() > 0
+}
+
 pub fn Job.set_openings(edit self, openings: Openings) {
   claim succeeds == (openings >= old @offers_held())
   claim if fails { identical(self, old self) } else { @openings == openings }

@@ -1,9 +1,81 @@
 // The jobs, which are saved in the browser, and the one that this tab is showing.
 import storage
+import extra/undo { History }
+import widgets/toasts
 import ../content/sample
-import ../rules/job { Job, JobId }
+import ../rules/job { Job, JobId, Refusal }
 
-live saved = storage.slot("jobs", sample.jobs())
+// Undo puts back every job as it was, so it would erase what another tab has done since.
+live saved = storage.slot("jobs", sample.jobs(), on.outside_change: forget_history())
+var history = History<List<Job>>.new(max_steps: 100)
 
 pub live jobs = @saved.value
 pub live job: Job? = @jobs.first()
+pub live can_undo = @history.can_undo()
+pub live can_redo = @history.can_redo()
+
+// Changes the job that's showing, and announces `news` unless that's empty. If the rules refuse
+// the change, this says why and returns false.
+pub fn change(news: Str, make_change: pure fn(edit Job) fails Refusal) -> ignorable Bool {
+  id = copy (@job?.id else return false)
+  change_jobs(news, all => {
+    at = all.find_where(it => it.id == id) else fail Refusal.not_found
+    make_change(edit all[at])
+  })
+}
+
+fn change_jobs(news: Str, make_change: pure fn(edit List<Job>) fails Refusal) -> ignorable Bool {
+  before = @saved.change(all => {
+    was = copy all
+    make_change(edit all)
+    was
+  }) catch refusal {
+    toasts.show(explain(refusal), kind: :warning)
+    return false
+  }
+
+  if before != @jobs {
+    @history.record(before)
+    announce(news)
+  }
+
+  true
+}
+
+table explain(refusal: Refusal) -> Str {
+  :not_found          => "That's no longer here. It may have been removed in another tab."
+  :unrated_skill      => "That would leave an offer with a required skill unrated, and no exception."
+  :too_many_offers    => "That would leave more offers than openings."
+  :no_offer_to_accept => "Make an offer first. Only then can it be accepted."
+  :has_left           => "They've dropped out, so bring them back first."
+  :empty_scorecard    => "Rate at least one skill."
+}
+
+// Each change takes away the last one's toast, so its Undo can't take back the wrong thing.
+action announce(news: Text) {
+  restart if running
+
+  if news != "" and await toasts.show_with_button(news, "Undo", duration: 6s) { step_back() }
+}
+
+fn step_back() {
+  var all = copy @jobs
+  if @history.undo(edit all) { restore(all) }
+}
+
+pub fn undo() {
+  announce.stop()
+  step_back()
+}
+
+pub fn redo() {
+  var all = copy @jobs
+  if @history.redo(edit all) { restore(all) }
+}
+
+fn restore(all: List<Job>) { @saved.set(all) }
+
+fn forget_history() {
+  announce.stop()
+  @history.clear()
+}

@@ -19,7 +19,7 @@ h2 { display: flex; align-items: baseline; gap: 0.5rem; margin: 0; font-size: 1.
 .count { color: var(--muted-foreground); font: 500 0.85rem var(--font-sans); }
 .lane > header p { margin: 0; color: var(--muted-foreground); font-size: 0.78rem; }
 
-.cards { display: flex; flex-direction: column; gap: 0.5rem; margin: 0; padding: 0; }
+.cards { display: flex; flex: 1; flex-direction: column; gap: 0.5rem; margin: 0; padding: 0; }
 .cards > :global(li) {
   position: relative;
   display: flex;

@@ -1,10 +1,18 @@
+import extra/sortable
 import ../rules/candidate { CandidateId, Stage }
 import ../rules/job { Job }
+import ../state/moves
 import ./card { Card }
 import ./marks { Legend }
 
 pub view Board(job: Job) {
   live columns = Stage.all.map(stage => job.column(stage))
+  live board = sortable.board(@columns, it => it.id, it => it.name, on.move: drop(value))
+
+  fn drop(move: sortable.Move<CandidateId>) {
+    candidate = job.candidate(move.id) else return
+    moves.make(candidate, Stage.all[move.to.list], move.before)
+  }
 
   <Legend/>
   <div class="board">
@@ -14,10 +22,10 @@ pub view Board(job: Job) {
           <h2>{stage.label} <span class="count">"{@columns[at].size}"</span></h2>
           <p>{hint(stage)}</p>
         </header>
-        <ul class="cards">
-          for candidate in @columns[at] { <li><Card job={job} candidate={candidate}/></li> }
-        </ul>
         if stage == :offer { <FreeOpenings count={job.free_openings()}/> }
+        <sortable.Column class="cards" board={@board} index={at} label={stage.label}>
+          view row(candidate) { <Card job={job} candidate={candidate}/> }
+        </sortable.Column>
       </section>
     }
   </div>

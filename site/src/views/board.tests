@@ -1,4 +1,4 @@
-import test_tabs { css, open_tab }
+import test_tabs { css, open_tab, wait }
 import ./reading { column, on_card, openings }
 
 with test_tabs
@@ -24,4 +24,53 @@ test "a card shows what's established, disputed and untested" {
   expect [1, 2, 3, 4].map(step => tab.count(css("{design} .step:nth-child({step}) i")))
     == [0, 1, 0, 1]
   expect tab.count(css("[data-candidate='Amara Diallo'] .scale")) == 4
+}
+
+test "a card's button takes it through each stage, and the moves outlast a reload" {
+  tab = open_tab("/")
+  tab.click("Interviews: Noor Haddad")
+  tab.click("Offer: Tomás Rivera")
+  expect openings(tab) == "3 openings: 1 hired, 2 offered, 0 free"
+  tab.click("Accepted: Tomás Rivera")
+  tab.reload()
+  expect column(tab, "interviews") == ["Amara Diallo", "Wen Zhao", "Noor Haddad"]
+  expect openings(tab) == "3 openings: 2 hired, 1 offered, 0 free"
+  expect tab.is_visible("No opening is free")
+}
+
+test "a card can be dragged, but not past the rules" {
+  set_time_limit(120s)
+  tab = open_tab("/")
+  tab.resize(1400, 1200)
+  noor = css("[data-candidate='Noor Haddad'] ul")
+  tab.drag(noor, css("[data-stage=interviews] .cards"))
+  expect column(tab, "interviews").has("Noor Haddad")
+  wait(1s)
+  tab.drag(noor, css("[data-stage=hired] .cards"))
+  expect tab.is_visible("Make an offer first. Only then can it be accepted.")
+  wait(1s)
+  tab.drag(noor, css("[data-stage=offer] .cards"))
+  expect column(tab, "offer") == ["Ingrid Solberg"] and column(tab, "hired") == ["Kofi Mensah"]
+}
+
+test "moves are undone and redone one at a time" {
+  tab = open_tab("/")
+  tab.click("Interviews: Noor Haddad")
+  tab.click("Interviews: Felix Brandt")
+  tab.click("Undo")
+  expect column(tab, "screening") == ["Felix Brandt"]
+  tab.press("ctrl+z")
+  expect column(tab, "screening") == ["Noor Haddad", "Felix Brandt"]
+  tab.click("Redo")
+  expect column(tab, "screening") == ["Felix Brandt"]
+}
+
+test "Undo can't erase another tab's work" {
+  first = open_tab("/")
+  second = open_tab("/")
+  first.click("Interviews: Noor Haddad")
+  second.click("Interviews: Felix Brandt")
+  expect column(first, "screening") == []
+  expect first.is_disabled("Undo the last change") and not first.is_visible("Undo")
+  expect second.is_visible("Undo")
 }

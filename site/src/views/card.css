@@ -8,7 +8,7 @@ header p { margin: 0; color: var(--muted-foreground); font-size: 0.78rem; line-h
 ul { display: grid; gap: 0.2rem; margin: 0; padding: 0; }
 .skill-line {
   display: grid;
-  grid-template-columns: minmax(0, 1fr) auto 4rem;
+  grid-template-columns: minmax(0, 1fr) auto 4.2rem;
   align-items: center;
   gap: 0.5rem;
   margin: 0;

@@ -4,6 +4,7 @@ import ../rules/candidate { Candidate }
 import ../rules/evidence { finding, scores }
 import ../rules/job { Job }
 import ../rules/skill { Skill }
+import ./advance { AdvanceButton }
 import ./marks { FindingChip, Scale }
 import ./wording { standing }
 
@@ -22,6 +23,7 @@ pub view Card(job: Job, candidate: Candidate) {
     <footer>
       (tone, text) = standing(job, candidate)
       <span class="standing" data-tone={tone}>{text}</span>
+      <AdvanceButton class="small" job={job} candidate={candidate}/>
     </footer>
   </article>
 }

@@ -11,6 +11,7 @@
   font-variant-numeric: tabular-nums;
   line-height: 1.15rem;
   text-align: center;
+  white-space: nowrap;
 }
 .finding[data-tone="untested"] { border: 1px dashed var(--input); background: none; font-weight: 400; }
 

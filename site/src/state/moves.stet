@@ -1,0 +1,23 @@
+// Moving a candidate works the same way by a drag, a card's button or a menu.
+import ../rules/candidate { Candidate, CandidateId, Stage }
+import ../rules/pipeline
+import ./workspace
+
+// The card lands just above `before`, or else at the foot of its column.
+pub fn make(candidate: Candidate, to: Stage, before: CandidateId? = none) -> ignorable Bool {
+  workspace.change(news(candidate, to), job => {
+    pipeline.move(edit job, candidate.id, to)
+    job.reorder_candidate(candidate.id, before)
+  })
+}
+
+fn news(candidate: Candidate, to: Stage) -> Text {
+  if to == candidate.stage { return "" }
+  match (candidate.holds_offer(), to) {
+    (_, :hired) => "{candidate.name} accepted the offer."
+    (false, :offer) => "{candidate.name} has an offer."
+    (true, :offer) => "The offer to {candidate.name} is open again."
+    (true, _) => "The offer to {candidate.name} was taken back."
+    (false, _) => "{candidate.name} moved to {to.label}."
+  }
+}

@@ -1,0 +1,15 @@
+import icons { Icon }
+import ../rules/candidate { Candidate, Stage }
+import ../rules/job { Job }
+import ../state/moves
+
+// The button that takes a candidate to their next stage. It shows a lock if that would be refused.
+pub view AdvanceButton(job: Job, candidate: Candidate, ...button) {
+  next = Stage.all.get(Int(candidate.stage) + 1) else return
+  label = if next == :hired { "Accepted" } else { next.label }
+  is_locked = next == :offer and not job.can_offer(candidate)
+  <button aria-label="{label}: {candidate.name}" on.click={moves.make(candidate, next)} ...>
+    <Icon name={if is_locked { icons.lock } else { icons.arrow_right }}/>
+    {label}
+  </button>
+}
