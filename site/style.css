@@ -16,3 +16,9 @@ body { background: var(--paper); }
 [data-tone="below"] { --tone: var(--destructive); --tone-soft: var(--destructive-soft); }
 [data-tone="disputed"] { --tone: var(--warning); --tone-soft: var(--warning-soft); }
 [data-tone="untested"] { --tone: var(--muted-foreground); --tone-soft: var(--secondary); }
+
+h2 { font-family: var(--font-heading); }
+
+:root:has(:modal) { overflow: hidden; }
+dialog[data-form] { width: min(var(--form-width, 34rem), 100vw - 1.5rem); max-width: none; }
+dialog[data-form] h2 { font-size: 1.4rem; overflow-wrap: anywhere; }

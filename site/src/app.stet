@@ -1,4 +1,5 @@
 // A hiring board that shows what's known about each candidate, and what nobody has asked yet.
+import widgets/dialog { ConfirmDialog }
 import widgets/shortcuts { Command, Listener }
 import widgets/toasts { ToastList }
 import widgets/tooltips { Tooltips }
@@ -25,6 +26,7 @@ view Page() {
   >
     <TopBar/>
     if workspace.job is some(job) { <JobPage key={job.id} job={job}/> }
+    <ConfirmDialog/>
     <ToastList/>
     <Tooltips/>
   </div>

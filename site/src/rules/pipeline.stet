@@ -1,6 +1,7 @@
 // The things that a hiring team does to a candidate. Each either happens in full, or fails with a
 // Refusal and changes nothing.
 import ./candidate { Candidate, CandidateId, Exception, Exit, Scorecard, Stage }
+import ./evidence { finding }
 import ./job { Job, Refusal }
 import ./skill { Skill, SkillId }
 
@@ -13,6 +14,15 @@ pub fn move(edit job: Job, id: CandidateId, to: Stage) {
   if candidate.exit is not none { fail Refusal.has_left }
   if to == :hired and not candidate.holds_offer() { fail Refusal.no_offer_to_accept }
   job.update_candidate(Candidate { ..candidate, stage: to })
+}
+
+// The required skills that are disputed or below the bar. They're worth a second look before an
+// offer, but they have been rated, so they don't stop one.
+pub fn concerns(job: Job, candidate: Candidate) -> List<Skill> {
+  job.skills.filter(skill => {
+    found = finding(candidate, skill.id)
+    skill.is_required and (found is :disputed or found.is_below_bar())
+  })
 }
 
 // A hire who backs out counts as an offer that fell through.

@@ -1,7 +1,19 @@
 // Moving a candidate works the same way by a drag, a card's button or a menu.
 import ../rules/candidate { Candidate, CandidateId, Stage }
+import ../rules/job { Job }
 import ../rules/pipeline
+import ./overlays
 import ./workspace
+
+// Makes the move at once, unless it's a new offer that's blocked or in doubt.
+pub fn request(job: Job, candidate: Candidate, to: Stage, before: CandidateId? = none) {
+  is_clear = job.can_offer(candidate) and pipeline.concerns(job, candidate).is_empty()
+  if to == :offer and not candidate.holds_offer() and not is_clear {
+    overlays.open_form(candidate.id, :offer)
+  } else {
+    make(candidate, to, before)
+  }
+}
 
 // The card lands just above `before`, or else at the foot of its column.
 pub fn make(candidate: Candidate, to: Stage, before: CandidateId? = none) -> ignorable Bool {

@@ -8,7 +8,7 @@ pub view AdvanceButton(job: Job, candidate: Candidate, ...button) {
   next = Stage.all.get(Int(candidate.stage) + 1) else return
   label = if next == :hired { "Accepted" } else { next.label }
   is_locked = next == :offer and not job.can_offer(candidate)
-  <button aria-label="{label}: {candidate.name}" on.click={moves.make(candidate, next)} ...>
+  <button aria-label="{label}: {candidate.name}" on.click={moves.request(job, candidate, next)} ...>
     <Icon name={if is_locked { icons.lock } else { icons.arrow_right }}/>
     {label}
   </button>

@@ -31,6 +31,9 @@ h2 { display: flex; align-items: baseline; gap: 0.5rem; margin: 0; font-size: 1.
   box-shadow: 0 1px 2px rgb(0 0 0 / 5%);
 }
 
+/* This is the handle that extra/sortable draws. */
+.cards > :global(li > button) { position: absolute; z-index: 1; inset: 0.4rem 0.2rem auto auto; }
+
 .vacancy {
   margin: 0;
   padding: 0.6rem;

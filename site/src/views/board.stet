@@ -11,7 +11,7 @@ pub view Board(job: Job) {
 
   fn drop(move: sortable.Move<CandidateId>) {
     candidate = job.candidate(move.id) else return
-    moves.make(candidate, Stage.all[move.to.list], move.before)
+    moves.request(job, candidate, Stage.all[move.to.list], move.before)
   }
 
   <Legend/>

@@ -50,6 +50,8 @@ test "a card can be dragged, but not past the rules" {
   expect tab.is_visible("Make an offer first. Only then can it be accepted.")
   wait(1s)
   tab.drag(noor, css("[data-stage=offer] .cards"))
+  expect tab.is_disabled("Make the offer")
+  tab.click("Not yet")
   expect column(tab, "offer") == ["Ingrid Solberg"] and column(tab, "hired") == ["Kofi Mensah"]
 }
 

@@ -1,5 +1,6 @@
 import ../rules/job { Job }
 import ./board { Board }
+import ./layers { Layers }
 
 pub view JobPage(job: Job) {
   <main>
@@ -9,6 +10,7 @@ pub view JobPage(job: Job) {
     </header>
     <Board job={job}/>
   </main>
+  <Layers job={job}/>
 }
 
 // A bar as long as the job's openings, which accepted and open offers fill.

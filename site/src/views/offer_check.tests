@@ -1,0 +1,57 @@
+import test_tabs { BrowserTab, css, open_tab }
+import ./reading { column, on_card, openings }
+
+with test_tabs
+
+fn alerts(tab: BrowserTab) -> List<Text> {
+  tab.texts(css(".alert")).map(text => "{text.cut('.').0}")
+}
+
+test "an unrated skill stops an offer until a signed exception is attached" {
+  tab = open_tab("/")
+  tab.click("Offer: Amara Diallo")
+  expect alerts(tab) == ["Nobody has rated Security", "There's doubt about System design"]
+  expect tab.is_disabled("Make the offer")
+
+  tab.click("Write an exception for Security")
+  tab.type("Why go ahead without a rating?", "   ")
+  tab.type("Signed by", "Mo")
+  expect tab.is_disabled("Attach exception")
+  tab.type("Why go ahead without a rating?", "She's certified.")
+  tab.click("Attach exception")
+  tab.click("Make the offer")
+  expect column(tab, "offer") == ["Ingrid Solberg", "Amara Diallo"]
+  expect on_card(tab, "Amara Diallo", ".excepted") == "Exception"
+}
+
+test "Escape asks before it throws away a half-written exception" {
+  tab = open_tab("/")
+  tab.click("Offer: Wen Zhao")
+  expect alerts(tab)
+    == ["Nobody has rated System design and Security", "There's doubt about Debugging"]
+  tab.click("Write an exception for Security")
+  tab.type("Why go ahead without a rating?", "Because")
+  tab.press("escape")
+  tab.click("Keep editing")
+  expect tab.value("Why go ahead without a rating?") == "Because"
+  tab.press("escape")
+  tab.click("Discard")
+  expect tab.is_visible("Write an exception for Security") and tab.is_disabled("Make the offer")
+}
+
+test "two tabs can't both give away the last opening" {
+  first = open_tab("/")
+  second = open_tab("/")
+  first.click("Offer: Amara Diallo")
+  first.click("Write an exception for Security")
+  first.type("Why go ahead without a rating?", "She's certified.")
+  first.type("Signed by", "Mo")
+  first.click("Attach exception")
+  expect first.is_enabled("Make the offer")
+
+  second.click("Offer: Tomás Rivera")
+  expect first.is_disabled("Make the offer")
+  expect alerts(first)[0]
+    == "Every opening is held, by Ingrid Solberg, Kofi Mensah and Tomás Rivera"
+  expect openings(second) == "3 openings: 1 hired, 2 offered, 0 free"
+}
