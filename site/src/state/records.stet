@@ -10,3 +10,11 @@ pub fn attach_exception(id: CandidateId, skill: SkillId, exception: Exception) -
     job => pipeline.attach_exception(edit job, id, skill, exception),
   )
 }
+
+pub fn remove_exception(id: CandidateId, skill: SkillId) -> ignorable Bool {
+  workspace.change("Exception removed.", job => pipeline.remove_exception(edit job, id, skill))
+}
+
+pub fn remove_scorecard(id: CandidateId, position: Size) -> ignorable Bool {
+  workspace.change("Scorecard deleted.", job => pipeline.remove_scorecard(edit job, id, position))
+}

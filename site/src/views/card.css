@@ -3,6 +3,9 @@
 header { display: flex; align-items: center; gap: 0.6rem; padding-inline-end: 1.2rem; }
 header div { min-width: 0; overflow-wrap: anywhere; }
 h3 { margin: 0; font-family: var(--font-sans); font-size: 0.95rem; line-height: 1.25; }
+h3 button { font: inherit; text-align: start; white-space: normal; }
+header, ul { cursor: pointer; }
+.candidate:hover h3 button { color: var(--primary-text); text-decoration: underline; }
 header p { margin: 0; color: var(--muted-foreground); font-size: 0.78rem; line-height: 1.3; }
 
 ul { display: grid; gap: 0.2rem; margin: 0; padding: 0; }

@@ -4,20 +4,29 @@ import ../rules/candidate { Candidate }
 import ../rules/evidence { finding, scores }
 import ../rules/job { Job }
 import ../rules/skill { Skill }
+import ../state/overlays
 import ./advance { AdvanceButton }
 import ./marks { FindingChip, Scale }
 import ./wording { standing }
 
 pub view Card(job: Job, candidate: Candidate) {
   <article class="candidate" data-candidate={candidate.name}>
-    <header>
+    <header on.click={overlays.open_profile(candidate.id)}>
       <Avatar name={candidate.name} aria-hidden="true"/>
       <div>
-        <h3>{candidate.name}</h3>
+        <h3>
+          <button
+            class="plain"
+            id="card-{candidate.id}"
+            on.click={overlays.open_profile(candidate.id)}
+          >
+            {candidate.name}
+          </button>
+        </h3>
         <p>{candidate.background}</p>
       </div>
     </header>
-    <ul>
+    <ul on.click={overlays.open_profile(candidate.id)}>
       for skill in job.skills { <SkillLine candidate={candidate} skill={skill}/> }
     </ul>
     <footer>

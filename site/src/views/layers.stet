@@ -2,8 +2,12 @@
 import ../rules/job { Job }
 import ../state/overlays
 import ./offer_check { OfferCheck }
+import ./profile { Profile }
 
 pub view Layers(job: Job) {
+  if overlays.profile is some(id) and job.candidate(id) is some(candidate) {
+    <Profile key={id} job={job} candidate={candidate}/>
+  }
   if overlays.form is some((id, form)) and job.candidate(id) is some(candidate) {
     match form {
       :offer => <OfferCheck job={job} candidate={candidate}/>

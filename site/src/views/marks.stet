@@ -1,7 +1,7 @@
 // The small drawings of evidence, which look the same wherever they appear.
 import ../rules/candidate { Score }
 import ../rules/evidence { Finding, bar }
-import ./wording { finding_text, tone }
+import ./wording { finding_text, score_tone, tone }
 
 pub view FindingChip(found: Finding) {
   <span class="finding" data-tone={tone(found)}>{finding_text(found)}</span>
@@ -19,7 +19,7 @@ pub view Scale(scores: [Score]) {
       aria-label="Rated {scores.sorted().map(score => "{score}").join(", ")} out of 4"
     >
       for step in 1..=4 {
-        <span class="step" data-tone={if step >= bar { "meets" } else { "below" }}>
+        <span class="step" data-tone={score_tone(step)}>
           for dot in 0..scores.count(score => score == step) { <i></i> }
         </span>
       }

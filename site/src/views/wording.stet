@@ -32,6 +32,8 @@ pub fn tone(found: Finding) -> Tone {
   }
 }
 
+pub fn score_tone(score: Score) -> Tone { tone(:established(score * 10)) }
+
 pub fn listed(names: [Text]) -> Text {
   if names.size < 2 { return names.join("") }
   "{names[..names.size - 1].join(", ")} and {names[names.size - 1]}"

@@ -1,0 +1,22 @@
+h3 { margin: 0; font: 700 1.2rem var(--font-heading); }
+.lead { margin: 0.15rem 0 0.7rem; color: var(--muted-foreground); font-size: 0.85rem; }
+
+.skill, .scorecard { padding: 0.6rem 0; border-top: 1px solid var(--border); overflow-wrap: anywhere; }
+.skill { display: grid; gap: 0.3rem; }
+.verdict {
+  --scale-width: 6rem;
+  display: grid;
+  grid-template-columns: minmax(0, 1fr) auto 4.2rem;
+  align-items: center;
+  gap: 0.75rem;
+}
+h4 { margin: 0; font-size: 0.92rem; }
+h4 small { color: var(--muted-foreground); font-weight: 400; }
+
+.opinion { display: flex; gap: 0.55rem; margin: 0; font-size: 0.83rem; }
+.opinion b { flex: none; color: var(--tone); }
+.opinion q { color: var(--muted-foreground); }
+
+.scorecard { display: flex; align-items: center; justify-content: space-between; gap: 0.5rem; }
+.scorecard p { margin: 0; }
+.scorecard small { display: block; color: var(--muted-foreground); }

@@ -1,0 +1,55 @@
+// The drawer that has everything about one candidate.
+import avatar { Avatar }
+import icons { Icon }
+import widgets/dialog
+import ../rules/candidate { Candidate, Stage }
+import ../rules/job { Job }
+import ../state/moves
+import ../state/overlays
+import ./findings { Findings, Scorecards }
+
+pub view Profile(job: Job, candidate: Candidate) {
+  <dialog.Sheet
+    class="profile"
+    side={:right}
+    aria-label={candidate.name}
+    on.close={overlays.close_profile()}
+  >
+    <header>
+      <Avatar class="portrait" name={candidate.name} aria-hidden="true"/>
+      <hgroup>
+        <h2>{candidate.name}</h2>
+        <p>{candidate.background}</p>
+      </hgroup>
+      <button class="ghost icon" autofocus aria-label="Close" on.click={overlays.close_profile()}>
+        <Icon name={icons.x}/>
+      </button>
+    </header>
+    <div class="toolbar">
+      <StagePicker job={job} candidate={candidate}/>
+    </div>
+    <div class="halves">
+      <div class="half">
+        <Findings job={job} candidate={candidate}/>
+        <Scorecards job={job} candidate={candidate}/>
+      </div>
+    </div>
+  </dialog.Sheet>
+}
+
+view StagePicker(job: Job, candidate: Candidate) {
+  <div class="segmented" role="group" aria-label="Stage">
+    for stage in Stage.all {
+      <button
+        aria-label="Move to {stage.label}"
+        aria-pressed={stage == candidate.stage}
+        on.click={if stage != candidate.stage { moves.request(job, candidate, stage) }}
+      >
+        if stage == :offer and not candidate.holds_offer() and not job.can_offer(candidate) {
+          <Icon name={icons.lock}/>
+        }
+        {stage.label}
+      </button>
+    }
+  </div>
+}
