@@ -1,8 +1,13 @@
 // What's open on top of the page. Only ids are kept, so a dialog always shows the latest data.
 import ../rules/candidate { CandidateId }
+import ../rules/interviewer { InterviewerId }
+import ../rules/skill { SkillId }
+
+// What a scorecard starts with, when it comes from a planned interview.
+pub data Agenda { interviewer: InterviewerId? = none, questions: Map<SkillId, Text> = Map() }
 
 // The dialogs that are about one candidate.
-pub type Form = | offer
+pub type Form = offer | scorecard(Agenda)
 
 pub var profile: CandidateId? = none
 pub var form: (CandidateId, Form)? = none

@@ -5,7 +5,7 @@ import widgets/dialog
 import ../rules/candidate { Candidate, Stage }
 import ../rules/job { Job }
 import ../state/moves
-import ../state/overlays
+import ../state/overlays { Agenda }
 import ./findings { Findings, Scorecards }
 
 pub view Profile(job: Job, candidate: Candidate) {
@@ -27,6 +27,9 @@ pub view Profile(job: Job, candidate: Candidate) {
     </header>
     <div class="toolbar">
       <StagePicker job={job} candidate={candidate}/>
+      <button on.click={overlays.open_form(candidate.id, :scorecard(Agenda {}))}>
+        <Icon name={icons.clipboard_pen}/>"Add a scorecard"
+      </button>
     </div>
     <div class="halves">
       <div class="half">
