@@ -4,6 +4,7 @@ import ../rules/candidate { Candidate, Exception }
 import ../rules/evidence { finding, scores }
 import ../rules/job { Job }
 import ../rules/pipeline
+import ../rules/plan
 import ../rules/skill { Skill }
 import ../state/moves
 import ../state/overlays
@@ -17,6 +18,11 @@ pub view OfferCheck(job: Job, candidate: Candidate) {
   live blockers = job.blockers(candidate)
   live concerns = pipeline.concerns(job, candidate)
   live holders = job.candidates.filter(it => it.holds_offer()).map(it => "{it.name}")
+
+  fn show_plan() {
+    overlays.close_form()
+    overlays.open_profile(candidate.id)
+  }
 
   <FormDialog title="Before the offer to {candidate.name}" on.close={overlays.close_form()}>
     if not @blockers.is_empty() {
@@ -43,6 +49,11 @@ pub view OfferCheck(job: Job, candidate: Candidate) {
       }
     </ul>
     <footer class="row">
+      if not plan.gaps(job, candidate).is_empty() {
+        <button on.click={show_plan()}>
+          <Icon name={icons.messages_square}/>"Plan an interview"
+        </button>
+      }
       <button class="end" autofocus on.click={overlays.close_form()}>"Not yet"</button>
       <button
         class="primary"

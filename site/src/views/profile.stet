@@ -7,6 +7,7 @@ import ../rules/job { Job }
 import ../state/moves
 import ../state/overlays { Agenda }
 import ./findings { Findings, Scorecards }
+import ./next_interview { NextInterview }
 
 pub view Profile(job: Job, candidate: Candidate) {
   <dialog.Sheet
@@ -32,6 +33,9 @@ pub view Profile(job: Job, candidate: Candidate) {
       </button>
     </div>
     <div class="halves">
+      if candidate.exit is none and candidate.stage != :hired {
+        <NextInterview job={job} candidate={candidate}/>
+      }
       <div class="half">
         <Findings job={job} candidate={candidate}/>
         <Scorecards job={job} candidate={candidate}/>

@@ -32,6 +32,8 @@ pub view ScorecardForm(job: Job, candidate: Candidate, agenda: Agenda) {
   var author_id = agenda.interviewer.map(id => Text(id)) else ""
   var entries = Map<SkillId, Entry>()
 
+  live planned = job.skills.filter(skill => agenda.questions.has(skill.id))
+  live others = job.skills.filter(skill => not agenda.questions.has(skill.id))
   live author = job.panel.first_where(person => Text(person.id) == @author_id)?.id
   live ratings = ratings_from(job.skills, @entries, agenda)
   live only_noted = job.skills.filter(
@@ -67,13 +69,16 @@ pub view ScorecardForm(job: Job, candidate: Candidate, agenda: Agenda) {
           for person in job.panel { <option value={Text(person.id)}>{person.name}</option> }
         </select>
       </label>
-      for skill in job.skills.sorted_by(it => not agenda.questions.has(it.id)) {
-        <SkillEntry
-          skill={skill}
-          question={agenda.questions.get(skill.id) else ""}
-          entry={@entries.get(skill.id) else Entry {}}
-          on.change={@entries[skill.id] = value}
-        />
+      if @planned.is_empty() or @others.is_empty() {
+        <Entries skills={job.skills} agenda={agenda} entries={edit @entries}/>
+      } else {
+        <Entries skills={@planned} agenda={agenda} entries={edit @entries}/>
+        <details>
+          <summary>"Other skills that came up"</summary>
+          <div class="stack">
+            <Entries skills={@others} agenda={agenda} entries={edit @entries}/>
+          </div>
+        </details>
       }
       <footer>
         <span class="needed" role="status">{still_needed() else ""}</span>
@@ -82,6 +87,17 @@ pub view ScorecardForm(job: Job, candidate: Candidate, agenda: Agenda) {
       </footer>
     </form>
   </FormDialog>
+}
+
+view Entries(skills: [Skill], agenda: Agenda, edit entries: Map<SkillId, Entry>) {
+  for skill in skills {
+    <SkillEntry
+      skill={skill}
+      question={agenda.questions.get(skill.id) else ""}
+      entry={@entries.get(skill.id) else Entry {}}
+      on.change={@entries[skill.id] = value}
+    />
+  }
 }
 
 view SkillEntry(skill: Skill, question: Str, entry: Entry, on.change: Entry) {
