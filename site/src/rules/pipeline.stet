@@ -4,8 +4,13 @@ import ./candidate { Candidate, CandidateId, Exception, Exit, Scorecard, Stage }
 import ./evidence { finding }
 import ./job { Job, Refusal }
 import ./skill { Skill, SkillId }
+import ./words { Words }
 
 fn find(job: Job, id: CandidateId) -> Candidate { job.candidate(id) else fail Refusal.not_found }
+
+pub fn edit_details(edit job: Job, id: CandidateId, name: Words, background: Str) {
+  job.update_candidate(Candidate { ..find(job, id), name, background })
+}
 
 pub fn move(edit job: Job, id: CandidateId, to: Stage) {
   claim if fails { identical(job, old job) }

@@ -7,7 +7,7 @@ import ../rules/skill { SkillId }
 pub data Agenda { interviewer: InterviewerId? = none, questions: Map<SkillId, Text> = Map() }
 
 // The dialogs that are about one candidate.
-pub type Form = offer | scorecard(Agenda)
+pub type Form = offer | scorecard(Agenda) | details | drop_out
 
 pub var profile: CandidateId? = none
 pub var form: (CandidateId, Form)? = none
@@ -17,3 +17,5 @@ pub fn close_profile() { @profile = none }
 
 pub fn open_form(id: CandidateId, which: Form) { @form = (id, which) }
 pub fn close_form() { @form = none }
+
+pub fn close_all() { (@profile, @form) = (none, none) }

@@ -1,8 +1,33 @@
 // Changes to a candidate's record. Each returns whether it was made.
-import ../rules/candidate { CandidateId, Exception, Scorecard }
+import page
+import ../rules/candidate { Candidate, CandidateId, Exception, Exit, Scorecard }
 import ../rules/pipeline
 import ../rules/skill { SkillId }
+import ../rules/words { Words }
 import ./workspace
+
+pub fn add(name: Words, take background: Text) -> Bool {
+  id = CandidateId(page.uuid())
+  workspace.change(
+    "{name} was added to Screening.",
+    job => job.add_candidate(id, name, background.trim()),
+  )
+}
+
+pub fn edit_details(id: CandidateId, name: Words, take background: Text) -> Bool {
+  workspace.change("", job => pipeline.edit_details(edit job, id, name, background.trim()))
+}
+
+pub fn delete(candidate: Candidate) -> ignorable Bool {
+  workspace.change("{candidate.name} was deleted.", job => job.remove_candidate(candidate.id))
+}
+
+pub fn drop_out(candidate: Candidate, exit: Exit) -> Bool {
+  workspace.change(
+    "{candidate.name} has dropped out.",
+    job => pipeline.drop_out(edit job, candidate.id, exit),
+  )
+}
 
 pub fn attach_exception(id: CandidateId, skill: SkillId, exception: Exception) -> ignorable Bool {
   workspace.change(

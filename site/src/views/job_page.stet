@@ -1,15 +1,25 @@
+import icons { Icon }
 import ../rules/job { Job }
 import ./board { Board }
+import ./candidate_forms { DetailsForm }
 import ./layers { Layers }
 
 pub view JobPage(job: Job) {
+  var is_adding = false
+
   <main>
     <header>
       <h1>{job.title}</h1>
       <Openings job={job}/>
+      <button class="primary" on.click={@is_adding = true}>
+        <Icon name={icons.plus}/>"Add a candidate"
+      </button>
     </header>
     <Board job={job}/>
   </main>
+  if @is_adding {
+    <DetailsForm key="new" candidate={none} on.close={@is_adding = false}/>
+  }
   <Layers job={job}/>
 }
 

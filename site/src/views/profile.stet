@@ -2,10 +2,12 @@
 import avatar { Avatar }
 import icons { Icon }
 import widgets/dialog
+import widgets/menus { Menu, MenuItem }
 import ../rules/candidate { Candidate, Stage }
 import ../rules/job { Job }
 import ../state/moves
 import ../state/overlays { Agenda }
+import ../state/records
 import ./findings { Findings, Scorecards }
 import ./next_interview { NextInterview }
 
@@ -31,6 +33,14 @@ pub view Profile(job: Job, candidate: Candidate) {
       <button on.click={overlays.open_form(candidate.id, :scorecard(Agenda {}))}>
         <Icon name={icons.clipboard_pen}/>"Add a scorecard"
       </button>
+      <button on.click={overlays.open_form(candidate.id, :drop_out)}>
+        <Icon name={icons.log_out}/>"Drop out"
+      </button>
+      <Menu class="ghost icon" aria-label="More">
+        view label() { <Icon name={icons.ellipsis}/> }
+        <MenuItem on.click={overlays.open_form(candidate.id, :details)}>"Edit details"</MenuItem>
+        <MenuItem on.click={records.delete(candidate)}>"Delete candidate"</MenuItem>
+      </Menu>
     </div>
     <div class="halves">
       if candidate.exit is none and candidate.stage != :hired {

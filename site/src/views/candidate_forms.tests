@@ -1,0 +1,48 @@
+import test_tabs { css, open_tab }
+import ./reading { column, on_card, openings }
+
+with test_tabs
+
+test "a made-up candidate starts in screening, with nothing known" {
+  tab = open_tab("/")
+  tab.click("Add a candidate")
+  tab.type("Name", "  ")
+  expect tab.is_disabled("Save")
+  tab.click("Make someone up")
+  name = tab.value("Name")
+  tab.click("Save")
+  expect column(tab, "screening") == ["Noor Haddad", "Felix Brandt", name]
+  expect on_card(tab, name, ".standing") == "5 required skills to test"
+}
+
+test "a renamed candidate keeps their stage and ratings" {
+  tab = open_tab("/")
+  tab.click("Kofi Mensah")
+  tab.click("More")
+  tab.click("Edit details")
+  tab.type("Name", " Kofi Boateng ")
+  tab.click("Save")
+  tab.click("Close")
+  expect column(tab, "hired") == ["Kofi Boateng"]
+  expect on_card(tab, "Kofi Boateng", ".finding") == "3.0 3.0 4.0 4.0 3.0 4.0"
+}
+
+test "a declined offer frees its opening" {
+  tab = open_tab("/")
+  tab.click("Ingrid Solberg")
+  tab.click("Drop out")
+  tab.click("Pay or terms")
+  expect column(tab, "offer") == [] and openings(tab) == "3 openings: 1 hired, 0 offered, 2 free"
+}
+
+test "a deletion can be undone, and the profile stays closed" {
+  tab = open_tab("/")
+  tab.click("Noor Haddad")
+  expect tab.count(css("dialog")) == 1
+  tab.click("More")
+  tab.click("Delete candidate")
+  expect column(tab, "screening") == ["Felix Brandt"]
+  tab.click("Undo")
+  expect column(tab, "screening") == ["Noor Haddad", "Felix Brandt"]
+    and tab.count(css("dialog")) == 0
+}
