@@ -22,3 +22,15 @@ h2 { font-family: var(--font-heading); }
 :root:has(:modal) { overflow: hidden; }
 dialog[data-form] { width: min(var(--form-width, 34rem), 100vw - 1.5rem); max-width: none; }
 dialog[data-form] h2 { font-size: 1.4rem; overflow-wrap: anywhere; }
+
+.paper {
+  display: grid;
+  grid-template-columns: minmax(0, 1fr);
+  align-content: start;
+  gap: 0.8rem;
+  padding: clamp(0.8rem, 2vw, 1.25rem);
+  border: 1px solid var(--border);
+  border-radius: 0.9rem;
+  background: var(--card);
+}
+.paper h2 { margin: 0; font-size: 1.35rem; }

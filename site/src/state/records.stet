@@ -29,6 +29,13 @@ pub fn drop_out(candidate: Candidate, exit: Exit) -> Bool {
   )
 }
 
+pub fn bring_back(candidate: Candidate) -> ignorable Bool {
+  workspace.change(
+    "{candidate.name} is back on the board.",
+    job => pipeline.bring_back(edit job, candidate.id),
+  )
+}
+
 pub fn attach_exception(id: CandidateId, skill: SkillId, exception: Exception) -> ignorable Bool {
   workspace.change(
     "Exception attached.",

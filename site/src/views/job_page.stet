@@ -1,10 +1,18 @@
 import icons { Icon }
+import widgets/tabs
 import ../rules/job { Job }
 import ./board { Board }
 import ./candidate_forms { DetailsForm }
+import ./drop_outs { DropOuts }
 import ./layers { Layers }
 
+table Section | label: Str {
+  board       | "Board"
+  drop_outs   | "Drop-outs"
+}
+
 pub view JobPage(job: Job) {
+  var section = Section.board
   var is_adding = false
 
   <main>
@@ -15,7 +23,21 @@ pub view JobPage(job: Job) {
         <Icon name={icons.plus}/>"Add a candidate"
       </button>
     </header>
-    <Board job={job}/>
+    <tabs.Tabs
+      id="sections"
+      aria-label="Sections"
+      items={Section.all}
+      selected={@section}
+      on.select={@section = value}
+    >
+      view label(item) { {item.label} }
+    </tabs.Tabs>
+    <tabs.Panel id="sections" class="section">
+      match @section {
+        :board => <Board job={job}/>
+        :drop_outs => <DropOuts job={job}/>
+      }
+    </tabs.Panel>
   </main>
   if @is_adding {
     <DetailsForm key="new" candidate={none} on.close={@is_adding = false}/>

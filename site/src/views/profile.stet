@@ -28,20 +28,7 @@ pub view Profile(job: Job, candidate: Candidate) {
         <Icon name={icons.x}/>
       </button>
     </header>
-    <div class="toolbar">
-      <StagePicker job={job} candidate={candidate}/>
-      <button on.click={overlays.open_form(candidate.id, :scorecard(Agenda {}))}>
-        <Icon name={icons.clipboard_pen}/>"Add a scorecard"
-      </button>
-      <button on.click={overlays.open_form(candidate.id, :drop_out)}>
-        <Icon name={icons.log_out}/>"Drop out"
-      </button>
-      <Menu class="ghost icon" aria-label="More">
-        view label() { <Icon name={icons.ellipsis}/> }
-        <MenuItem on.click={overlays.open_form(candidate.id, :details)}>"Edit details"</MenuItem>
-        <MenuItem on.click={records.delete(candidate)}>"Delete candidate"</MenuItem>
-      </Menu>
-    </div>
+    <Toolbar job={job} candidate={candidate}/>
     <div class="halves">
       if candidate.exit is none and candidate.stage != :hired {
         <NextInterview job={job} candidate={candidate}/>
@@ -52,6 +39,30 @@ pub view Profile(job: Job, candidate: Candidate) {
       </div>
     </div>
   </dialog.Sheet>
+}
+
+view Toolbar(job: Job, candidate: Candidate) {
+  <div class="toolbar">
+    if candidate.exit is some(exit) {
+      <strong>"Dropped out at {candidate.stage.label}: {exit.label}"</strong>
+      <button on.click={records.bring_back(candidate)}>
+        <Icon name={icons.log_in}/>"Bring back"
+      </button>
+    } else {
+      <StagePicker job={job} candidate={candidate}/>
+      <button on.click={overlays.open_form(candidate.id, :scorecard(Agenda {}))}>
+        <Icon name={icons.clipboard_pen}/>"Add a scorecard"
+      </button>
+      <button on.click={overlays.open_form(candidate.id, :drop_out)}>
+        <Icon name={icons.log_out}/>"Drop out"
+      </button>
+    }
+    <Menu class="ghost icon" aria-label="More">
+      view label() { <Icon name={icons.ellipsis}/> }
+      <MenuItem on.click={overlays.open_form(candidate.id, :details)}>"Edit details"</MenuItem>
+      <MenuItem on.click={records.delete(candidate)}>"Delete candidate"</MenuItem>
+    </Menu>
+  </div>
 }
 
 view StagePicker(job: Job, candidate: Candidate) {
