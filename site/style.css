@@ -9,7 +9,7 @@
   --gutter: max(clamp(0.75rem, 2.5vw, 2rem), (100vw - 88rem) / 2);
 }
 
-body { background: var(--paper); }
+html, body { background: var(--paper); }
 
 /* Each kind of evidence has one color, everywhere. */
 [data-tone="meets"] { --tone: var(--success); --tone-soft: var(--success-soft); }
@@ -24,6 +24,7 @@ dialog[data-form] { width: min(var(--form-width, 34rem), 100vw - 1.5rem); max-wi
 dialog[data-form] h2 { font-size: 1.4rem; overflow-wrap: anywhere; }
 
 .paper {
+  --background: var(--card);
   display: grid;
   grid-template-columns: minmax(0, 1fr);
   align-content: start;

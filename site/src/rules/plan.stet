@@ -34,6 +34,17 @@ pub fn gaps(job: Job, candidate: Candidate) -> List<Skill> {
   unknown.sorted_by(skill => urgency(candidate, skill))
 }
 
+// The required skills that are untested in the most candidates who are still in play.
+pub fn blind_spots(job: Job) -> List<Skill> {
+  required = job.skills.filter(skill => skill.is_required)
+  most = required.map(skill => times_untested(job, skill)).max() else 0
+  required.filter(skill => most > 0 and times_untested(job, skill) == most)
+}
+
+fn times_untested(job: Job, skill: Skill) -> Int {
+  job.candidates.count(candidate => candidate.exit is none and not candidate.is_rated_on(skill.id))
+}
+
 // A dispute needs a new voice, so nobody is asked to rate the same skill again.
 pub fn can_ask(interviewer: Interviewer, candidate: Candidate, skill: Skill) -> Bool {
   has_rated = candidate.scorecards.any(

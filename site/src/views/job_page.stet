@@ -3,11 +3,13 @@ import widgets/tabs
 import ../rules/job { Job }
 import ./board { Board }
 import ./candidate_forms { DetailsForm }
+import ./compare { Compare }
 import ./drop_outs { DropOuts }
 import ./layers { Layers }
 
 table Section | label: Str {
   board       | "Board"
+  compare     | "Compare"
   drop_outs   | "Drop-outs"
 }
 
@@ -35,6 +37,7 @@ pub view JobPage(job: Job) {
     <tabs.Panel id="sections" class="section">
       match @section {
         :board => <Board job={job}/>
+        :compare => <Compare job={job}/>
         :drop_outs => <DropOuts job={job}/>
       }
     </tabs.Panel>
