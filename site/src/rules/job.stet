@@ -40,6 +40,7 @@ pub type Refusal =
   | no_offer_to_accept  // Only someone who has had an offer can be hired.
   | has_left            // They'd have to be brought back first.
   | empty_scorecard
+  | name_taken
 
 pub fn Job.new(id: JobId, title: Words, openings: Openings) -> Job { Job { id, title, openings } }
 

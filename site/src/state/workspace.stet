@@ -48,6 +48,7 @@ table explain(refusal: Refusal) -> Str {
   :too_many_offers    => "That would leave more offers than openings."
   :no_offer_to_accept => "Make an offer first. Only then can it be accepted."
   :has_left           => "They've dropped out, so bring them back first."
+  :name_taken         => "That name is already on the list."
   :empty_scorecard    => "Rate at least one skill."
 }
 

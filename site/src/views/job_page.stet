@@ -5,12 +5,14 @@ import ./board { Board }
 import ./candidate_forms { DetailsForm }
 import ./compare { Compare }
 import ./drop_outs { DropOuts }
+import ./job_setup { JobSetup }
 import ./layers { Layers }
 
 table Section | label: Str {
   board       | "Board"
   compare     | "Compare"
   drop_outs   | "Drop-outs"
+  setup       | "Setup"
 }
 
 pub view JobPage(job: Job) {
@@ -39,6 +41,7 @@ pub view JobPage(job: Job) {
         :board => <Board job={job}/>
         :compare => <Compare job={job}/>
         :drop_outs => <DropOuts job={job}/>
+        :setup => <JobSetup job={job}/>
       }
     </tabs.Panel>
   </main>

@@ -1,0 +1,170 @@
+import icons { Icon }
+import page
+import text_search
+import extra/sortable { Sortable }
+import widgets/combobox { Combobox }
+import ../content/library
+import ../rules/job { Job }
+import ../rules/pipeline { caught_out_by }
+import ../rules/skill { Skill, SkillId }
+import ../rules/words { is_same_name, read_words }
+import ../state/settings
+import ./exception { ExceptionDialog }
+import ./form_dialog { FormDialog }
+import ./wording { listed }
+
+pub view SkillSetup(job: Job) {
+  // A skill that can't be required until an exception is written for the offers that are out.
+  var late: SkillId? = none
+
+  fn save(skill: Skill) -> ignorable Bool {
+    if caught_out_by(job, skill).is_empty() { return settings.save_skill(skill) }
+    was_saved = settings.save_skill(Skill { ..skill, is_required: false })
+    if was_saved { @late = skill.id }
+    was_saved
+  }
+
+  var typed = ""
+  live suggestions = library.skill_names().filter(
+    name => text_search.contains(name, @typed)
+      and not job.skills.any(it => is_same_name(it.name, name))
+  )
+
+  fn add(take text: Text) {
+    name = read_words(text) else return
+    skill = Skill {
+      id: SkillId(page.uuid()),
+      name,
+      is_required: true,
+      questions: library.questions_for(name),
+    }
+
+    if save(skill) { @typed = "" }
+  }
+
+  <section class="paper" tabindex="-1">
+    <hgroup>
+      <h2>"Skills"</h2>
+      <p>
+        "A required skill must be rated before an offer. Those at the top are asked about first."
+      </p>
+    </hgroup>
+    <Sortable
+      items={job.skills}
+      id={it => it.id}
+      name={it => it.name}
+      label="Skills"
+      by_handle_only={true}
+      on.move={settings.reorder_skill(value.id, value.before)}
+    >
+      view row(skill) {
+        <SkillRow job={job} skill={skill} on.toggle={save(Skill { ..skill, is_required: value })}/>
+      }
+    </Sortable>
+    <form class="adder" on.submit={add(@typed)}>
+      <Combobox
+        aria-label="New skill"
+        placeholder="Pick a skill, or type your own"
+        no_options=""
+        text={@typed}
+        options={@suggestions}
+        on.input={@typed = value}
+        on.pick={add(value)}
+      >
+        view row(name) { {name} }
+      </Combobox>
+      <button disabled={@typed.is_blank()}>"Add skill"</button>
+    </form>
+  </section>
+  if @late is some(id) and job.skill(id) is some(skill) {
+    <LateRequirement
+      job={job}
+      skill={Skill { ..skill, is_required: true }}
+      on.close={@late = none}
+    />
+  }
+}
+
+view LateRequirement(job: Job, skill: Skill, on.close) {
+  names = listed(caught_out_by(job, skill).map(it => "{it.name}"))
+
+  <ExceptionDialog
+    skill_name={skill.name}
+    on.sign={if settings.require_late(skill, value) { on.close() }}
+    on.close={on.close()}
+  >
+    "You've already made an offer to {names} with {skill.name} unrated. "
+    "To require it now, write an exception for them. Otherwise it stays a bonus skill."
+  </ExceptionDialog>
+}
+
+view SkillRow(job: Job, skill: Skill, on.toggle: Bool) {
+  var is_editing = false
+  live judges = job.panel.count(person => not person.is_away and person.skills.has(skill.id))
+
+  <div class="setup-row">
+    <p>
+      <strong class="skill-name">{skill.name}</strong>
+      <small class.warning={@judges == 0}>
+        "{skill.questions.size.with_noun("question", "questions")}, "
+        if @judges == 0 {
+          "nobody to ask"
+        } else {
+          {@judges.with_noun("interviewer", "interviewers")}
+        }
+      </small>
+    </p>
+    <label>
+      <input
+        type="checkbox"
+        role="switch"
+        aria-label="Required: {skill.name}"
+        checked={skill.is_required}
+        on.change={on.toggle(checked)}
+      />
+      "Required"
+    </label>
+    <button
+      class="ghost icon small"
+      aria-label="Edit {skill.name}"
+      data-tip="Name and questions"
+      on.click={@is_editing = true}
+    >
+      <Icon name={icons.pencil}/>
+    </button>
+    <button
+      class="ghost icon small"
+      aria-label="Delete {skill.name}"
+      on.click={settings.remove_skill(skill)}
+    >
+      <Icon name={icons.trash_2}/>
+    </button>
+  </div>
+  if @is_editing {
+    <SkillForm key={skill.id} skill={skill} on.close={@is_editing = false}/>
+  }
+}
+
+view SkillForm(skill: Skill, on.close) {
+  var name: Text = skill.name
+  var questions = skill.questions.join("\n")
+
+  fn edited() -> Skill? {
+    Skill {
+      ..skill,
+      name: try read_words(@name),
+      questions: @questions.lines().filter_map(line => read_words(line)),
+    }
+  }
+
+  <FormDialog title="Edit skill" has_entries={edited() != skill} on.close={on.close()}>
+    <form on.submit={if edited() is some(changed) and settings.save_skill(changed) { on.close() }}>
+      <label>"Name" <input value={edit @name}/></label>
+      <label>"Questions, one on each line" <textarea value={edit @questions}></textarea></label>
+      <footer>
+        <button type="button" on.click={on.close()}>"Cancel"</button>
+        <button class="primary" disabled={edited() is none}>"Save"</button>
+      </footer>
+    </form>
+  </FormDialog>
+}

@@ -1,0 +1,64 @@
+import test_tabs { css, open_tab }
+import ./reading { on_card }
+
+with test_tabs
+
+test "a skill that's added after an offer is a bonus until an exception is written" {
+  tab = open_tab("/")
+  tab.click("Setup")
+  tab.type("New skill", "Juggling")
+  tab.click("Add skill")
+  expect tab.has_text(
+    css("dialog"),
+    "an offer to Ingrid Solberg and Kofi Mensah with Juggling unrated",
+  )
+  tab.click("Cancel")
+  expect not tab.is_checked("Required: Juggling")
+  tab.click("Required: Juggling")
+  tab.click("Cancel")
+  expect not tab.is_checked("Required: Juggling")
+
+  tab.click("Required: Juggling")
+  tab.type("Why go ahead without a rating?", "It came up later.")
+  tab.type("Signed by", "Mo")
+  tab.click("Attach exception")
+  expect tab.is_checked("Required: Juggling") and tab.is_visible("0 questions, nobody to ask")
+  tab.click("Board")
+  expect on_card(tab, "Kofi Mensah", ".excepted") == "Exception"
+  expect on_card(tab, "Tomás Rivera", ".standing") == "1 required skill to test"
+  tab.click("Tomás Rivera")
+  expect tab.is_visible("Averages 3.3 of 4 on 6 established skills. The rest aren't counted.")
+  expect tab.has_text(css(".next .alert"), "Nobody is free to give a fresh opinion on Juggling.")
+}
+
+test "a skill isn't listed twice" {
+  tab = open_tab("/")
+  tab.click("Setup")
+  tab.type("New skill", " security")
+  tab.click("Add skill")
+  expect tab.is_visible("That name is already on the list.") and tab.count(css(".skill-name")) == 6
+}
+
+test "a skill that's no longer required, or is deleted, holds nobody up" {
+  tab = open_tab("/")
+  tab.click("Setup")
+  tab.click("Required: Security")
+  tab.click("Board")
+  expect on_card(tab, "Amara Diallo", ".standing") == "Covered, with a dispute"
+  tab.click("Setup")
+  tab.click("Delete System design")
+  tab.click("Board")
+  expect on_card(tab, "Wen Zhao", ".standing") == "Covered, with a weak skill"
+}
+
+test "your own questions are the ones proposed" {
+  tab = open_tab("/")
+  tab.click("Setup")
+  tab.click("Edit Security")
+  tab.type("Questions, one on each line", "\nWhat's a nonce?\n")
+  tab.click("Save")
+  expect tab.is_visible("1 question, 2 interviewers")
+  tab.click("Board")
+  tab.click("Amara Diallo")
+  expect tab.texts(css(".topic q"))[0] == "What's a nonce?"
+}
