@@ -41,6 +41,7 @@ pub type Refusal =
   | has_left            // They'd have to be brought back first.
   | empty_scorecard
   | name_taken
+  | has_scorecards  // A scorecard has to keep its author.
 
 pub fn Job.new(id: JobId, title: Words, openings: Openings) -> Job { Job { id, title, openings } }
 

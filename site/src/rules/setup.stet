@@ -1,5 +1,7 @@
 // Changes to what a job asks for, and to who does the asking.
+import ./interviewer { Interviewer, InterviewerId }
 import ./job { Job, Refusal }
+import ./plan { workload }
 import ./skill { Skill, SkillId }
 import ./words { is_same_name }
 
@@ -14,4 +16,22 @@ pub fn save_skill(edit job: Job, skill: Skill) {
 pub fn remove_skill(edit job: Job, id: SkillId) {
   job.remove_skill(id)
   for edit person in job.panel { person.skills.retain(skill => skill != id) }
+}
+
+// Adds an interviewer, or replaces the one who has their id.
+pub fn save_interviewer(edit job: Job, person: Interviewer) {
+  if job.panel.any(other => other.id != person.id and is_same_name(other.name, person.name)) {
+    fail Refusal.name_taken
+  }
+
+  if job.panel.find_where(other => other.id == person.id) is some(at) {
+    job.panel[at] = person
+  } else {
+    job.panel.push(person)
+  }
+}
+
+pub fn remove_interviewer(edit job: Job, id: InterviewerId) {
+  if workload(job, id) > 0 { fail Refusal.has_scorecards }
+  job.panel.retain(person => person.id != id)
 }

@@ -1,8 +1,11 @@
 // Changes to the job that's showing. Each returns whether it was made.
+import page
 import ../rules/candidate { Exception }
+import ../rules/interviewer { Interviewer, InterviewerId }
 import ../rules/pipeline
 import ../rules/setup
 import ../rules/skill { Skill, SkillId }
+import ../rules/words { Words }
 import ./workspace
 
 pub fn save_skill(skill: Skill) -> ignorable Bool {
@@ -24,5 +27,25 @@ pub fn remove_skill(skill: Skill) -> ignorable Bool {
   workspace.change(
     "{skill.name} was removed, and its ratings no longer show.",
     job => setup.remove_skill(edit job, skill.id),
+  )
+}
+
+// They start with every skill, so that a new job has someone to propose straight away.
+pub fn add_interviewer(name: Words) -> Bool {
+  id = InterviewerId(page.uuid())
+  workspace.change("", job => {
+    skills = job.skills.map(skill => skill.id)
+    setup.save_interviewer(edit job, Interviewer { id, name, skills })
+  })
+}
+
+pub fn save_interviewer(person: Interviewer) -> ignorable Bool {
+  workspace.change("", job => setup.save_interviewer(edit job, person))
+}
+
+pub fn remove_interviewer(person: Interviewer) -> ignorable Bool {
+  workspace.change(
+    "{person.name} was removed.",
+    job => setup.remove_interviewer(edit job, person.id),
   )
 }

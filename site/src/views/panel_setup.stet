@@ -1,0 +1,77 @@
+import avatar { Avatar }
+import icons { Icon }
+import text_search
+import widgets/combobox { MultiSelect, Option }
+import ../rules/interviewer { Interviewer }
+import ../rules/job { Job }
+import ../rules/plan { workload }
+import ../rules/skill { SkillId }
+import ../rules/words { read_words }
+import ../state/settings
+
+pub view PanelSetup(job: Job) {
+  var typed = ""
+
+  <section class="paper" tabindex="-1">
+    <hgroup>
+      <h2>"Interviewers"</h2>
+      <p>
+        "People are proposed only for the skills listed under them, and never while they're away."
+      </p>
+    </hgroup>
+    for person in job.panel { <InterviewerRow job={job} person={person}/> }
+    <form
+      class="adder"
+      on.submit={
+        if read_words(@typed) is some(name) and settings.add_interviewer(name) { @typed = "" }
+      }
+    >
+      <input aria-label="New interviewer" placeholder="Their name" value={edit @typed}/>
+      <button disabled={@typed.is_blank()}>"Add interviewer"</button>
+    </form>
+  </section>
+}
+
+view InterviewerRow(job: Job, person: Interviewer) {
+  var search = ""
+  live options = job.skills.map(skill => Option { value: Text(skill.id), label: skill.name })
+
+  <div class="interviewer" data-interviewer={person.name}>
+    <div class="setup-row">
+      <Avatar class="face" name={person.name} aria-hidden="true"/>
+      <p>
+        <strong>{person.name}</strong>
+        <small class="workload">
+          {workload(job, person.id).with_noun("scorecard", "scorecards")}
+        </small>
+      </p>
+      <label>
+        <input
+          type="checkbox"
+          role="switch"
+          aria-label="Away: {person.name}"
+          checked={person.is_away}
+          on.change={settings.save_interviewer(Interviewer { ..person, is_away: checked })}
+        />
+        "Away"
+      </label>
+      <button
+        class="ghost icon small"
+        aria-label="Delete {person.name}"
+        on.click={settings.remove_interviewer(person)}
+      >
+        <Icon name={icons.trash_2}/>
+      </button>
+    </div>
+    <MultiSelect
+      aria-label="Skills that {person.name} can judge"
+      chosen={@options.filter(option => person.skills.has(SkillId(option.value)))}
+      options={@options.filter(option => text_search.contains(option.label, @search))}
+      on.search={@search = value}
+      on.change={settings.save_interviewer(Interviewer {
+        ..person,
+        skills: value.map(option => SkillId(option.value)),
+      })}
+    />
+  </div>
+}
