@@ -25,7 +25,14 @@ view Page() {
     }}
   >
     <TopBar/>
-    if workspace.job is some(job) { <JobPage key={job.id} job={job}/> }
+    if workspace.job is some(job) {
+      <JobPage key={job.id} job={job}/>
+    } else {
+      <main class="flow narrow">
+        <h1>"No jobs yet"</h1>
+        <p>"Open the Jobs menu above to add one, or to bring back the sample."</p>
+      </main>
+    }
     <ConfirmDialog/>
     <ToastList/>
     <Tooltips/>

@@ -2,11 +2,19 @@
 import page
 import ../rules/candidate { Exception }
 import ../rules/interviewer { Interviewer, InterviewerId }
+import ../rules/job { Openings }
 import ../rules/pipeline
 import ../rules/setup
 import ../rules/skill { Skill, SkillId }
 import ../rules/words { Words }
 import ./workspace
+
+pub fn edit_job(title: Words, openings: Openings) -> Bool {
+  workspace.change("", job => {
+    job.set_openings(openings)
+    job.title = title
+  })
+}
 
 pub fn save_skill(skill: Skill) -> ignorable Bool {
   workspace.change("", job => setup.save_skill(edit job, skill))

@@ -1,18 +1,43 @@
 // The jobs, which are saved in the browser, and the one that this tab is showing.
+import page
 import storage
 import extra/undo { History }
 import widgets/toasts
 import ../content/sample
-import ../rules/job { Job, JobId, Refusal }
+import ../rules/job { Job, JobId, Openings, Refusal }
+import ../rules/words { Words }
 
 // Undo puts back every job as it was, so it would erase what another tab has done since.
 live saved = storage.slot("jobs", sample.jobs(), on.outside_change: forget_history())
 var history = History<List<Job>>.new(max_steps: 100)
 
+// A tab opens on the job that was picked last, and after that doesn't follow other tabs.
+live last_picked = storage.slot<Text>("last-job", "")
+var picked = JobId(@last_picked.value)
+
 pub live jobs = @saved.value
-pub live job: Job? = @jobs.first()
+pub live job: Job? = @jobs.get(@jobs.find_where(it => it.id == @picked) else 0)
 pub live can_undo = @history.can_undo()
 pub live can_redo = @history.can_redo()
+
+pub fn show(id: JobId) {
+  @picked = id
+  @last_picked.set(Text(id))
+}
+
+pub fn add_job(title: Words, openings: Openings) {
+  id = JobId(page.uuid())
+  change_jobs("", all => all.push(Job(id, title, openings)))
+  show(id)
+}
+
+pub fn remove_job(id: JobId) {
+  change_jobs("The job was deleted.", all => all.retain(it => it.id != id))
+}
+
+pub fn start_over() {
+  change_jobs("The sample is back.", all => all = sample.jobs())
+}
 
 // Changes the job that's showing, and announces `news` unless that's empty. If the rules refuse
 // the change, this says why and returns false.
@@ -75,7 +100,12 @@ pub fn redo() {
   if @history.redo(edit all) { restore(all) }
 }
 
-fn restore(all: List<Job>) { @saved.set(all) }
+// Goes to the job that's affected, so that nothing is undone out of sight.
+fn restore(all: List<Job>) {
+  before = copy @jobs
+  @saved.set(all)
+  if all.first_where(it => not before.has(it)) is some(affected) { show(affected.id) }
+}
 
 fn forget_history() {
   announce.stop()

@@ -16,7 +16,7 @@ table Section | label: Str {
 }
 
 pub view JobPage(job: Job) {
-  var section = Section.board
+  var section = if job.skills.is_empty() { Section.setup } else { Section.board }
   var is_adding = false
 
   <main>

@@ -4,6 +4,7 @@
   align-items: start;
   gap: 0.9rem;
 }
+.pile { display: grid; grid-template-columns: minmax(0, 1fr); gap: inherit; }
 
 /* The lists of skills and of interviewers share these. */
 .setup :global(.setup-row) { display: flex; flex: 1; flex-wrap: wrap; align-items: center; gap: 0.25rem; min-width: 0; }

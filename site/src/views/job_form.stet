@@ -1,0 +1,36 @@
+import ../rules/job { Job, Openings }
+import ../rules/words { Words, read_words }
+import ./form_dialog { FormDialog }
+
+// Edits a job's title and openings, or asks for those of a new job if it's given none.
+pub view JobForm(job: Job?, on.save: (Words, Openings), on.close) {
+  var title: Text = job?.title else ""
+  var openings: Openings? = job?.openings else 1
+
+  live offers = job?.offers_held() else 0
+  live is_too_few = @openings is some(count) and count < @offers
+
+  fn entered() -> (Words, Openings)? {
+    if @is_too_few { none } else { (try read_words(@title), try @openings) }
+  }
+
+  <FormDialog
+    title={if job is none { "New job" } else { "Edit job" }}
+    has_entries={@title != (job?.title else "")}
+    on.close={on.close()}
+  >
+    <form on.submit={if entered() is some(details) { on.save(details) }}>
+      <label>"Title" <input autofocus value={edit @title}/></label>
+      <label>"Openings" <input type="number" min="1" value={edit @openings}/></label>
+      if @is_too_few {
+        <p class="alert danger" role="alert">
+          "{@offers} offers are open or accepted, and each needs an opening."
+        </p>
+      }
+      <footer>
+        <button type="button" on.click={on.close()}>"Cancel"</button>
+        <button class="primary" disabled={entered() is none}>"Save"</button>
+      </footer>
+    </form>
+  </FormDialog>
+}

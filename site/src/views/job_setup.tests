@@ -1,0 +1,88 @@
+import test_tabs { BrowserTab, css, open_tab, role }
+import ./reading { column, openings }
+
+with test_tabs
+
+fn pick(tab: BrowserTab, item: Str) {
+  tab.click("Jobs")
+  tab.click(item)
+}
+
+fn title(tab: BrowserTab) -> Text { tab.texts(css("h1")).join("") }
+
+test "a new job goes from nothing to a hire" {
+  set_time_limit(120s)
+  tab = open_tab("/")
+  pick(tab, "New job")
+  tab.type("Title", "Buyer")
+  tab.click("Save")
+  tab.click("Drop-outs")
+  expect tab.is_visible("Once this job has candidates, you'll see where they drop out.")
+  tab.click("Compare")
+  expect tab.is_visible("Nobody is in play yet.")
+
+  tab.click("Setup")
+  tab.type("New skill", "nego")
+  tab.click(role(:option, "Negotiation"))
+  tab.type("New interviewer", "Kit")
+  tab.click("Add interviewer")
+  expect tab.is_visible("2 questions, 1 interviewer")
+  tab.click("Add a candidate")
+  tab.type("Name", "Ada")
+  tab.click("Save")
+
+  tab.click("Board")
+  tab.click("Ada")
+  tab.click("Enter ratings from Kit")
+  tab.click("Negotiation: Well above")
+  tab.click("Save scorecard")
+  tab.click("Move to Offer")
+  tab.click("Move to Hired")
+  tab.reload()
+  expect title(tab) == "Buyer" and openings(tab) == "1 opening: 1 hired, 0 offered, 0 free"
+  tab.click("Drop-outs")
+  expect tab.is_visible("Nobody has dropped out yet")
+}
+
+test "the openings can't be cut below the offers" {
+  tab = open_tab("/")
+  tab.click("Setup")
+  tab.click("Edit title and openings")
+  tab.type("Openings", "1")
+  expect tab.is_visible("2 offers are open or accepted, and each needs an opening.")
+  expect tab.is_disabled("Save")
+  tab.type("Openings", "2")
+  tab.click("Save")
+  expect openings(tab) == "2 openings: 1 hired, 1 offered, 0 free"
+}
+
+test "Undo shows the job that it changes" {
+  tab = open_tab("/")
+  tab.click("Interviews: Noor Haddad")
+  pick(tab, "Support Team Lead")
+  expect column(tab, "screening") == ["Callum Reid"]
+  tab.click("Undo the last change")
+  expect column(tab, "screening") == ["Noor Haddad", "Felix Brandt"]
+}
+
+test "each tab stays on its own job" {
+  first = open_tab("/")
+  second = open_tab("/")
+  pick(second, "Support Team Lead")
+  second.click("Interviews: Callum Reid")
+  expect title(first) == "Senior Product Engineer" and column(second, "screening") == []
+}
+
+test "every job can be deleted, and the sample brought back" {
+  tab = open_tab("/")
+  for _ in 0..2 {
+    tab.click("Setup")
+    tab.click("Delete job")
+    tab.click("Delete")
+  }
+
+  expect title(tab) == "No jobs yet"
+  pick(tab, "Start over with the sample")
+  tab.click("Start over")
+  expect title(tab) == "Senior Product Engineer"
+}
