@@ -7,6 +7,9 @@ import ./skill { Skill }
 
 pub const minutes_per_skill = 15
 
+// How many skills an interview covers, unless someone chooses another length.
+pub const usual_room = 3
+
 pub data Topic { skill: Skill, interviewer: Interviewer }
 
 // `later` has the gaps that there's no time for, and `unstaffed` those that nobody can ask about.

@@ -14,6 +14,9 @@ pub view Board(job: Job) {
     moves.request(job, candidate, Stage.all[move.to.list], move.before)
   }
 
+  if @columns.all(column => column.is_empty()) {
+    <p class="alert primary">"Nobody is on the board. Add a candidate to begin."</p>
+  }
   <Legend/>
   <div class="board">
     for at, stage in Stage.all key stage {

@@ -17,6 +17,7 @@ test "a card shows what's established, disputed and untested" {
   tab = open_tab("/")
   expect on_card(tab, "Amara Diallo", ".finding") == "Disputed 3.5 3.0 4.0 Untested Untested"
   expect on_card(tab, "Amara Diallo", ".standing") == "1 required skill to test"
+  expect on_card(tab, "Amara Diallo", ".up-next") == "Next: Luis Ortega on Security"
   expect on_card(tab, "Tomás Rivera", ".standing") == "Ready for an offer"
   expect on_card(tab, "Ingrid Solberg", ".excepted") == "Exception"
 

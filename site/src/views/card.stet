@@ -3,6 +3,7 @@ import icons { Icon }
 import ../rules/candidate { Candidate }
 import ../rules/evidence { finding, scores }
 import ../rules/job { Job }
+import ../rules/plan { next_interview, usual_room }
 import ../rules/skill { Skill }
 import ../state/overlays
 import ./advance { AdvanceButton }
@@ -26,15 +27,29 @@ pub view Card(job: Job, candidate: Candidate) {
         <p>{candidate.background}</p>
       </div>
     </header>
-    <ul on.click={overlays.open_profile(candidate.id)}>
-      for skill in job.skills { <SkillLine candidate={candidate} skill={skill}/> }
-    </ul>
+    <div class="skills" role="presentation" on.click={overlays.open_profile(candidate.id)}>
+      <ul>
+        for skill in job.skills { <SkillLine candidate={candidate} skill={skill}/> }
+      </ul>
+    </div>
+    if not candidate.holds_offer() { <UpNext job={job} candidate={candidate}/> }
     <footer>
       (tone, text) = standing(job, candidate)
       <span class="standing" data-tone={tone}>{text}</span>
       <AdvanceButton class="small" job={job} candidate={candidate}/>
     </footer>
   </article>
+}
+
+view UpNext(job: Job, candidate: Candidate) {
+  live plan = next_interview(job, candidate, usual_room)
+
+  first = @plan.topics.first() else return
+
+  <button class="plain up-next" on.click={overlays.open_profile(candidate.id)}>
+    <Icon name={icons.messages_square}/>
+    <span>"Next: {first.interviewer.name} on {first.skill.name}"</span>
+  </button>
 }
 
 view SkillLine(candidate: Candidate, skill: Skill) {

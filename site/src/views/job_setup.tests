@@ -16,6 +16,8 @@ test "a new job goes from nothing to a hire" {
   pick(tab, "New job")
   tab.type("Title", "Buyer")
   tab.click("Save")
+  tab.click("Board")
+  expect tab.is_visible("Nobody is on the board. Add a candidate to begin.")
   tab.click("Drop-outs")
   expect tab.is_visible("Once this job has candidates, you'll see where they drop out.")
   tab.click("Compare")

@@ -5,7 +5,7 @@ import widgets/toasts
 import ../rules/candidate { Candidate }
 import ../rules/evidence { finding }
 import ../rules/job { Job }
-import ../rules/plan { Session, minutes_per_skill, next_interview, questions }
+import ../rules/plan { Session, minutes_per_skill, next_interview, questions, usual_room }
 import ../rules/skill { Skill, SkillId }
 import ../state/overlays { Agenda }
 import ./marks { FindingChip }
@@ -14,7 +14,7 @@ import ./wording { skill_list }
 const lengths_in_minutes = [15, 30, 45, 60, 90]
 
 pub view NextInterview(job: Job, candidate: Candidate) {
-  var minutes = 45
+  var minutes = usual_room * minutes_per_skill
   live plan = next_interview(job, candidate, @minutes / minutes_per_skill)
 
   <section class="next" tabindex="-1">
