@@ -43,3 +43,7 @@ h2 { display: flex; align-items: baseline; gap: 0.5rem; margin: 0; font-size: 1.
   font-size: 0.8rem;
   text-align: center;
 }
+
+@media (max-width: 40rem) {
+  .board { grid-template-columns: repeat(4, min(20rem, 88vw)); }
+}

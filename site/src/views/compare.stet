@@ -53,6 +53,7 @@ pub view Compare(job: Job) {
       table={@table}
       label="Candidates"
       class="pin-first"
+      cards={false}
       empty="Nobody is in play yet."
     >
       view cell(row, field) { <Cell job={job} row={row} field={field}/> }

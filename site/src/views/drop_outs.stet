@@ -40,7 +40,9 @@ view Losses(job: Job, step: Step, is_worst: Bool) {
       if step.percent_lost() is some(percent) {
         <strong class="rate">"{percent}% drop out"</strong>
       }
-      <p class="tally">"{step.left} left, {step.passed} moved on, {step.waiting} still there"</p>
+      <p class="tally">
+        "{step.left} dropped out, {step.passed} moved on, {step.waiting} still there"
+      </p>
     </header>
     for (exit, count) in funnel.reasons(job.candidates, step.stage) key exit {
       <div class="reason">

@@ -9,8 +9,8 @@ test "each stage's losses are counted, explained and drawn" {
   expect tab.is_visible("Candidates are likeliest to drop out at Interviews")
   expect tab.texts(css(".river strong")) == ["14", "10", "3", "1"]
   expect tab.texts(css(".rate")) == ["17% drop out", "57% drop out", "50% drop out"]
-  expect tab.texts(css(".tally"))[0] == "2 left, 10 moved on, 2 still there"
-  expect tab.texts(css(".tally"))[1] == "4 left, 3 moved on, 3 still there"
+  expect tab.texts(css(".tally"))[0] == "2 dropped out, 10 moved on, 2 still there"
+  expect tab.texts(css(".tally"))[1] == "4 dropped out, 3 moved on, 3 still there"
   expect tab.texts(css("[data-losses=interviews] b"))
     == ["2 × We took too long", "1 × Skills below the bar", "1 × Took another offer"]
   expect tab.texts(css("[data-losses=offer] button")) == ["Dmitri Volkov"]

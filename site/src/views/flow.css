@@ -1,5 +1,6 @@
 figure { display: grid; gap: 0.9rem; margin: 0; }
-.river { display: grid; grid-template-columns: repeat(3, minmax(0, 1fr)) minmax(3.5rem, 0.4fr); align-items: end; }
+.river { display: grid; grid-template-columns: repeat(3, minmax(0, 1fr)) minmax(3.5rem, 0.4fr); }
+.river > div { display: grid; grid-template-columns: minmax(0, 1fr); align-content: space-between; }
 p { margin: 0 0 0.4rem; color: var(--muted-foreground); font-size: 0.8rem; line-height: 1.25; }
 strong { display: block; color: var(--foreground); font: 700 1.6rem/1.1 var(--font-heading); }
 svg { display: block; width: 100%; height: clamp(9rem, 20vw, 15rem); }

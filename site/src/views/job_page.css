@@ -1,6 +1,6 @@
 main, .section { display: grid; grid-template-columns: minmax(0, 1fr); gap: 0.9rem; padding: 0; }
 main { padding: 1.1rem var(--gutter) 3rem; }
-main > header { display: flex; flex-wrap: wrap; align-items: center; justify-content: space-between; gap: 0.5rem 2rem; }
+main > header { display: flex; flex-wrap: wrap; align-items: center; justify-content: space-between; gap: 0.8rem 2rem; }
 h1 { flex: 1 1 20rem; margin: 0; font-size: clamp(1.6rem, 4vw, 2.2rem); letter-spacing: -0.01em; overflow-wrap: anywhere; }
 
 .openings p { margin: 0 0 0.3rem; font-size: 0.85rem; }

@@ -8,7 +8,7 @@
 
 /* The lists of skills and of interviewers share these. */
 .setup :global(.setup-row) { display: flex; flex: 1; flex-wrap: wrap; align-items: center; gap: 0.25rem; min-width: 0; }
-.setup :global(.setup-row > p) { flex: 1 1 9rem; margin: 0; overflow-wrap: anywhere; }
+.setup :global(.setup-row > p) { flex: 1 1 5rem; margin: 0; overflow-wrap: anywhere; }
 .setup :global(.setup-row > p small) { display: block; color: var(--muted-foreground); }
 .setup :global(.setup-row > p small.warning) { color: var(--warning); font-weight: 600; }
 .setup :global(.setup-row > label) { margin-inline-end: 0.5rem; font-size: 0.85rem; }

@@ -45,3 +45,7 @@
   font-size: 0.78rem;
 }
 .legend li { display: flex; align-items: center; gap: 0.45rem; margin: 0; }
+
+@media (max-width: 40rem) {
+  .legend { order: 1; }
+}

@@ -45,9 +45,7 @@ pub view SkillSetup(job: Job) {
   <section class="paper" tabindex="-1">
     <hgroup>
       <h2>"Skills"</h2>
-      <p>
-        "A required skill must be rated before an offer. Those at the top are asked about first."
-      </p>
+      <p>"A required skill must be rated before an offer. Drag the most important to the top."</p>
     </hgroup>
     <Sortable
       items={job.skills}
