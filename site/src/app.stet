@@ -25,6 +25,11 @@ view Page() {
     }}
   >
     <TopBar/>
+    if workspace.is_unreadable {
+      <p class="alert warning" role="alert">
+        "What was saved in this browser couldn't be read, so this is the sample."
+      </p>
+    }
     if workspace.job is some(job) {
       <JobPage key={job.id} job={job}/>
     } else {

@@ -17,6 +17,7 @@ var picked = JobId(@last_picked.value)
 
 pub live jobs = @saved.value
 pub live job: Job? = @jobs.get(@jobs.find_where(it => it.id == @picked) else 0)
+pub live is_unreadable = @saved.is_unreadable
 pub live can_undo = @history.can_undo()
 pub live can_redo = @history.can_redo()
 

@@ -77,3 +77,22 @@ test "Undo can't erase another tab's work" {
   expect first.is_disabled("Undo the last change") and not first.is_visible("Undo")
   expect second.is_visible("Undo")
 }
+
+test "the focus follows a card that its button moved" {
+  tab = open_tab("/")
+  tab.press_in("Interviews: Noor Haddad", "enter")
+  expect tab.is_focused("Noor Haddad")
+}
+
+test "a drag that's canceled moves nothing and opens nothing" {
+  tab = open_tab("/")
+  tab.point_at(css("[data-candidate='Noor Haddad'] ul"), 20.0, 20.0)
+  tab.pointer_down()
+  tab.point_at(css("[data-stage=interviews]"), 100.0, 150.0)
+  wait(100ms)
+  tab.press("escape")
+  tab.pointer_up()
+  wait(1s)
+  expect column(tab, "screening") == ["Noor Haddad", "Felix Brandt"]
+  expect tab.count(css("dialog")) == 0 and tab.is_disabled("Undo the last change")
+}

@@ -21,10 +21,15 @@ pub view Layers(job: Job) {
   }
   if overlays.form is some((id, form)) and job.candidate(id) is some(candidate) {
     match form {
-      :scorecard(agenda) => <ScorecardForm job={job} candidate={candidate} agenda={agenda}/>
+      :scorecard(agenda) => <ScorecardForm
+        key={id}
+        job={job}
+        candidate={candidate}
+        agenda={agenda}
+      />
       :details => <DetailsForm key={id} candidate={candidate} on.close={overlays.close_form()}/>
       :drop_out => <DropOutForm candidate={candidate}/>
-      :offer => <OfferCheck job={job} candidate={candidate}/>
+      :offer => <OfferCheck key={id} job={job} candidate={candidate}/>
     }
   }
 }

@@ -19,6 +19,13 @@ pub view OfferCheck(job: Job, candidate: Candidate) {
   live concerns = pipeline.concerns(job, candidate)
   live holders = job.candidates.filter(it => it.holds_offer()).map(it => "{it.name}")
 
+  // Another tab may make the offer, or drop the candidate, while this is open.
+  task close_when_decided {
+    run while candidate.holds_offer() or candidate.exit is not none
+
+    overlays.close_form()
+  }
+
   fn show_plan() {
     overlays.close_form()
     overlays.open_profile(candidate.id)

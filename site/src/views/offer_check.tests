@@ -55,3 +55,15 @@ test "two tabs can't both give away the last opening" {
     == "Every opening is held, by Ingrid Solberg, Kofi Mensah and Tomás Rivera"
   expect openings(second) == "3 openings: 1 hired, 2 offered, 0 free"
 }
+
+test "the check closes if another tab makes the offer, so it can't reopen an accepted one" {
+  first = open_tab("/")
+  second = open_tab("/")
+  first.click("Offer: Amara Diallo")
+  expect first.is_visible("Make the offer")
+  for target in ["Setup", "Required: Security", "Board", "Offer: Amara Diallo", "Make the offer"] {
+    second.click(target)
+  }
+
+  expect not first.is_visible("Make the offer")
+}
