@@ -19,6 +19,7 @@ pub type Job {
   pub panel: List<Interviewer> = [],
 }
   // Nobody has an offer with a required skill unrated, unless a written exception is attached.
+  // allow(slow-guard): A job has a handful of skills, and only this browser writes its data.
   claim every candidate in @candidates {
     every skill in @skills {
       if candidate.holds_offer() and skill.is_required {

@@ -13,7 +13,14 @@ pub fn edit_details(edit job: Job, id: CandidateId, name: Words, background: Str
 }
 
 pub fn move(edit job: Job, id: CandidateId, to: Stage) {
-  claim if fails { identical(job, old job) }
+  claim if fails { identical(job, old job) } else { job.column(to).any(it => it.id == id) }
+
+  // A new offer goes through exactly when the page shows no lock on it.
+  claim if to == :offer
+      and (old job).candidate(id) is some(it)
+      and (it.is_at(:screening) or it.is_at(:interviews)) {
+    succeeds == (old job).can_offer(it)
+  }
 
   candidate = find(job, id)
   if candidate.exit is not none { fail Refusal.has_left }

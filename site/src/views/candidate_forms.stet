@@ -7,7 +7,7 @@ import ../state/records
 import ./form_dialog { FormDialog }
 
 // Edits a candidate's details, or adds a new candidate if it's given none.
-pub view DetailsForm(candidate: Candidate?, on.close) {
+pub view DetailsForm(candidate: read Candidate?, on.close) {
   var name: Text = candidate?.name else ""
   var background = candidate?.background else ""
   live is_changed =

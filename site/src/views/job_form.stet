@@ -3,7 +3,7 @@ import ../rules/words { Words, read_words }
 import ./form_dialog { FormDialog }
 
 // Edits a job's title and openings, or asks for those of a new job if it's given none.
-pub view JobForm(job: Job?, on.save: (Words, Openings), on.close) {
+pub view JobForm(job: read Job?, on.save: (Words, Openings), on.close) {
   var title: Text = job?.title else ""
   var openings: Openings? = job?.openings else 1
 
