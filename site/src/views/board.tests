@@ -96,3 +96,10 @@ test "a drag that's canceled moves nothing and opens nothing" {
   expect column(tab, "screening") == ["Noor Haddad", "Felix Brandt"]
   expect tab.count(css("dialog")) == 0 and tab.is_disabled("Undo the last change")
 }
+
+test "the keys put a column in order" {
+  tab = open_tab("/")
+  tab.focus(css("[data-stage=interviews] .cards > li:first-child > button"))
+  for key in ["space", "down", "space"] { tab.press(key) }
+  expect column(tab, "interviews") == ["Tomás Rivera", "Amara Diallo", "Wen Zhao"]
+}

@@ -17,29 +17,12 @@ pub view SkillSetup(job: Job) {
   // A skill that can't be required until an exception is written for the offers that are out.
   var late: SkillId? = none
 
-  fn save(skill: Skill) -> ignorable Bool {
-    if caught_out_by(job, skill).is_empty() { return settings.save_skill(skill) }
-    was_saved = settings.save_skill(Skill { ..skill, is_required: false })
-    if was_saved { @late = skill.id }
-    was_saved
-  }
-
-  var typed = ""
-  live suggestions = library.skill_names().filter(
-    name => text_search.contains(name, @typed)
-      and not job.skills.any(it => is_same_name(it.name, name))
-  )
-
-  fn add(take text: Text) {
-    name = read_words(text) else return
-    skill = Skill {
-      id: SkillId(page.uuid()),
-      name,
-      is_required: true,
-      questions: library.questions_for(name),
+  fn save(skill: Skill) {
+    if caught_out_by(job, skill).is_empty() {
+      settings.save_skill(skill)
+    } else if settings.save_skill(Skill { ..skill, is_required: false }) {
+      @late = skill.id
     }
-
-    if save(skill) { @typed = "" }
   }
 
   <section class="paper" tabindex="-1">
@@ -59,20 +42,7 @@ pub view SkillSetup(job: Job) {
         <SkillRow job={job} skill={skill} on.toggle={save(Skill { ..skill, is_required: value })}/>
       }
     </Sortable>
-    <form class="adder" on.submit={add(@typed)}>
-      <Combobox
-        aria-label="New skill"
-        placeholder="Pick a skill, or type your own"
-        no_options=""
-        text={@typed}
-        options={@suggestions}
-        on.input={@typed = value}
-        on.pick={add(value)}
-      >
-        view row(name) { {name} }
-      </Combobox>
-      <button disabled={@typed.is_blank()}>"Add skill"</button>
-    </form>
+    <SkillAdder job={job} on.add={save(value)}/>
   </section>
   if @late is some(id) and job.skill(id) is some(skill) {
     <LateRequirement
@@ -81,6 +51,42 @@ pub view SkillSetup(job: Job) {
       on.close={@late = none}
     />
   }
+}
+
+view SkillAdder(job: Job, on.add: Skill) {
+  var typed = ""
+  live suggestions = library.skill_names().filter(
+    name => text_search.contains(name, @typed)
+      and not job.skills.any(it => is_same_name(it.name, name))
+  )
+
+  fn add(take text: Text) {
+    name = read_words(text) else return
+    skill = Skill {
+      id: SkillId(page.uuid()),
+      name,
+      is_required: true,
+      questions: library.questions_for(name),
+    }
+
+    @typed = ""
+    on.add(skill)
+  }
+
+  <form class="adder" on.submit={add(@typed)}>
+    <Combobox
+      aria-label="New skill"
+      placeholder="Pick a skill, or type your own"
+      no_options=""
+      text={@typed}
+      options={@suggestions}
+      on.input={@typed = value}
+      on.pick={add(value)}
+    >
+      view row(name) { {name} }
+    </Combobox>
+    <button disabled={@typed.is_blank()}>"Add skill"</button>
+  </form>
 }
 
 view LateRequirement(job: Job, skill: Skill, on.close) {

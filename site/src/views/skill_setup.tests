@@ -62,3 +62,12 @@ test "your own questions are the ones proposed" {
   tab.click("Amara Diallo")
   expect tab.texts(css(".topic q"))[0] == "What's a nonce?"
 }
+
+test "the skill at the top is asked about first" {
+  tab = open_tab("/")
+  tab.click("Setup")
+  tab.focus(css("ul[aria-label=Skills] > li:first-child > button"))
+  for key in ["space", "down", "space"] { tab.press(key) }
+  tab.click("Board")
+  expect on_card(tab, "Felix Brandt", ".up-next") == "Next: Jonas Weber on Debugging"
+}
