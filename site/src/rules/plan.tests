@@ -58,3 +58,11 @@ test "a question isn't proposed again until all have been asked" {
   expect asked[..2] == ["Why an index?", "Why a join?"]
   expect Set.of(asked).size == 4 and asked[4] == asked[0]
 }
+
+test "a blind spot is a required skill, counted among those who are still in play" {
+  ada = person("Ada", [card("Ivo", [("SQL", 3)])])
+  gone = Candidate { ..person("Bo", [card("Ivo", [("Go", 3)])]), exit: :pay }
+  skills = [required("SQL"), required("Go"), optional("CSS")]
+  expect names(blind_spots(job_with(skills, [ada, gone]))) == "Go"
+  expect blind_spots(job_with(skills, [])) == []
+}

@@ -15,7 +15,12 @@ pub view AdvanceButton(job: Job, candidate: Candidate, ...button) {
   next = Stage.all.get(Int(candidate.stage) + 1) else return
   label = if next == :hired { "Accepted" } else { next.label }
   is_locked = next == :offer and not job.can_offer(candidate)
-  <button aria-label="{label}: {candidate.name}" on.click={advance(next)} ...>
+  <button
+    aria-label="{label}: {candidate.name}"
+    data-tip={if is_locked { "See what's in the way" } else { none }}
+    on.click={advance(next)}
+    ...
+  >
     <Icon name={if is_locked { icons.lock } else { icons.arrow_right }}/>
     {label}
   </button>

@@ -32,6 +32,8 @@ test "a card's button takes it through each stage, and the moves outlast a reloa
   tab.click("Interviews: Noor Haddad")
   tab.click("Offer: Tomás Rivera")
   expect openings(tab) == "3 openings: 1 hired, 2 offered, 0 free"
+  expect tab.attribute(css(".seats .accepted"), "style") == "flex-grow: 1;"
+  expect tab.attribute(css(".seats .offered"), "style") == "flex-grow: 2;"
   tab.click("Accepted: Tomás Rivera")
   tab.reload()
   expect column(tab, "interviews") == ["Amara Diallo", "Wen Zhao", "Noor Haddad"]
@@ -102,4 +104,17 @@ test "the keys put a column in order" {
   tab.focus(css("[data-stage=interviews] .cards > li:first-child > button"))
   for key in ["space", "down", "space"] { tab.press(key) }
   expect column(tab, "interviews") == ["Tomás Rivera", "Amara Diallo", "Wen Zhao"]
+}
+
+test "an offer shows a lock while a skill is unrated, or no opening is free" {
+  tab = open_tab("/")
+  locked = css(".candidate:has(footer [data-tip]) h3")
+  expect tab.texts(locked) == ["Amara Diallo", "Wen Zhao"]
+  tab.click("Setup")
+  tab.click("Edit title and openings")
+  tab.type("Openings", "2")
+  tab.click("Save")
+  tab.click("Board")
+  expect tab.texts(locked) == ["Amara Diallo", "Tomás Rivera", "Wen Zhao"]
+  expect on_card(tab, "Tomás Rivera", ".standing") == "Ready, but no opening is free"
 }

@@ -13,6 +13,7 @@ test "each stage's losses are counted, explained and drawn" {
   expect tab.texts(css(".tally"))[1] == "4 dropped out, 3 moved on, 3 still there"
   expect tab.texts(css("[data-losses=interviews] b"))
     == ["2 × We took too long", "1 × Skills below the bar", "1 × Took another offer"]
+  expect tab.texts(css("[data-losses=interviews] small")) == ["Withdrew", "We said no", "Withdrew"]
   expect tab.texts(css("[data-losses=offer] button")) == ["Dmitri Volkov"]
 
   // Each of the 14 people is 72 / 14 thick.

@@ -35,6 +35,9 @@ test "a swapped question is the one in the brief and on the scorecard" {
   expect tab.copied() == "Maya Okafor with Amara Diallo, 15 min\n- Mentoring: {question}"
   tab.click("Enter ratings from Maya Okafor")
   expect tab.texts(css(".entry q")) == [question]
+  tab.click("Mentoring: Well above")
+  tab.click("Save scorecard")
+  expect tab.attribute(css("[data-skill=Mentoring] .opinion span"), "data-tip") == question
 }
 
 test "a short interview says what it leaves out, and a finished candidate needs none" {
