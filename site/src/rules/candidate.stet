@@ -56,6 +56,8 @@ pub fn Candidate.holds_offer(self) -> Bool {
 }
 
 pub fn Candidate.is_rated_on(self, skill: SkillId) -> Bool {
+  claim result == any card in @scorecards { card.ratings.get(skill) is not none }
+
   @scorecards.any(card => card.ratings.has(skill))
 }
 

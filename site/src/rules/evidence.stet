@@ -16,7 +16,11 @@ pub fn Finding.level(self) -> Level? {
   if self is :established(level) { level } else { none }
 }
 
-pub fn Finding.is_below_bar(self) -> Bool { self is :established(level) and level < bar * 10 }
+pub fn Finding.is_below_bar(self) -> Bool {
+  claim result == (self is :established(10..=29))
+
+  self is :established(level) and level < bar * 10
+}
 
 spec fn was_given(candidate: Candidate, skill: SkillId, rating: Rating) -> Bool {
   any card in candidate.scorecards { card.ratings.get(skill) == rating }
@@ -26,6 +30,11 @@ spec fn is_always_rated_at_least(candidate: Candidate, skill: SkillId, floor: Sc
   every card in candidate.scorecards {
     if card.ratings.get(skill) is some(rating) { rating.score >= floor }
   }
+}
+
+// Whether anyone has ever given this skill a 1 or a 2.
+pub spec fn was_rated_low(candidate: Candidate, skill: SkillId) -> Bool {
+  not is_always_rated_at_least(candidate, skill, 3)
 }
 
 // Each interviewer has one voice on a skill, which is the last rating that they gave it.
@@ -71,6 +80,8 @@ pub fn finding(candidate: Candidate, skill: SkillId) -> Finding {
       level >= floor * 10
     }
   }
+
+  claim if result is :disputed { was_rated_low(candidate, skill) }
 
   weigh(scores(candidate, skill))
 }

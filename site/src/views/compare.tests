@@ -19,4 +19,6 @@ test "someone who's untested isn't sorted as the lowest" {
   tab.click("Compare")
   tab.click(role(:button, "Average"))
   expect tab.texts(css(".average")) == ["3.0", "3.3", "3.5", "3.5", "3.5", "4.0", "None yet"]
+  tab.click(role(:button, "Average"))
+  expect tab.texts(css(".average")) == ["4.0", "3.5", "3.5", "3.5", "3.3", "3.0", "None yet"]
 }

@@ -14,6 +14,10 @@ fn ratings_from(
   entries: Map<SkillId, Entry>,
   agenda: Agenda,
 ) -> Map<SkillId, Rating> {
+  // A skill that's left as "Not asked" gets no rating, and any other gets the score that was
+  // picked.
+  claim every skill in skills { result.get(skill.id)?.score == entries.get(skill.id)?.score }
+
   var ratings = Map<SkillId, Rating>()
   for skill in skills {
     entry = entries.get(skill.id) else continue

@@ -1,8 +1,8 @@
 // How the page puts the rules' answers into words.
 import ../rules/candidate { Candidate, Score }
-import ../rules/evidence { Finding, Level, finding }
+import ../rules/evidence { Finding, Level, finding, was_rated_low }
 import ../rules/job { Job }
-import ../rules/skill { Skill }
+import ../rules/skill { Skill, SkillId }
 
 pub table score_label(score: Score) -> Str {
   1    => "Well below"
@@ -14,6 +14,8 @@ pub table score_label(score: Score) -> Str {
 pub fn level_text(level: Level) -> Text { "{level / 10}.{level % 10}" }
 
 pub fn finding_text(found: Finding) -> Text {
+  claim if found is :untested { result == "Untested" }
+
   match found {
     :untested => "Untested"
     :disputed => "Disputed"
@@ -25,6 +27,10 @@ pub fn finding_text(found: Finding) -> Text {
 pub type Tone = untested | disputed | meets | below
 
 pub fn tone(found: Finding) -> Tone {
+  claim (result == :untested) == (found is :untested)
+  claim (result == :disputed) == (found is :disputed)
+  claim (result == :below) == (found is :established(level) and level < 30)
+
   match found {
     :untested => :untested
     :disputed => :disputed
@@ -32,7 +38,16 @@ pub fn tone(found: Finding) -> Tone {
   }
 }
 
-pub fn score_tone(score: Score) -> Tone { tone(:established(score * 10)) }
+pub fn score_tone(score: Score) -> Tone {
+  claim result == if score < 3 { Tone.below } else { Tone.meets }
+
+  tone(:established(score * 10))
+}
+
+// A skill gets a warning's color only if someone really gave it a 1 or a 2.
+pub proof fn only_a_low_rating_looks_bad(candidate: Candidate, skill: SkillId) {
+  claim if tone(finding(candidate, skill)) is :below | :disputed { was_rated_low(candidate, skill) }
+}
 
 pub fn listed(names: [Text]) -> Text {
   if names.size < 2 { return names.join("") }
@@ -43,6 +58,11 @@ pub fn skill_list(skills: [Skill]) -> Text { listed(skills.map(skill => "{skill.
 
 // The one line at the foot of a card, which says what matters most about it now.
 pub fn standing(job: Job, candidate: Candidate) -> (Tone, Text) {
+  // Neither an untested skill nor a bonus skill can make a card look bad.
+  claim if result.0 is :below | :disputed {
+    any skill in job.skills { skill.is_required and was_rated_low(candidate, skill.id) }
+  }
+
   if candidate.stage == :hired { return (:meets, "Offer accepted") }
   if candidate.stage == :offer { return (:meets, "Awaiting their answer") }
 
