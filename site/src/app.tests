@@ -31,6 +31,8 @@ test "saved data that breaks a rule isn't loaded" {
     (`"openings":3`, `"openings":1`),
     (`"is_required":false`, `"is_required":true`),
     (`"signed_by":"Dana Whitfield"`, `"signed_by":" "`),
+    (`"id":"Felix Brandt"`, `"id":"Wen Zhao"`),
+    (`"score":2`, `"score":0`),
   )
 
   tab = open_tab("/")

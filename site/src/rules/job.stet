@@ -30,6 +30,11 @@ pub type Job {
   }
   // Open and accepted offers together never exceed the number of openings.
   claim @candidates.count(candidate => candidate.holds_offer()) <= @openings
+  // A change finds its candidate by id, so no two may share one.
+  // allow(slow-guard): Comparing the ids takes far less time than drawing the cards.
+  claim every later in 0..@candidates.size {
+    every earlier in 0..later { @candidates[earlier].id != @candidates[later].id }
+  }
 
 pub Job is Json
 
@@ -41,6 +46,7 @@ pub type Refusal =
   | no_offer_to_accept  // Only someone who has had an offer can be hired.
   | has_left            // They'd have to be brought back first.
   | empty_scorecard
+  | already_added
   | name_taken
   | has_scorecards  // A scorecard has to keep its author.
 
@@ -85,6 +91,15 @@ pub fn Job.set_openings(edit self, openings: Openings) {
 }
 
 pub fn Job.add_candidate(edit self, id: CandidateId, name: Words, background: Str) {
+  claim succeeds == ((old self).candidate(id) is none)
+  claim if fails { identical(self, old self) }
+  claim if succeeds {
+    identical(@candidates, old @candidates + [Candidate { id, name, background }])
+  }
+
+  claim identical(self, Job { ..old self, candidates: @candidates })
+
+  if @candidate(id) is not none { fail Refusal.already_added }
   @candidates.push(Candidate { id, name, background })
 }
 

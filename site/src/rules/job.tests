@@ -39,3 +39,9 @@ test "candidates and skills can be put in order" {
   expect job.candidates.map(it => it.name) == ["Bo", "Ada", "Cy"]
   expect job.skills.map(it => it.name) == ["Go", "SQL"]
 }
+
+// With a second Ada, `require_late` gave the exception to the wrong one, and then failed halfway.
+test "two candidates can't share an id" {
+  var job = job_with([], [person("Ada")])
+  expect job.add_candidate(CandidateId("Ada"), "Another Ada", "") fails :already_added
+}
