@@ -63,5 +63,10 @@ pub fn Candidate.is_rated_on(self, skill: SkillId) -> Bool {
 
 // Whether this skill stands between the candidate and an offer.
 pub fn Candidate.is_held_up_by(self, skill: Skill) -> Bool {
+  claim result
+    == (skill.is_required
+      and @exceptions.get(skill.id) is none
+      and every card in @scorecards { card.ratings.get(skill.id) is none })
+
   skill.is_required and not @is_rated_on(skill.id) and not @exceptions.has(skill.id)
 }

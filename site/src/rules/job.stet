@@ -53,6 +53,9 @@ pub type Refusal =
 pub fn Job.new(id: JobId, title: Words, openings: Openings) -> Job { Job { id, title, openings } }
 
 pub fn Job.candidate(self, id: CandidateId) -> read Candidate? {
+  claim if result is some(found) { found.id == id and @candidates.has(found) }
+  claim (result is none) == every candidate in @candidates { candidate.id != id }
+
   @candidates.first_where(candidate => candidate.id == id)
 }
 
@@ -60,6 +63,13 @@ pub fn Job.skill(self, id: SkillId) -> read Skill? { @skills.first_where(skill =
 
 // The candidates in one column of the board.
 pub fn Job.column(self, stage: Stage) -> List<Candidate> {
+  claim result == @candidates.filter(it => it.stage == stage and it.exit is none)
+
+  // The rule about unrated skills, as someone who's looking at the board would put it.
+  claim if stage is :offer | :hired {
+    every candidate in result { @blockers(candidate).is_empty() }
+  }
+
   @candidates.filter(candidate => candidate.is_at(stage))
 }
 
@@ -74,6 +84,8 @@ pub fn Job.free_openings(self) -> Int {
 
 // The required skills that have neither a rating nor an exception.
 pub fn Job.blockers(self, candidate: Candidate) -> List<Skill> {
+  claim every skill in @skills { result.has(skill) == candidate.is_held_up_by(skill) }
+
   @skills.filter(skill => candidate.is_held_up_by(skill))
 }
 
@@ -85,6 +97,7 @@ pub fn Job.can_offer(self, candidate: Candidate) -> Bool {
 pub fn Job.set_openings(edit self, openings: Openings) {
   claim succeeds == (openings >= old @offers_held())
   claim if fails { identical(self, old self) } else { @openings == openings }
+  claim identical(self, Job { ..old self, openings: @openings })
 
   if openings < @offers_held() { fail Refusal.too_many_offers }
   @openings = openings
@@ -104,8 +117,22 @@ pub fn Job.add_candidate(edit self, id: CandidateId, name: Words, background: St
 }
 
 pub fn Job.remove_candidate(edit self, id: CandidateId) {
+  claim succeeds == ((old self).candidate(id) is not none)
+  claim identical(@candidates, (old @candidates).filter(other => other.id != id))
+  claim identical(self, Job { ..old self, candidates: @candidates })
+
   at = @candidates.find_where(candidate => candidate.id == id) else fail Refusal.not_found
   _ = @candidates.remove(at)
+}
+
+// Whether this is the job `before`, with `changed` in place of the candidate who has its id.
+pub spec fn Job.is_update_of(self, before: Job, changed: Candidate) -> Bool {
+  identical(self, Job { ..before, candidates: @candidates })
+    and identical(@candidates, before.candidates.map(it => if it.id == changed.id {
+      changed
+    } else {
+      it
+    }))
 }
 
 // Every change to a candidate comes through here. It's refused only if it would break a rule.
@@ -118,6 +145,7 @@ pub fn Job.update_candidate(edit self, changed: Candidate) {
   }
 
   claim if fails { identical(self, old self) } else { @candidates.has(changed) }
+  claim if succeeds { @is_update_of(old self, changed) }
 
   at = @candidates.find_where(other => other.id == changed.id) else fail Refusal.not_found
   if changed.holds_offer() {
@@ -132,9 +160,30 @@ pub fn Job.update_candidate(edit self, changed: Candidate) {
 
 // Puts a candidate just before another, or last.
 pub fn Job.reorder_candidate(edit self, id: CandidateId, before: CandidateId?) {
+  claim succeeds == ((old self).candidate(id) is not none)
+  claim if fails { identical(self, old self) }
+
+  // Nobody is lost, doubled or altered, and the others stay in order.
+  claim identical(self, Job { ..old self, candidates: @candidates })
+  claim is_permutation(@candidates, old @candidates)
+  claim identical(
+    @candidates.filter(it => it.id != id),
+    (old @candidates).filter(it => it.id != id),
+  )
+  claim every at in 0..@candidates.size {
+    if @candidates[at].id == id {
+      @candidates.get(at + 1)?.id
+        == if (old @candidates).any(it => it.id == before and it.id != id) { before } else { none }
+    }
+  }
+
   from = @candidates.find_where(other => other.id == id) else fail Refusal.not_found
   moved = @candidates.remove(from)
   to = @candidates.find_where(other => other.id == before) else @candidates.size
+  prove identical(
+    @candidates.filter(it => it.id != id),
+    (old @candidates).filter(it => it.id != id),
+  )
   @candidates.insert(to, moved)
 }
 
@@ -144,6 +193,11 @@ pub fn Job.put_skill(edit self, skill: Skill) {
   claim fails
     == any holder in old @candidates { holder.holds_offer() and holder.is_held_up_by(skill) }
   claim if fails { identical(self, old self) } else { @skills.has(skill) }
+  claim identical(self, Job { ..old self, skills: @skills })
+  claim every at, other in old @skills { other.id == skill.id or @skills.get(at) == other }
+  claim if succeeds {
+    @skills.size == old @skills.size + if (old self).skill(skill.id) is none { 1 } else { 0 }
+  }
 
   if @candidates.any(other => other.holds_offer() and other.is_held_up_by(skill)) {
     fail Refusal.unrated_skill
@@ -156,13 +210,25 @@ pub fn Job.put_skill(edit self, skill: Skill) {
   }
 }
 
-pub fn Job.remove_skill(edit self, id: SkillId) { @skills.retain(skill => skill.id != id) }
+pub fn Job.remove_skill(edit self, id: SkillId) {
+  claim @skills == (old @skills).filter(other => other.id != id)
+  claim identical(self, Job { ..old self, skills: @skills })
+
+  @skills.retain(skill => skill.id != id)
+}
 
 // Puts a skill just before another, or last.
 pub fn Job.reorder_skill(edit self, id: SkillId, before: SkillId?) {
+  claim succeeds == ((old self).skill(id) is not none)
+  claim if fails { identical(self, old self) }
+  claim identical(self, Job { ..old self, skills: @skills })
+  claim is_permutation(@skills, old @skills)
+  claim @skills.filter(it => it.id != id) == (old @skills).filter(it => it.id != id)
+
   from = @skills.find_where(other => other.id == id) else fail Refusal.not_found
   moved = @skills.remove(from)
   to = @skills.find_where(other => other.id == before) else @skills.size
+  prove identical(@skills.filter(it => it.id != id), (old @skills).filter(it => it.id != id))
   @skills.insert(to, moved)
 }
 
