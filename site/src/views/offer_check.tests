@@ -67,3 +67,22 @@ test "the check closes if another tab makes the offer, so it can't reopen an acc
 
   expect not first.is_visible("Make the offer")
 }
+
+test "a weak skill casts doubt on an offer only if it's required" {
+  set_time_limit(120s)
+  tab = open_tab("/")
+  skill = each("Mentoring", "Debugging")
+  tab.click("Tomás Rivera")
+  tab.click("Add a scorecard")
+  tab.type("Interviewer", "Maya Okafor")
+  tab.click("{skill}: Well below")
+  tab.click("Save scorecard")
+  tab.click("Move to Offer")
+  if skill == "Debugging" {
+    expect alerts(tab) == ["There's doubt about Debugging"]
+    tab.click("Make the offer")
+  }
+
+  tab.click("Close")
+  expect column(tab, "offer") == ["Ingrid Solberg", "Tomás Rivera"]
+}
