@@ -186,15 +186,54 @@ pub fn remove_exception(edit job: Job, id: CandidateId, skill: SkillId) {
   job.update_candidate(candidate)
 }
 
+fn is_caught_out(candidate: Candidate, skill: Skill) -> Bool {
+  candidate.holds_offer() and candidate.is_held_up_by(skill)
+}
+
 // Those who hold an offer, and would need an exception if the job listed this skill.
 pub fn caught_out_by(job: Job, skill: Skill) -> List<Candidate> {
-  job.candidates.filter(candidate => candidate.holds_offer() and candidate.is_held_up_by(skill))
+  claim result == job.candidates.filter(it => it.holds_offer() and it.is_held_up_by(skill))
+
+  job.candidates.filter(candidate => is_caught_out(candidate, skill))
+}
+
+// Someone whose offer needs the exception gets it, and anyone else is left alone.
+spec fn is_excepted_if_needed(
+  was: Candidate,
+  now: Candidate,
+  skill: Skill,
+  exception: Exception,
+) -> Bool {
+  if was.holds_offer() and was.is_held_up_by(skill) {
+    differs_by_exception(was, now, skill.id, exception)
+  } else {
+    identical(now, was)
+  }
 }
 
 // Requires a skill after offers have gone out, with the same exception for each that needs one.
 pub fn require_late(edit job: Job, skill: Skill, exception: Exception) {
-  for holder in caught_out_by(job, skill) {
-    attach_exception(edit job, holder.id, skill.id, exception)
+  // It makes several changes, but none of them can be refused, so it never stops halfway.
+  claim succeeds and job.skills.has(skill)
+  claim every at, other in old job.skills { other.id == skill.id or job.skills.get(at) == other }
+  claim (job.title, job.openings, job.panel) == old (job.title, job.openings, job.panel)
+  claim job.candidates.size == old job.candidates.size
+  claim every at, was in old job.candidates {
+    is_excepted_if_needed(was, job.candidates[at], skill, exception)
+  }
+
+  before = copy job.candidates
+  for done, candidate in before {
+    invariant job.candidates.size == before.size
+    invariant every at in 0..done {
+      is_excepted_if_needed(before[at], job.candidates[at], skill, exception)
+    }
+
+    invariant every at in done..before.size { identical(job.candidates[at], before[at]) }
+
+    if is_caught_out(candidate, skill) {
+      attach_exception(edit job, candidate.id, skill.id, exception)
+    }
   }
 
   job.put_skill(skill)
