@@ -38,7 +38,7 @@ It's also proved that:
 - A disputed or weak skill has been rated, so it brings a warning before an offer, and doesn't stop one. Moving from Screening to Interviews needs no scorecard.
 - An exception covers one skill of one candidate, and needs a reason and a name. There are no accounts, so nothing checks who signed it.
 - To require a skill after offers have gone out, you write an exception for those who weren't rated on it. Until then it's a bonus skill.
-- An interview gives each skill 15 minutes, beginning with those that hold up an offer. It prefers a few interviewers, and then the least busy. A dispute goes to someone who hasn't rated that skill, and questions that a candidate has had aren't repeated while there are others.
+- An interview gives each skill 15 minutes, beginning with those that hold up an offer. It prefers someone who's already in the interview, then whoever can cover most of the rest, and then the least busy. A dispute goes to someone who hasn't rated that skill, and questions that a candidate has had aren't repeated while there are others.
 - A stage's drop-out rate leaves out those who are still there. Someone who skipped a stage counts as having passed it.
 - A hire who backs out is a drop-out at Offer. If they're brought back, it's to Interviews, and they need a new offer.
 - Two tabs stay in step, but if both save within a few milliseconds, one change can be lost. The rules hold either way.

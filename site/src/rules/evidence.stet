@@ -41,6 +41,10 @@ pub spec fn was_rated_low(candidate: Candidate, skill: SkillId) -> Bool {
 pub fn opinions(candidate: Candidate, skill: SkillId) -> Map<InterviewerId, Rating> {
   claim (result.size > 0) == candidate.is_rated_on(skill)
   claim every _, rating in result { was_given(candidate, skill, rating) }
+  claim every author: InterviewerId {
+    result.has(author)
+      == candidate.scorecards.any(card => card.interviewer == author and card.ratings.has(skill))
+  }
 
   var latest = Map<InterviewerId, Rating>()
   for card in candidate.scorecards {

@@ -1,6 +1,6 @@
 // Builds a candidate's next interview from whatever is still unknown about them.
 import ./candidate { Candidate }
-import ./evidence { finding }
+import ./evidence { finding, opinions }
 import ./interviewer { Interviewer, InterviewerId }
 import ./job { Job }
 import ./skill { Skill }
@@ -33,6 +33,8 @@ pub fn gaps(job: Job, candidate: Candidate) -> List<Skill> {
     if candidate.is_held_up_by(result[i]) { candidate.is_held_up_by(result[i - 1]) }
   }
 
+  claim every i in 1..result.size { result[i - 1].is_required or not result[i].is_required }
+
   unknown = job.skills.filter(skill => finding(candidate, skill.id) is not :established(_))
   unknown.sorted_by(skill => urgency(candidate, skill))
 }
@@ -50,15 +52,45 @@ fn times_untested(job: Job, skill: Skill) -> Int {
 
 // A dispute needs a new voice, so nobody is asked to rate the same skill again.
 pub fn can_ask(interviewer: Interviewer, candidate: Candidate, skill: Skill) -> Bool {
+  claim result
+    == (not interviewer.is_away
+      and interviewer.skills.has(skill.id)
+      and not opinions(candidate, skill.id).has(interviewer.id))
+
   has_rated = candidate.scorecards.any(
     card => card.interviewer == interviewer.id and card.ratings.has(skill.id)
   )
   not interviewer.is_away and interviewer.skills.has(skill.id) and not has_rated
 }
 
+spec fn scorecards_by(job: Job, id: InterviewerId) -> Int {
+  job.candidates.sum(candidate => candidate.scorecards.count(card => card.interviewer == id))
+}
+
 // How many scorecards someone has written for this job.
 pub fn workload(job: Job, id: InterviewerId) -> Int {
+  claim result == scorecards_by(job, id)
+
   job.candidates.sum(candidate => candidate.scorecards.count(card => card.interviewer == id))
+}
+
+// The order of preference that README.md gives.
+spec fn is_better_choice(
+  a: Interviewer,
+  b: Interviewer,
+  job: Job,
+  candidate: Candidate,
+  remaining: [Skill],
+  so_far: [Topic],
+) -> Bool {
+  is_a_in = so_far.any(topic => topic.interviewer.id == a.id)
+  is_b_in = so_far.any(topic => topic.interviewer.id == b.id)
+  if is_a_in != is_b_in { return is_a_in }
+
+  a_covers = remaining.count(skill => can_ask(a, candidate, skill))
+  b_covers = remaining.count(skill => can_ask(b, candidate, skill))
+  if a_covers != b_covers { return a_covers > b_covers }
+  scorecards_by(job, a.id) < scorecards_by(job, b.id)
 }
 
 // Chooses who asks about the first of the `remaining` skills. To keep the interview small, that's
@@ -66,6 +98,11 @@ pub fn workload(job: Job, id: InterviewerId) -> Int {
 fn choose(job: Job, candidate: Candidate, remaining: [Skill], so_far: [Topic]) -> Interviewer {
   require remaining.size > 0
   claim job.panel.has(result) and can_ask(result, candidate, remaining[0])
+  claim every other in job.panel {
+    if can_ask(other, candidate, remaining[0]) {
+      not is_better_choice(other, result, job, candidate, remaining, so_far)
+    }
+  }
 
   able = job.panel.filter(person => can_ask(person, candidate, remaining[0]))
   able.min_by(person => {
@@ -88,6 +125,17 @@ pub fn next_interview(job: Job, candidate: Candidate, room: Size) -> Plan {
     not job.panel.any(person => can_ask(person, candidate, skill))
   }
 
+  // Nobody is called in for a skill that someone who's already there could ask about.
+  claim every at, topic in result.topics {
+    if result.topics[..at].any(it => can_ask(it.interviewer, candidate, topic.skill)) {
+      result.topics[..at].any(it => it.interviewer.id == topic.interviewer.id)
+    }
+  }
+
+  // The time goes to the most urgent gaps that someone can ask about.
+  claim result.topics.map(topic => topic.skill) + result.later
+    == gaps(job, candidate).filter(skill => is_staffed(job, candidate, skill))
+
   // No gap is forgotten.
   claim every skill in job.skills {
     finding(candidate, skill.id) is :established(_)
@@ -103,6 +151,8 @@ pub fn next_interview(job: Job, candidate: Candidate, room: Size) -> Plan {
 
   var topics = List<Topic>()
   for at, skill in agenda {
+    invariant topics.map(topic => topic.skill) == agenda[..at]
+
     topics.push(Topic { skill, interviewer: choose(job, candidate, agenda[at..], topics) })
   }
 

@@ -66,3 +66,27 @@ test "a blind spot is a required skill, counted among those who are still in pla
   expect names(blind_spots(job_with(skills, [ada, gone]))) == "Go"
   expect blind_spots(job_with(skills, [])) == []
 }
+
+test "someone who's already there is preferred to one who's less busy, or could cover more" {
+  skills = [required("SQL"), required("Go"), required("Tact")]
+  var job = job_with(skills, [person("Bo", [card("Ivo", [("SQL", 3)])])])
+  job.panel = [judge("Jo", ["Go", "Tact"]), judge("Ivo", ["SQL", "Go"])]
+  expect outline(next_interview(job, person("Ada"), 2)) == ["Ivo: SQL, Go"]
+  expect outline(next_interview(job, person("Ada"), 3)) == ["Ivo: SQL, Go", "Jo: Tact"]
+}
+
+type Judge = ivo | jo | kit
+
+test "each interviewer has one session, with just their own topics" (askers: List<Judge>) {
+  topics = List.filled_by(askers.size, at => Topic {
+    skill: required("Skill {at}"),
+    interviewer: judge(askers[at].name, []),
+  })
+
+  sessions = Plan { topics, later: [], unstaffed: [] }.sessions()
+  expect sessions.size == Set.of(askers).size
+  for topic in topics {
+    skills = topics.filter(it => it.interviewer == topic.interviewer).map(it => it.skill)
+    expect sessions.has(Session { interviewer: topic.interviewer, skills })
+  }
+}
