@@ -46,6 +46,12 @@ pub fn opinions(candidate: Candidate, skill: SkillId) -> Map<InterviewerId, Rati
       == candidate.scorecards.any(card => card.interviewer == author and card.ratings.has(skill))
   }
 
+  claim every author, rating in result {
+    candidate.scorecards.last_where(card => card.interviewer == author and card.ratings.has(skill))
+        is some(last)
+      and last.ratings.get(skill) == rating
+  }
+
   var latest = Map<InterviewerId, Rating>()
   for card in candidate.scorecards {
     if card.ratings.get(skill) is some(rating) { latest[card.interviewer] = rating }
@@ -58,6 +64,22 @@ pub fn scores(candidate: Candidate, skill: SkillId) -> List<Score> {
   opinions(candidate, skill).values().map(rating => rating.score)
 }
 
+// In sorted scores, one that meets the bar has only passes after it, and any other has none before.
+proof fn passes_around(ordered: [Score], at: Int) {
+  require 0 <= at < ordered.size
+  require every later in 0..ordered.size {
+    every earlier in 0..later { ordered[earlier] <= ordered[later] }
+  }
+
+  claim (ordered[at] >= 3) == (ordered.count(score => score >= 3) >= ordered.size - at)
+
+  if ordered[at] >= 3 {
+    prove ordered[at..].count(score => score >= 3) == ordered.size - at
+  } else {
+    prove ordered[..at + 1].count(score => score >= 3) == 0
+  }
+}
+
 // A skill is established once two thirds of the voices are on the same side of the bar. Its level
 // is their median, since a mean could be dragged across the bar by the one who was outvoted.
 fn weigh(given: [Score]) -> Finding {
@@ -66,12 +88,21 @@ fn weigh(given: [Score]) -> Finding {
     any score in given { score * 10 <= level }
   }
 
+  spec passes = given.count(score => score >= 3)
+  claim (result is :disputed) == (given.size < 3 * passes < 2 * given.size)
+  claim if result is :established(level) { (level >= 30) == (2 * passes > given.size) }
+
   if given.is_empty() { return :untested }
   in_favor = given.count(score => score >= bar)
   against = given.size - in_favor
   if in_favor < 2 * against and against < 2 * in_favor { return :disputed }
 
   ordered = given.sorted()
+  proof {
+    passes_around(ordered, (ordered.size - 1) / 2)
+    passes_around(ordered, ordered.size / 2)
+  }
+
   :established((ordered[(ordered.size - 1) / 2] + ordered[ordered.size / 2]) * 5)
 }
 
@@ -85,7 +116,14 @@ pub fn finding(candidate: Candidate, skill: SkillId) -> Finding {
     }
   }
 
+  // A skill is disputed exactly when neither side of the bar has two thirds of the voices.
+  spec voices = opinions(candidate, skill).values()
+  spec passes = voices.count(rating => rating.score >= 3)
+  claim (result is :disputed) == (voices.size < 3 * passes < 2 * voices.size)
   claim if result is :disputed { was_rated_low(candidate, skill) }
+
+  // Someone who's outvoted never drags the level across the bar.
+  claim if result is :established(level) { (level >= 30) == (2 * passes > voices.size) }
 
   weigh(scores(candidate, skill))
 }

@@ -5,6 +5,8 @@ test "voices on one side of the bar establish a skill, at their median" {
   expect weigh([1]) == :established(10)
   expect weigh([4, 3]) == :established(35)
   expect weigh([2, 1, 2]) == :established(20)
+  expect weigh([4, 1, 3, 4]) == :established(35)
+  expect weigh([4, 1, 3, 4, 4]) == :established(40)
 }
 
 test "a split is disputed until one side has two thirds" {
