@@ -27,7 +27,7 @@ It's also proved that:
 
 - An offer to someone in Screening or Interviews is refused only if it would break rule 2 or 3, and a refused move changes nothing.
 - A planned interview covers only skills that aren't established, and fits its time. Every other such skill is listed as left for later, or as having nobody to ask.
-- Everyone who reached a stage is counted once there, as having moved on, stayed or dropped out.
+- The funnel counts everyone once at their present stage, or the one that they left from, and as having moved on at each earlier one. The proof stops there, since no history is kept: someone who's moved back from Offer is no longer counted as having reached it.
 
 **Only tested:** where a dispute ends and a skill is established, its exact level, which interviewers and questions are proposed, the drop-out rates, saving, Undo, refusing saved data that breaks a rule, and everything that the page draws or does at a click.
 

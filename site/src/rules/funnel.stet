@@ -1,12 +1,15 @@
 // Where candidates drop out.
 import ./candidate { Candidate, Exit, Stage }
 
-// What became of everyone who got as far as one stage. Someone who skipped it has passed it.
+// What became of everyone who's now at one stage or past it, or who dropped out from there. No
+// history is kept, so someone who skipped it has passed it, and someone who was moved back to an
+// earlier stage hasn't reached it.
 pub data Step { stage: Stage, reached: Size, passed: Size, waiting: Size, left: Size }
 
 pub fn step(candidates: [Candidate], stage: Stage) -> Step {
-  // Everyone who reached the stage is counted exactly once.
   claim result.reached == result.passed + result.waiting + result.left
+  claim result.waiting == candidates.count(it => it.stage == stage and it.exit is none)
+  claim result.waiting + result.left == candidates.count(it => it.stage == stage)
 
   Step {
     stage,
@@ -15,6 +18,15 @@ pub fn step(candidates: [Candidate], stage: Stage) -> Step {
     waiting: candidates.count(it => it.is_at(stage)),
     left: candidates.count(it => it.stage == stage and it.exit is not none),
   }
+}
+
+// The funnel starts with everyone, and nobody goes missing between one stage and the next.
+pub proof fn everyone_is_accounted_for(candidates: [Candidate]) {
+  claim step(candidates, :screening).reached == candidates.size
+  claim step(candidates, :interviews).reached == step(candidates, :screening).passed
+  claim step(candidates, :offer).reached == step(candidates, :interviews).passed
+  claim step(candidates, :hired).reached == step(candidates, :offer).passed
+  claim step(candidates, :hired).passed == 0
 }
 
 // Those who are still waiting could go either way, so they're left out of a stage's rate.
