@@ -7,6 +7,10 @@ import ./state/workspace
 import ./views/job_page { JobPage }
 import ./views/top_bar { TopBar }
 
+// Undo doesn't outlast a reload, so nothing on the page throws a job away without asking.
+claim before workspace.remove_job(_) { dialog.confirm returned true }
+claim before workspace.start_over() { dialog.confirm returned true }
+
 type Shortcut = undo | redo
 
 const commands = [

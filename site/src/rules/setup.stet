@@ -6,6 +6,9 @@ import ./skill { Skill, SkillId }
 import ./words { is_same_name }
 
 pub fn save_skill(edit job: Job, skill: Skill) {
+  claim if fails { identical(job, old job) } else { job.skills.has(skill) }
+  claim identical((job.candidates, job.panel), old (job.candidates, job.panel))
+
   if job.skills.any(other => other.id != skill.id and is_same_name(other.name, skill.name)) {
     fail Refusal.name_taken
   }
@@ -14,12 +17,19 @@ pub fn save_skill(edit job: Job, skill: Skill) {
 }
 
 pub fn remove_skill(edit job: Job, id: SkillId) {
+  claim job.skills == (old job.skills).filter(skill => skill.id != id)
+  claim identical(job.candidates, old job.candidates)
+
   job.remove_skill(id)
   for edit person in job.panel { person.skills.retain(skill => skill != id) }
 }
 
 // Adds an interviewer, or replaces the one who has their id.
 pub fn save_interviewer(edit job: Job, person: Interviewer) {
+  claim if fails { identical(job, old job) } else { job.panel.has(person) }
+  claim every at, other in old job.panel { other.id == person.id or job.panel.get(at) == other }
+  claim identical(job.candidates, old job.candidates)
+
   if job.panel.any(other => other.id != person.id and is_same_name(other.name, person.name)) {
     fail Refusal.name_taken
   }
@@ -32,6 +42,19 @@ pub fn save_interviewer(edit job: Job, person: Interviewer) {
 }
 
 pub fn remove_interviewer(edit job: Job, id: InterviewerId) {
+  // No scorecard loses its author, even if its candidate has dropped out.
+  claim fails == any candidate in old job.candidates {
+    candidate.scorecards.any(card => card.interviewer == id)
+  }
+
+  claim if fails {
+    identical(job, old job)
+  } else {
+    job.panel == (old job.panel).filter(person => person.id != id)
+  }
+
+  claim identical(job.candidates, old job.candidates)
+
   if workload(job, id) > 0 { fail Refusal.has_scorecards }
   job.panel.retain(person => person.id != id)
 }
