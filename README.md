@@ -41,7 +41,7 @@ It's also proved that:
 - An interview gives each skill 15 minutes, beginning with those that hold up an offer. It prefers someone who's already in the interview, then whoever can cover most of the rest, and then the least busy. A dispute goes to someone who hasn't rated that skill, and questions that a candidate has had aren't repeated while there are others.
 - A stage's drop-out rate leaves out those who are still there. Someone who skipped a stage counts as having passed it.
 - A hire who backs out is a drop-out at Offer. If they're brought back, it's to Interviews, and they need a new offer.
-- Two tabs stay in step, but if both save within a few milliseconds, one change can be lost. The rules hold either way.
+- Two tabs stay in step, but if both save within a few milliseconds, one change can be lost. The rules hold either way. A tab that has missed a change, as a frozen one can, refuses its next edit or Undo, says why, and catches up.
 
 ## The code
 

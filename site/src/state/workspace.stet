@@ -43,6 +43,7 @@ pub fn start_over() {
 // Changes the job that's showing, and announces `news` unless that's empty. If the rules refuse
 // the change, this says why and returns false.
 pub fn change(news: Str, make_change: pure fn(edit Job) fails Refusal) -> ignorable Bool {
+  if catch_up() { return false }
   id = copy (@job?.id else return false)
   change_jobs(news, all => {
     at = all.find_where(it => it.id == id) else fail Refusal.not_found
@@ -88,6 +89,7 @@ action announce(news: Text) {
 }
 
 fn step_back() {
+  if catch_up() { return }
   var all = copy @jobs
   if @history.undo(edit all) { restore(all) }
 }
@@ -98,6 +100,7 @@ pub fn undo() {
 }
 
 pub fn redo() {
+  if catch_up() { return }
   var all = copy @jobs
   if @history.redo(edit all) { restore(all) }
 }
@@ -107,6 +110,20 @@ fn restore(all: List<Job>) {
   before = copy @jobs
   @saved.set(all)
   if all.first_where(it => not before.has(it)) is some(affected) { show(affected.id) }
+}
+
+// A tab that the browser has frozen can miss another's changes, and a click on what it still shows
+// could then erase them. If this tab was behind, this says so and returns true.
+fn catch_up() -> Bool {
+  shown = copy @jobs
+  @saved.read_again()
+  if @jobs == shown { return false }
+
+  toasts.show(
+    "Another tab has changed things, so that wasn't done. This is the latest.",
+    kind: :warning,
+  )
+  true
 }
 
 fn forget_history() {

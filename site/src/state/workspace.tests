@@ -1,0 +1,63 @@
+import test_tabs { BrowserTab, css, open_tab }
+import ../views/reading { column, openings }
+
+with test_tabs
+
+const caught_up = "Another tab has changed things, so that wasn't done. This is the latest."
+
+// Makes these clicks in another tab, while `tab` hears nothing, as when the browser has frozen it.
+fn click_unheard(tab: BrowserTab, targets: List<Text>) {
+  other = open_tab("/", browser: "other")
+  other.store(:local, "jobs", tab.stored(:local, "jobs"))
+  for target in targets { other.click(target) }
+  tab.store(:local, "jobs", other.stored(:local, "jobs"), is_heard: false)
+}
+
+test "in a tab that's behind, Undo and Redo can't erase a hire" {
+  set_time_limit(120s)
+  button = each("Undo", "Undo the last change", "Redo")
+  tab = open_tab("/")
+  tab.click("Interviews: Noor Haddad")
+  if button == "Redo" { tab.click("Undo the last change") }
+  click_unheard(tab, ["Accepted: Ingrid Solberg"])
+  tab.click(button)
+  expect openings(tab) == "3 openings: 2 hired, 0 offered, 1 free"
+  expect tab.is_visible(caught_up)
+  expect tab.is_disabled("Undo the last change") and tab.is_disabled("Redo")
+}
+
+test "a tab that's behind can't reopen an accepted offer" {
+  set_time_limit(120s)
+  tab = open_tab("/")
+  click_unheard(tab, ["Offer: Tomás Rivera", "Accepted: Tomás Rivera"])
+  tab.click("Offer: Tomás Rivera")
+  expect column(tab, "hired") == ["Kofi Mensah", "Tomás Rivera"]
+  expect tab.is_visible(caught_up)
+  tab.click("Interviews: Noor Haddad")
+  expect column(tab, "screening") == ["Felix Brandt"]
+}
+
+test "a tab that's behind can't delete the wrong scorecard" {
+  set_time_limit(120s)
+  tab = open_tab("/")
+  tab.click("Wen Zhao")
+  click_unheard(tab, ["Wen Zhao", "Delete scorecard 1"])
+  tab.click("Delete scorecard 1")
+  expect tab.texts(css(".scorecard small")) == ["Debugging 2"]
+}
+
+test "when storage is full, the page says so, goes on working, and saves it all later" {
+  set_time_limit(120s)
+  tab = open_tab("/")
+  tab.click("Accepted: Ingrid Solberg")
+  tab.set_storage_full(true)
+  tab.click("Interviews: Noor Haddad")
+  tab.click("Interviews: Felix Brandt")
+  expect column(tab, "screening") == []
+  tab.click("Undo the last change")
+  expect tab.is_visible("Your changes couldn't be saved on this device.")
+  tab.set_storage_full(false)
+  tab.click("Offer: Tomás Rivera")
+  tab.reload()
+  expect column(tab, "screening") == ["Felix Brandt"] and column(tab, "offer") == ["Tomás Rivera"]
+}
