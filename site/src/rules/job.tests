@@ -45,3 +45,23 @@ test "two candidates can't share an id" {
   var job = job_with([], [person("Ada")])
   expect job.add_candidate(CandidateId("Ada"), "Another Ada", "") fails :already_added
 }
+
+test "a saved job reads back as it was" (
+  skills: List<Skill>,
+  people: List<Candidate>,
+  panel: List<Interviewer>,
+) {
+  var job = job_with([], [], openings: people.size + 1)
+  job.panel = panel
+  for at, candidate in people {
+    id = CandidateId("{at}")
+    job.add_candidate(id, candidate.name, "")
+    job.update_candidate(Candidate { ..candidate, id })
+  }
+
+  for skill in skills {
+    job.put_skill(skill) catch _ { job.put_skill(Skill { ..skill, is_required: false }) }
+  }
+
+  expect json.try_decode<Job>(json.encode(job)) == job
+}

@@ -61,3 +61,28 @@ test "when storage is full, the page says so, goes on working, and saves it all 
   tab.reload()
   expect column(tab, "screening") == ["Felix Brandt"] and column(tab, "offer") == ["Tomás Rivera"]
 }
+
+test "Undo goes back 100 changes, and no further" {
+  set_time_limit(120s)
+  tab = open_tab("/")
+  for target in ["Jobs", "Support Team Lead", "Setup"] { tab.click(target) }
+  tab.focus("Away: Hana Sato")
+  for _ in 0..101 { tab.press("space") }
+  for _ in 0..99 { tab.press("ctrl+z") }
+  expect tab.is_enabled("Undo the last change")
+  tab.press("ctrl+z")
+  expect tab.is_disabled("Undo the last change") and tab.is_checked("Away: Hana Sato")
+}
+
+test "the keys undo and redo, but not behind a dialog, and a refusal isn't a step" {
+  set_time_limit(120s)
+  tab = open_tab("/")
+  for target in ["Noor Haddad", "Move to Interviews", "Move to Hired"] { tab.click(target) }
+  tab.press("ctrl+z")
+  tab.click("Close")
+  expect column(tab, "screening") == ["Felix Brandt"]
+  tab.press("ctrl+z")
+  expect column(tab, "screening") == ["Noor Haddad", "Felix Brandt"]
+  tab.press("ctrl+shift+z")
+  expect column(tab, "screening") == ["Felix Brandt"]
+}

@@ -9,10 +9,11 @@ test "a made-up candidate starts in screening, with nothing known" {
   tab.type("Name", "  ")
   expect tab.is_disabled("Save")
   tab.click("Make someone up")
-  name = tab.value("Name")
+  (name, background) = (tab.value("Name"), tab.value("Background"))
   tab.click("Save")
   expect column(tab, "screening") == ["Noor Haddad", "Felix Brandt", name]
   expect on_card(tab, name, ".standing") == "5 required skills to test"
+  expect on_card(tab, name, "header p") == background
 }
 
 test "a renamed candidate keeps their stage and ratings" {
@@ -21,10 +22,12 @@ test "a renamed candidate keeps their stage and ratings" {
   tab.click("More")
   tab.click("Edit details")
   tab.type("Name", " Kofi Boateng ")
+  tab.type("Background", "Now at a magazine")
   tab.click("Save")
   tab.click("Close")
   expect column(tab, "hired") == ["Kofi Boateng"]
   expect on_card(tab, "Kofi Boateng", ".finding") == "3.0 3.0 4.0 4.0 3.0 4.0"
+  expect on_card(tab, "Kofi Boateng", "header p") == "Now at a magazine"
 }
 
 test "a declined offer frees its opening" {

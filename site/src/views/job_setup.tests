@@ -88,3 +88,20 @@ test "every job can be deleted, and the sample brought back" {
   tab.click("Start over")
   expect title(tab) == "Senior Product Engineer"
 }
+
+test "a job gets the title and the openings that were typed, and the others keep theirs" {
+  set_time_limit(120s)
+  tab = open_tab("/")
+  pick(tab, "New job")
+  tab.type("Title", "Buyer")
+  tab.type("Openings", "0")
+  expect tab.is_disabled("Save")
+  tab.type("Openings", "4")
+  tab.click("Save")
+  tab.click("Edit title and openings")
+  tab.type("Title", "Head Buyer")
+  tab.click("Save")
+  expect title(tab) == "Head Buyer" and openings(tab) == "4 openings: 0 hired, 0 offered, 4 free"
+  pick(tab, "Senior Product Engineer")
+  expect openings(tab) == "3 openings: 1 hired, 1 offered, 1 free"
+}

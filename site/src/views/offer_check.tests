@@ -8,6 +8,7 @@ fn alerts(tab: BrowserTab) -> List<Text> {
 }
 
 test "an unrated skill stops an offer until a signed exception is attached" {
+  set_time_limit(120s)
   tab = open_tab("/")
   tab.click("Offer: Amara Diallo")
   expect alerts(tab) == ["Nobody has rated Security", "There's doubt about System design"]
@@ -22,6 +23,11 @@ test "an unrated skill stops an offer until a signed exception is attached" {
   tab.click("Make the offer")
   expect column(tab, "offer") == ["Ingrid Solberg", "Amara Diallo"]
   expect on_card(tab, "Amara Diallo", ".excepted") == "Exception"
+
+  tab.reload()
+  tab.click("Amara Diallo")
+  expect tab.has_text(css("[data-skill=Security] .exception p"), "She's certified.")
+  expect tab.texts(css(".exception small")) == ["Exception signed by Mo"]
 }
 
 test "Escape asks before it throws away a half-written exception" {

@@ -71,3 +71,16 @@ test "the skill at the top is asked about first" {
   tab.click("Board")
   expect on_card(tab, "Felix Brandt", ".up-next") == "Next: Jonas Weber on Debugging"
 }
+
+test "a renamed skill is still required, and keeps its ratings and exceptions" {
+  set_time_limit(120s)
+  tab = open_tab("/")
+  tab.click("Setup")
+  tab.click("Edit Security")
+  tab.type("Name", "Safety")
+  tab.click("Save")
+  expect tab.is_checked("Required: Safety")
+  tab.click("Board")
+  expect on_card(tab, "Tomás Rivera", ".standing") == "Ready for an offer"
+  expect on_card(tab, "Ingrid Solberg", ".excepted") == "Exception"
+}
