@@ -2,6 +2,7 @@
 import ../rules/candidate { Candidate, Score }
 import ../rules/evidence { Finding, Level, finding, was_rated_low }
 import ../rules/job { Job }
+import ../rules/pipeline { concerns }
 import ../rules/skill { Skill, SkillId }
 
 pub table score_label(score: Score) -> Str {
@@ -61,6 +62,11 @@ pub fn standing(job: Job, candidate: Candidate) -> (Tone, Text) {
   // Neither an untested skill nor a bonus skill can make a card look bad.
   claim if result.0 is :below | :disputed {
     any skill in job.skills { skill.is_required and was_rated_low(candidate, skill.id) }
+  }
+
+  // A card never says that someone is ready when the offer check would object.
+  claim if result.1 == "Ready for an offer" {
+    job.can_offer(candidate) and concerns(job, candidate).is_empty()
   }
 
   if candidate.stage == :hired { return (:meets, "Offer accepted") }
