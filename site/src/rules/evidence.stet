@@ -73,6 +73,7 @@ proof fn passes_around(ordered: [Score], at: Int) {
 
   claim (ordered[at] >= 3) == (ordered.count(score => score >= 3) >= ordered.size - at)
 
+  // Either way, one whole side of the list is settled, and that bounds the count.
   if ordered[at] >= 3 {
     prove ordered[at..].count(score => score >= 3) == ordered.size - at
   } else {

@@ -91,6 +91,10 @@ pub fn Job.blockers(self, candidate: Candidate) -> List<Skill> {
 
 // Whether a new offer to this candidate would be allowed.
 pub fn Job.can_offer(self, candidate: Candidate) -> Bool {
+  claim result
+    == (@offers_held() < @openings
+      and every skill in @skills { not candidate.is_held_up_by(skill) })
+
   @blockers(candidate).is_empty() and @free_openings() > 0
 }
 
