@@ -17,25 +17,37 @@ It opens with two made-up jobs. Try giving Amara Diallo an offer, and follow wha
 
 Undo is in the top bar, or Ctrl+Z outside a dialog. It goes back up to 100 changes, until you reload or another tab changes something.
 
+## An open question
+
+Should the funnel remember how far someone once got? Today it goes by their present stage. Move Ingrid Solberg from Offer back to Interviews and drop her out, and she's a loss at Interviews who never reached Offer. Bringing someone back also takes their drop-out off the count. Remembering either would mean saving each candidate's history.
+
 ## The three rules, and what's proved
 
-1. **An untested skill is never treated as a low score.** It's proved that a skill is untested exactly when no scorecard rates it, and it then has no number. A candidate's average is what it would be if the untested skills weren't listed. Neither a skill's level nor the average is ever under the lowest rating that was really given.
-2. **Nobody reaches the offer column with a required skill unrated, unless a written exception is attached.** This is proved of every job that the code can make, for open and accepted offers. So it still holds after a scorecard is deleted or a skill is added.
+1. **An untested skill is never treated as a low score.** It's proved that "Not asked" on a scorecard makes no rating, and that a skill is untested exactly when no scorecard rates it. It then has no number, reads "Untested", and has a tone of its own. A skill looks weak or disputed, or casts doubt on a card or an offer, only if someone really gave it a 1 or a 2. A candidate's average is what it would be if the untested skills weren't listed, and neither it nor a level is ever under the lowest rating that was given. *The proof stops at the words and tones that the views are given.* Drawing them, and sorting the Compare table, are only tested. Of the colors, a test only reads the style sheet's line that makes untested gray.
+2. **Nobody reaches the offer column with a required skill unrated, unless a written exception is attached.** This is proved of every job that the code can make, for open and accepted offers. So it still holds after a scorecard is deleted or a skill is added. *"Written" only means that the reason and the name aren't blank.*
 3. **Open and accepted offers together never exceed the openings.** This is proved in the same way, so it also holds when the openings are edited.
 
-It's also proved that:
+| Also proved | Where that stops, and is only tested |
+|-|-|
+| An offer to someone in Screening or Interviews is refused only if it would break rule 2 or 3. A move to Hired needs an offer, an offer can always be taken back, and anyone can drop out. | Which reason a refusal gives. |
+| A change to a candidate alters just what it's about, and nobody else, or it's refused and alters nothing. So dropping out keeps their scorecards and exceptions. Reordering puts a card where it was asked to, and loses or alters nobody. No two candidates share an id. | That a click or a drag asks for the right change. |
+| Requiring a skill late always goes through in full, and gives the exception to exactly the offers that need it. No other change under Setup alters a candidate, short of deleting the job. Someone whose name is on a scorecard can't be removed. | Refusing a name that's taken, and where a dragged skill lands. |
+| Each interviewer's latest rating is their voice. A skill is disputed exactly when neither side of the bar has two thirds, and its level is otherwise on the majority's side. | That the level is the median. |
+| The doubts before an offer are exactly the required skills that are disputed or below the bar. A card says "Ready for an offer" only if there are none, and the offer is allowed. | That a doubt opens the offer check, and a card's other wordings. |
+| A planned interview covers only skills that aren't established, and no more than there's room for, beginning with those that hold up an offer. Every other such skill is listed as left for later, or as having nobody to ask. | Turning minutes into room, the order of equally urgent skills, and which questions are proposed. |
+| A proposed interviewer can judge the skill, isn't away, and hasn't rated this candidate on it. Nobody is called in for a skill that someone who's already there could ask about. Each single choice follows the order of preference below. | That a choice is given the rest of the agenda to weigh, and the grouping into sessions. Nothing says that the whole interview has the fewest people possible. |
+| The funnel counts everyone once at their present stage, or the one that they left from, and as having moved on at each earlier one. | The rates, the reasons and the leakiest stage. **The proof goes by the present stage,** so someone who's moved back from Offer is no longer counted as having reached it. |
+| A job is deleted, or the sample put in its place, only after a yes in a dialog. This rests on Stet's experimental model of a page. | What that dialog asks. Undo and Redo don't ask. |
 
-- An offer to someone in Screening or Interviews is refused only if it would break rule 2 or 3, and a refused move changes nothing.
-- A planned interview covers only skills that aren't established, and fits its time. Every other such skill is listed as left for later, or as having nobody to ask.
-- The funnel counts everyone once at their present stage, or the one that they left from, and as having moved on at each earlier one. The proof stops there, since no history is kept: someone who's moved back from Offer is no longer counted as having reached it.
+**Checked at run time:** saved data is checked whenever it's read, against rules 2 and 3, the range of scores, blank names and repeated candidate ids. If it fails, the page says so and shows the sample.
 
-**Only tested:** where a dispute ends and a skill is established, its exact level, which interviewers and questions are proposed, the drop-out rates, saving, Undo, refusing saved data that breaks a rule, and everything that the page draws or does at a click.
+**Only tested,** besides the above: saving, Undo, several tabs at once, and everything that the page draws.
 
 ## What was decided where the brief is silent
 
 - Ratings run from 1 to 4, and 3 is the bar. Each interviewer has one voice on a skill, which is their latest rating.
 - A skill is **established**, at the median, when at least two thirds of the voices are on one side of the bar. So one rating is enough. Otherwise it's **disputed**, and is left out of the average.
-- A disputed or weak skill has been rated, so it brings a warning before an offer, and doesn't stop one. Moving from Screening to Interviews needs no scorecard.
+- A required skill that's disputed or weak has been rated, so it brings a warning before an offer, and doesn't stop one. A bonus skill never brings a warning, though it counts in the average. Moving from Screening to Interviews needs no scorecard.
 - An exception covers one skill of one candidate, and needs a reason and a name. There are no accounts, so nothing checks who signed it.
 - To require a skill after offers have gone out, you write an exception for those who weren't rated on it. Until then it's a bonus skill.
 - An interview gives each skill 15 minutes, beginning with those that hold up an offer. It prefers someone who's already in the interview, then whoever can cover most of the rest, and then the least busy. A dispute goes to someone who hasn't rated that skill, and questions that a candidate has had aren't repeated while there are others.
