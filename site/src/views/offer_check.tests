@@ -92,3 +92,21 @@ test "a weak skill casts doubt on an offer only if it's required" {
   tab.click("Close")
   expect column(tab, "offer") == ["Ingrid Solberg", "Tomás Rivera"]
 }
+
+test "an exception that's signed second doesn't replace the first, and stays in its form" {
+  set_time_limit(120s)
+  first = open_tab("/")
+  second = open_tab("/")
+  for (tab, name) in [(first, "Mo"), (second, "Kit")] {
+    tab.click("Offer: Amara Diallo")
+    tab.click("Write an exception for Security")
+    tab.type("Why go ahead without a rating?", "{name} vouches for her.")
+    tab.type("Signed by", name)
+  }
+
+  first.click("Attach exception")
+  second.click("Attach exception")
+  expect first.texts(css(".exception small")) == ["Exception signed by Mo"]
+  expect second.is_visible("Someone has already signed an exception for that skill.")
+  expect second.value("Why go ahead without a rating?") == "Kit vouches for her."
+}
