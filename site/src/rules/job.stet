@@ -141,6 +141,13 @@ pub spec fn Job.is_update_of(self, before: Job, changed: Candidate) -> Bool {
 
 // Every change to a candidate comes through here. It's refused only if it would break a rule.
 pub fn Job.update_candidate(edit self, changed: Candidate) {
+  // A signed exception can be removed, but nothing ever writes over one.
+  proved require if @candidate(changed.id) is some(was) {
+    every skill, signed in was.exceptions {
+      if changed.exceptions.get(skill) is some(kept) { kept == signed }
+    }
+  }
+
   spec is_covered = every skill in old @skills { not changed.is_held_up_by(skill) }
   claim if (old self).candidate(changed.id) is some(before) {
     succeeds
