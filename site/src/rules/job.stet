@@ -47,6 +47,7 @@ pub type Refusal =
   | has_left            // They'd have to be brought back first.
   | empty_scorecard
   | already_added
+  | already_excepted
   | name_taken
   | has_scorecards  // A scorecard has to keep its author.
 

@@ -153,8 +153,8 @@ spec fn differs_by_exception(
 }
 
 pub fn attach_exception(edit job: Job, id: CandidateId, skill: SkillId, exception: Exception) {
-  claim succeeds == ((old job).candidate(id) is not none)
-  claim if (old job).candidate(id) is some(was) {
+  claim succeeds == ((old job).candidate(id) is some(was) and not was.exceptions.has(skill))
+  claim if succeeds and (old job).candidate(id) is some(was) {
     job.candidate(id) is some(now)
       and differs_by_exception(was, now, skill, exception)
       and job.is_update_of(old job, now)
@@ -163,6 +163,7 @@ pub fn attach_exception(edit job: Job, id: CandidateId, skill: SkillId, exceptio
   }
 
   var candidate = find(job, id)
+  if candidate.exceptions.has(skill) { fail Refusal.already_excepted }
   candidate.exceptions[skill] = exception
   job.update_candidate(candidate)
 }

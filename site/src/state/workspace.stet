@@ -76,6 +76,7 @@ table explain(refusal: Refusal) -> Str {
   :no_offer_to_accept => "Make an offer first. Only then can it be accepted."
   :has_left           => "They've dropped out, so bring them back first."
   :already_added      => "That candidate has already been added."
+  :already_excepted => "Someone has already signed an exception for that skill."
   :name_taken         => "That name is already on the list."
   :has_scorecards     => "Their name is on scorecards, so mark them as away instead."
   :empty_scorecard    => "Rate at least one skill."
