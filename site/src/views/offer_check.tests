@@ -110,3 +110,13 @@ test "an exception that's signed second doesn't replace the first, and stays in 
   expect second.is_visible("Someone has already signed an exception for that skill.")
   expect second.value("Why go ahead without a rating?") == "Kit vouches for her."
 }
+
+test "an exception that's made of invisible characters isn't a written one" {
+  tab = open_tab("/")
+  (reason, name) = each(("\u{200e}", "Mo"), ("She's certified.", "\u{3164}"))
+  tab.click("Offer: Amara Diallo")
+  tab.click("Write an exception for Security")
+  tab.type("Why go ahead without a rating?", reason)
+  tab.type("Signed by", name)
+  expect tab.is_disabled("Attach exception")
+}
