@@ -3,11 +3,27 @@ import unicode
 // Text that says something. A name or a written exception can't be just spaces.
 pub type Words = Text where not it.is_blank(), "can't be blank"
 
-// Returns what was typed without the spaces around it, or none if that leaves nothing.
-pub fn read_words(typed: Str) -> Words? { Words.of(unicode.trim(typed)) }
+// Unicode counts this as a symbol, though it has no dots.
+const blank_braille: Char = '\u{2800}'
+
+fn is_visible(c: Char) -> Bool {
+  unicode.is_printable(c)
+    and not (c.is_space() or unicode.is_default_ignorable(c) or c == blank_braille)
+}
+
+// Returns what was typed without the spaces around it, or none if there's nothing to see. That's
+// stricter than `Words`, where a tighter rule could make jobs that are already saved unreadable.
+pub fn read_words(typed: Str) -> Words? {
+  for c in typed.chars {
+    if is_visible(c) { return Words.of(unicode.trim(typed)) }
+  }
+
+  none
+}
 
 pub fn is_same_name(a: Str, b: Str) -> Bool { unicode.name_key(a) == unicode.name_key(b) }
 
 expect read_words("  Ada ") == "Ada"
 expect read_words(" \n\u{a0}\u{200b}") is none
+expect read_words("\u{2800}") is none
 expect is_same_name("Émile", " émile") and not is_same_name("Ada", "Adam")

@@ -27,7 +27,7 @@ pub view PanelSetup(job: Job) {
       }
     >
       <input aria-label="New interviewer" placeholder="Their name" value={edit @typed}/>
-      <button disabled={@typed.is_blank()}>"Add interviewer"</button>
+      <button disabled={read_words(@typed) is none}>"Add interviewer"</button>
     </form>
   </section>
 }

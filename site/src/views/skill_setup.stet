@@ -85,7 +85,7 @@ view SkillAdder(job: Job, on.add: Skill) {
     >
       view row(name) { {name} }
     </Combobox>
-    <button disabled={@typed.is_blank()}>"Add skill"</button>
+    <button disabled={read_words(@typed) is none}>"Add skill"</button>
   </form>
 }
 
