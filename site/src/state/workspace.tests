@@ -86,3 +86,14 @@ test "the keys undo and redo, but not behind a dialog, and a refusal isn't a ste
   tab.press("ctrl+shift+z")
   expect column(tab, "screening") == ["Felix Brandt"]
 }
+
+test "a tab that's behind can't throw away a job with work in it that it hasn't seen" {
+  set_time_limit(120s)
+  steps =
+    each(["Setup", "Delete job", "Delete"], ["Jobs", "Start over with the sample", "Start over"])
+  tab = open_tab("/")
+  click_unheard(tab, ["Accepted: Ingrid Solberg"])
+  for target in steps { tab.click(target) }
+  expect openings(tab) == "3 openings: 2 hired, 0 offered, 1 free"
+  expect tab.is_visible(caught_up)
+}
