@@ -11,6 +11,11 @@ import ./views/top_bar { TopBar }
 claim before workspace.remove_job(_) { dialog.confirm returned true }
 claim before workspace.start_over() { dialog.confirm returned true }
 
+// A tab saves only after it has looked for another tab's changes, and found that it missed none.
+claim before workspace.save(_) { workspace.catch_up returned false }
+claim before workspace.restore(_) { workspace.catch_up returned false }
+claim never uses Storage.set except [workspace.save, workspace.restore, workspace.show]
+
 type Shortcut = undo | redo
 
 const commands = [

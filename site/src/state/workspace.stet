@@ -52,11 +52,7 @@ pub fn change(news: Str, make_change: pure fn(edit Job) fails Refusal) -> ignora
 }
 
 fn change_jobs(news: Str, make_change: pure fn(edit List<Job>) fails Refusal) -> ignorable Bool {
-  before = @saved.change(all => {
-    was = copy all
-    make_change(edit all)
-    was
-  }) catch refusal {
+  before = save(make_change) catch refusal {
     toasts.show(explain(refusal), kind: :warning)
     return false
   }
@@ -69,6 +65,15 @@ fn change_jobs(news: Str, make_change: pure fn(edit List<Job>) fails Refusal) ->
   true
 }
 
+// Returns the jobs as they were.
+fn save(make_change: pure fn(edit List<Job>) fails Refusal) -> List<Job> {
+  @saved.change(all => {
+    was = copy all
+    make_change(edit all)
+    was
+  })
+}
+
 table explain(refusal: Refusal) -> Str {
   :not_found          => "That's no longer here. It may have been removed in another tab."
   :unrated_skill      => "That would leave an offer with a required skill unrated, and no exception."
@@ -76,7 +81,7 @@ table explain(refusal: Refusal) -> Str {
   :no_offer_to_accept => "Make an offer first. Only then can it be accepted."
   :has_left           => "They've dropped out, so bring them back first."
   :already_added      => "That candidate has already been added."
-  :already_excepted => "Someone has already signed an exception for that skill."
+  :already_excepted   => "Someone has already signed an exception for that skill."
   :name_taken         => "That name is already on the list."
   :has_scorecards     => "Their name is on scorecards, so mark them as away instead."
   :empty_scorecard    => "Rate at least one skill."
