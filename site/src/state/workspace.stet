@@ -26,10 +26,11 @@ pub fn show(id: JobId) {
   @last_picked.set(Text(id))
 }
 
-pub fn add_job(title: Words, openings: Openings) {
+pub fn add_job(title: Words, openings: Openings) -> Bool {
   id = JobId(page.uuid())
-  change_jobs("", all => all.push(Job(id, title, openings)))
-  show(id)
+  was_added = change_jobs("", all => all.push(Job(id, title, openings)))
+  if was_added { show(id) }
+  was_added
 }
 
 pub fn remove_job(id: JobId) {
@@ -43,7 +44,6 @@ pub fn start_over() {
 // Changes the job that's showing, and announces `news` unless that's empty. If the rules refuse
 // the change, this says why and returns false.
 pub fn change(news: Str, make_change: pure fn(edit Job) fails Refusal) -> ignorable Bool {
-  if catch_up() { return false }
   id = copy (@job?.id else return false)
   change_jobs(news, all => {
     at = all.find_where(it => it.id == id) else fail Refusal.not_found
@@ -52,6 +52,7 @@ pub fn change(news: Str, make_change: pure fn(edit Job) fails Refusal) -> ignora
 }
 
 fn change_jobs(news: Str, make_change: pure fn(edit List<Job>) fails Refusal) -> ignorable Bool {
+  if catch_up() { return false }
   before = save(make_change) catch refusal {
     toasts.show(explain(refusal), kind: :warning)
     return false

@@ -97,3 +97,15 @@ test "a tab that's behind can't throw away a job with work in it that it hasn't 
   expect openings(tab) == "3 openings: 2 hired, 0 offered, 1 free"
   expect tab.is_visible(caught_up)
 }
+
+test "a new job that's refused in a tab that's behind stays in its form, to be saved again" {
+  set_time_limit(120s)
+  tab = open_tab("/")
+  for target in ["Jobs", "New job"] { tab.click(target) }
+  tab.type("Title", "Buyer")
+  click_unheard(tab, ["Accepted: Ingrid Solberg"])
+  tab.click("Save")
+  expect tab.is_visible(caught_up)
+  tab.click("Save")
+  expect tab.texts(css("h1")) == ["Buyer"]
+}

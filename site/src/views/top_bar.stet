@@ -61,10 +61,7 @@ view JobsMenu() {
     <JobForm
       key="new"
       job={none}
-      on.save={
-        workspace.add_job(value.0, value.1)
-        @is_adding = false
-      }
+      on.save={@is_adding = not workspace.add_job(value.0, value.1)}
       on.close={@is_adding = false}
     />
   }
