@@ -105,3 +105,14 @@ test "a job gets the title and the openings that were typed, and the others keep
   pick(tab, "Senior Product Engineer")
   expect openings(tab) == "3 openings: 1 hired, 1 offered, 1 free"
 }
+
+test "a job that another tab brings back doesn't take the place of this tab's scorecard" {
+  set_time_limit(120s)
+  other = open_tab("/")
+  for target in ["Setup", "Delete job", "Delete"] { other.click(target) }
+  tab = open_tab("/")
+  for target in ["Zoe Adler", "Add a scorecard", "Mentoring: Well above"] { tab.click(target) }
+  other.click("Undo the last change")
+  expect title(tab) == "Support Team Lead"
+  expect tab.is_checked("Mentoring: Well above")
+}
