@@ -116,3 +116,25 @@ test "a job that another tab brings back doesn't take the place of this tab's sc
   expect title(tab) == "Support Team Lead"
   expect tab.is_checked("Mentoring: Well above")
 }
+
+type JobChange = delete | undo | start_over
+
+test "whatever another tab does to the jobs, this tab stays on its own for as long as that exists" {
+  set_time_limit(120s)
+  tab = open_tab("/")
+  other = open_tab("/")
+  for _ in 0..2 {
+    shown = title(tab)
+    match each(JobChange.all) {
+      :delete => for target in ["Setup", "Delete job", "Delete"] { other.click(target) }
+      :undo => other.press("ctrl+z")
+      :start_over => {
+        pick(other, "Start over with the sample")
+        other.click("Start over")
+      }
+    }
+
+    is_gone = tab.stored(:local, "jobs") is some(saved) and not saved.contains(shown)
+    expect (title(tab) != shown) == is_gone
+  }
+}
