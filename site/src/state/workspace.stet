@@ -13,13 +13,21 @@ var history = History<List<Job>>.new(max_steps: 100)
 
 // A tab opens on the job that was picked last, and after that doesn't follow other tabs.
 live last_picked = storage.slot<Text>("last-job", "")
-var picked = JobId(@last_picked.value)
+var picked: JobId? = JobId(@last_picked.value)
 
 pub live jobs = @saved.value
 pub live job: Job? = @jobs.get(@jobs.find_where(it => it.id == @picked) else 0)
 pub live is_unreadable = @saved.is_unreadable
 pub live can_undo = @history.can_undo()
 pub live can_redo = @history.can_redo()
+
+// If the picked job is gone, the tab keeps to the one that it shows instead, even once that's no
+// longer the first.
+task keep_to_shown_job {
+  run while @picked != @job?.id
+
+  @picked = @job?.id
+}
 
 pub fn show(id: JobId) {
   @picked = id
