@@ -84,3 +84,20 @@ test "a renamed skill is still required, and keeps its ratings and exceptions" {
   expect on_card(tab, "Tomás Rivera", ".standing") == "Ready for an offer"
   expect on_card(tab, "Ingrid Solberg", ".excepted") == "Exception"
 }
+
+test "renaming a skill keeps the questions that another tab saved while the form was open" {
+  set_time_limit(120s)
+  tab = open_tab("/")
+  other = open_tab("/")
+  for target in ["Setup", "Edit Security"] {
+    tab.click(target)
+    other.click(target)
+  }
+
+  other.type("Questions, one on each line", "What's a nonce?")
+  other.click("Save")
+  tab.type("Name", "Safety")
+  tab.click("Save")
+  other.click("Edit Safety")
+  expect other.value("Questions, one on each line") == "What's a nonce?"
+}
