@@ -1,0 +1,32 @@
+// What every form on the page has to do.
+import test_tabs { BrowserTab, open_tab }
+
+with test_tabs
+
+// Any of the `fields` accepts a digit.
+data Form { clicks: List<Text>, fields: List<Text> }
+
+const edit_forms: List<Form> = [
+  Form { clicks: ["Setup", "Edit title and openings"], fields: ["Title", "Openings"] },
+  Form { clicks: ["Setup", "Edit Security"], fields: ["Name", "Questions, one on each line"] },
+  Form { clicks: ["Wen Zhao", "More", "Edit details"], fields: ["Name", "Background"] },
+]
+
+fn open_form(form: Form, browser: Str = "tab") -> BrowserTab {
+  tab = open_tab("/", browser: browser)
+  for target in form.clicks { tab.click(target) }
+  tab
+}
+
+test "two tabs that each edit one field save the same as one tab that edits both" {
+  set_time_limit(120s)
+  form = each(edit_forms)
+  alone = open_form(form, browser: "alone")
+  for field in form.fields { alone.type(field, "7") }
+  alone.click("Save")
+
+  tabs = [open_form(form), open_form(form)]
+  for at, tab in tabs { tab.type(form.fields[at], "7") }
+  for at in each([0, 1], [1, 0]) { tabs[at].click("Save") }
+  expect tabs[0].stored(:local, "jobs") == alone.stored(:local, "jobs")
+}
