@@ -4,20 +4,24 @@ import ../rules/candidate { Candidate, Exit }
 import ../rules/words { read_words }
 import ../state/overlays
 import ../state/records
+import ./field_draft { field_draft }
 import ./form_dialog { FormDialog }
 
 // Edits a candidate's details, or adds a new candidate if it's given none.
 pub view DetailsForm(candidate: read Candidate?, on.close) {
-  var name: Text = candidate?.name else ""
-  var background = candidate?.background else ""
-  live is_changed =
-    @name != (candidate?.name else "") or @background != (candidate?.background else "")
+  live name = field_draft(candidate?.name else "")
+  live background = field_draft(candidate?.background else "")
+
+  fn make_someone_up() {
+    @name.set(made_up.name())
+    @background.set(made_up.background())
+  }
 
   fn save() {
-    valid_name = read_words(@name) else return
+    valid_name = read_words(@name.value) else return
     was_saved = match candidate {
-      some(existing) => records.edit_details(existing.id, valid_name, @background)
-      none => records.add(valid_name, @background)
+      some(existing) => records.edit_details(existing.id, valid_name, @background.value)
+      none => records.add(valid_name, @background.value)
     }
 
     if was_saved { on.close() }
@@ -25,26 +29,29 @@ pub view DetailsForm(candidate: read Candidate?, on.close) {
 
   <FormDialog
     title={if candidate is none { "New candidate" } else { "Edit details" }}
-    has_entries={@is_changed}
+    has_entries={@name.is_changed or @background.is_changed}
     on.close={on.close()}
   >
     <form on.submit={save()}>
-      <label>"Name" <input autofocus autocomplete="off" value={edit @name}/></label>
       <label>
-        "Background" <input placeholder="One line, if you like" value={edit @background}/>
+        "Name" <input autofocus autocomplete="off" value={@name.value} on.input={@name.set(value)}/>
+      </label>
+      <label>
+        "Background"
+        <input
+          placeholder="One line, if you like"
+          value={@background.value}
+          on.input={@background.set(value)}
+        />
       </label>
       <footer>
         if candidate is none {
-          <button
-            type="button"
-            class="ghost"
-            on.click={(@name, @background) = (made_up.name(), made_up.background())}
-          >
+          <button type="button" class="ghost" on.click={make_someone_up()}>
             <Icon name={icons.dices}/>"Make someone up"
           </button>
         }
         <button type="button" on.click={on.close()}>"Cancel"</button>
-        <button class="primary" disabled={read_words(@name) is none}>"Save"</button>
+        <button class="primary" disabled={read_words(@name.value) is none}>"Save"</button>
       </footer>
     </form>
   </FormDialog>

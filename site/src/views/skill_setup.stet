@@ -10,6 +10,7 @@ import ../rules/skill { Skill, SkillId }
 import ../rules/words { is_same_name, read_words }
 import ../state/settings
 import ./exception { ExceptionDialog }
+import ./field_draft { field_draft }
 import ./form_dialog { FormDialog }
 import ./wording { listed }
 
@@ -150,21 +151,24 @@ view SkillRow(job: Job, skill: Skill, on.toggle: Bool) {
 }
 
 view SkillForm(skill: Skill, on.close) {
-  var name: Text = skill.name
-  var questions = skill.questions.join("\n")
+  live name = field_draft(skill.name)
+  live questions = field_draft(skill.questions.join("\n"))
 
   fn edited() -> Skill? {
     Skill {
       ..skill,
-      name: try read_words(@name),
-      questions: @questions.lines().filter_map(line => read_words(line)),
+      name: try read_words(@name.value),
+      questions: @questions.value.lines().filter_map(line => read_words(line)),
     }
   }
 
   <FormDialog title="Edit skill" has_entries={edited() != skill} on.close={on.close()}>
     <form on.submit={if edited() is some(changed) and settings.save_skill(changed) { on.close() }}>
-      <label>"Name" <input value={edit @name}/></label>
-      <label>"Questions, one on each line" <textarea value={edit @questions}></textarea></label>
+      <label>"Name" <input value={@name.value} on.input={@name.set(value)}/></label>
+      <label>
+        "Questions, one on each line"
+        <textarea value={@questions.value} on.input={@questions.set(value)}></textarea>
+      </label>
       <footer>
         <button type="button" on.click={on.close()}>"Cancel"</button>
         <button class="primary" disabled={edited() is none}>"Save"</button>
