@@ -109,3 +109,15 @@ test "a new job that's refused in a tab that's behind stays in its form, to be s
   tab.click("Save")
   expect tab.texts(css("h1")) == ["Buyer"]
 }
+
+test "the browser asks before a change that couldn't be saved is lost, and not once it's saved" {
+  set_time_limit(120s)
+  is_still_full = each(true, false)
+  tab = open_tab("/")
+  tab.set_storage_full(true)
+  tab.click("Accepted: Ingrid Solberg")
+  tab.set_storage_full(is_still_full)
+  tab.click("Interviews: Noor Haddad")
+  tab.reload()
+  expect tab.browser_messages().has("Leave site?") == is_still_full
+}

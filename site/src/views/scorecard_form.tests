@@ -52,3 +52,11 @@ test "two interviewers can fill in scorecards at the same time" {
   second.click("Save scorecard")
   expect first.texts(css("[data-skill=Debugging] .finding")) == ["Disputed"]
 }
+
+test "the browser asks before a half-filled scorecard is lost to a reload" {
+  tab = open_scorecard("Felix Brandt")
+  tab.click("Debugging: Well above")
+  tab.type("Note on Debugging", "Superb.")
+  tab.reload()
+  expect tab.browser_messages() == ["Leave site?"]
+}
