@@ -30,3 +30,37 @@ test "two tabs that each edit one field save the same as one tab that edits both
   for at in each([0, 1], [1, 0]) { tabs[at].click("Save") }
   expect tabs[0].stored(:local, "jobs") == alone.stored(:local, "jobs")
 }
+
+const blank_forms: List<Form> = [
+  Form { clicks: ["Jobs", "New job"], fields: ["Title", "Openings"] },
+  Form { clicks: ["Add a candidate"], fields: ["Name", "Background"] },
+  Form { clicks: ["Amara Diallo", "Enter ratings from Luis Ortega"], fields: ["Note on Security"] },
+  Form {
+    clicks: ["Offer: Wen Zhao", "Write an exception for Security"],
+    fields: ["Why go ahead without a rating?", "Signed by"],
+  },
+]
+
+test "both Escape and a reload ask before they throw away what's typed in any field" {
+  set_time_limit(120s)
+  form = each(edit_forms + blank_forms)
+  tab = open_form(form)
+  tab.type(each(form.fields), "7")
+  tab.press("escape")
+  tab.click("Keep editing")
+  tab.reload()
+  expect tab.browser_messages() == ["Leave site?"]
+}
+
+test "a form that's untouched or canceled doesn't hold up a reload" {
+  set_time_limit(120s)
+  form = each(edit_forms + blank_forms)
+  tab = open_form(form)
+  if each(false, true) {
+    tab.type(form.fields[0], "7")
+    tab.click("Cancel")
+  }
+
+  tab.reload()
+  expect tab.browser_messages() == []
+}
