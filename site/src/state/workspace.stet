@@ -1,5 +1,6 @@
 // The jobs, which are saved in the browser, and the one that this tab is showing.
 import page
+import router
 import storage
 import extra/undo { History }
 import widgets/toasts
@@ -20,6 +21,13 @@ pub live job: Job? = @jobs.get(@jobs.find_where(it => it.id == @picked) else 0)
 pub live is_unreadable = @saved.is_unreadable
 pub live can_undo = @history.can_undo()
 pub live can_redo = @history.can_redo()
+
+// A change that the browser wouldn't store lasts only as long as this tab.
+task guard_unsaved_changes {
+  run while @saved.has_failed
+
+  await router.ask_before_leaving("Discard the changes that couldn't be saved?")
+}
 
 // If the picked job is gone, the tab keeps to the one that it shows instead, even once that's no
 // longer the first.

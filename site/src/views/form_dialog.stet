@@ -1,7 +1,8 @@
+import router
 import widgets/dialog
 
-// A dialog that holds a form. A click outside it does nothing, and Escape asks before it throws
-// away what has been entered.
+// A dialog that holds a form. A click outside it does nothing, and Escape or leaving the page
+// asks before it throws away what has been entered.
 pub view FormDialog(
   title: Str,
   has_entries: Bool = false,
@@ -9,6 +10,12 @@ pub view FormDialog(
   children: view(),
   ...dialog.AlertDialog,
 ) {
+  task guard_entries {
+    run while has_entries
+
+    await router.ask_before_leaving("Discard what you've entered?")
+  }
+
   action leave() {
     skip if running
 

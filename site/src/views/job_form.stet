@@ -18,7 +18,7 @@ pub view JobForm(job: read Job?, on.save: (Words, Openings), on.close) {
 
   <FormDialog
     title={if job is none { "New job" } else { "Edit job" }}
-    has_entries={@title.is_changed}
+    has_entries={@title.is_changed or @digits.is_changed}
     on.close={on.close()}
   >
     <form on.submit={if entered() is some(details) { on.save(details) }}>
