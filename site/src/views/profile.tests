@@ -1,4 +1,5 @@
 import test_tabs { css, open_tab }
+import ../content/library
 import ./reading { column, openings }
 
 with test_tabs
@@ -34,4 +35,15 @@ test "what an offer rests on can be removed only after the offer is taken back" 
   expect tab.count(css(".exception")) == 0
   tab.click("Close")
   expect column(tab, "offer") == [] and openings(tab) == "3 openings: 1 hired, 0 offered, 2 free"
+}
+
+test "a scorecard's note and question can be read by the keys, even after a later rating" {
+  set_time_limit(120s)
+  tab = open_tab("/")
+  for target in ["Wen Zhao", "Add a scorecard", "Debugging: Well above"] { tab.click(target) }
+  tab.type("Interviewer", "Jonas Weber")
+  tab.click("Save scorecard")
+  tab.press_in(css(".scorecard summary", showing: "Debugging 2"), "enter")
+  expect tab.is_visible("Guessed, and didn't measure.")
+  expect tab.is_visible("Asked: {library.questions_for("Debugging")[0]}")
 }
