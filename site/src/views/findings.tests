@@ -1,0 +1,35 @@
+import json
+import test_tabs { css, open_blank_tab }
+import ../rules/candidate { Rating, Score }
+import ../rules/helpers { job_with, person, required }
+import ../rules/interviewer { InterviewerId }
+import ../rules/skill { SkillId }
+
+with test_tabs
+
+// There are few of each, so that someone often rates a skill twice.
+type Author = ivo | jo
+type Subject = sql | go
+type Ratings = List<(Author, Subject, Score)> where it.size <= 4
+
+test "every note and question on every scorecard can be read by the keys" (given: Ratings) {
+  set_time_limit(120s)
+  cards = List.filled_by(given.size, at => {
+    (author, subject, score) = given[at]
+    rating = Rating { score, note: "Note {at}", question: "Question {at}" }
+    Scorecard {
+      interviewer: InterviewerId(author.name),
+      ratings: Map.of([subject], it => (SkillId(it.name), rating)),
+    }
+  })
+
+  job = job_with(Subject.all.map(it => required(it.name)), [person("Ada", cards)])
+  tab = open_blank_tab()
+  tab.store(:local, "jobs", "[{json.encode(job)}]")
+  tab.visit("/")
+  tab.press_in("Ada", "enter")
+  for at in 0..cards.size {
+    tab.press_in(css(".scorecard:nth-of-type({at + 1}) summary"), "enter")
+    expect tab.is_visible("Note {at}") and tab.is_visible("Asked: Question {at}")
+  }
+}
