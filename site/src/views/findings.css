@@ -17,6 +17,11 @@ h4 small { color: var(--muted-foreground); font-weight: 400; }
 .opinion b { flex: none; color: var(--tone); }
 .opinion q { color: var(--muted-foreground); }
 
-.scorecard { display: flex; align-items: center; justify-content: space-between; gap: 0.5rem; }
-.scorecard p { margin: 0; }
+.scorecard { display: flex; align-items: start; gap: 0.5rem; }
+.scorecard > button { margin-top: 0.3rem; }
 .scorecard small { display: block; color: var(--muted-foreground); }
+details { flex: 1; min-width: 0; margin: 0; padding: 0; border: 0; }
+summary { padding: 0; font-weight: 400; }
+dl { display: block; margin: 0; font-size: 0.83rem; }
+dt { margin-top: 0.5rem; color: inherit; font-weight: 600; }
+dd { margin: 0; color: var(--muted-foreground); }

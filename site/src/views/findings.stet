@@ -73,7 +73,14 @@ pub view Scorecards(job: Job, candidate: Candidate) {
     </p>
     for position, card in candidate.scorecards key position {
       <div class="scorecard">
-        <p>{job.interviewer_name(card.interviewer)} <small>{summary(job, card)}</small></p>
+        <details>
+          <summary>
+            <span>
+              {job.interviewer_name(card.interviewer)} <small>{summary(job, card)}</small>
+            </span>
+          </summary>
+          <WrittenRatings job={job} card={card}/>
+        </details>
         <button
           class="ghost icon small"
           aria-label="Delete scorecard {position + 1}"
@@ -84,6 +91,18 @@ pub view Scorecards(job: Job, candidate: Candidate) {
       </div>
     }
   </section>
+}
+
+// All that one scorecard says, including any rating that a later one has replaced.
+view WrittenRatings(job: Job, card: Scorecard) {
+  <dl>
+    for skill in job.skills {
+      rating = card.ratings.get(skill.id) else continue
+      <dt>"{skill.name}: {score_label(rating.score)}"</dt>
+      if rating.question is some(question) { <dd>"Asked: {question}"</dd> }
+      if rating.note != "" { <dd><q>{rating.note}</q></dd> }
+    }
+  </dl>
 }
 
 fn summary(job: Job, card: Scorecard) -> Text {
