@@ -120,3 +120,13 @@ test "an exception that's made of invisible characters isn't a written one" {
   tab.type("Signed by", name)
   expect tab.is_disabled("Attach exception")
 }
+
+test "a card that goes through the offer check lands where it was dropped" {
+  set_time_limit(120s)
+  tab = open_tab("/")
+  for target in ["Setup", "Required: Security", "Board"] { tab.click(target) }
+  tab.focus(css("[data-stage=interviews] .cards > li:first-child > button"))
+  for key in ["space", "right", "space"] { tab.press(key) }
+  tab.click("Make the offer")
+  expect column(tab, "offer") == ["Amara Diallo", "Ingrid Solberg"]
+}
