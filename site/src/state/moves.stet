@@ -16,7 +16,7 @@ pub fn request(job: Job, candidate: Candidate, to: Stage, before: CandidateId? =
 }
 
 // The card lands just above `before`, or else at the foot of its column.
-pub fn make(candidate: Candidate, to: Stage, before: CandidateId? = none) -> ignorable Bool {
+pub fn make(candidate: Candidate, to: Stage, before: CandidateId?) -> ignorable Bool {
   workspace.change(news(candidate, to), job => {
     pipeline.move(edit job, candidate.id, to)
     job.reorder_candidate(candidate.id, before)
