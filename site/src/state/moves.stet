@@ -9,7 +9,7 @@ import ./workspace
 pub fn request(job: Job, candidate: Candidate, to: Stage, before: CandidateId? = none) {
   is_clear = job.can_offer(candidate) and pipeline.concerns(job, candidate).is_empty()
   if to == :offer and not candidate.holds_offer() and not is_clear {
-    overlays.open_form(candidate.id, :offer)
+    overlays.open_form(candidate.id, :offer(before))
   } else {
     make(candidate, to, before)
   }

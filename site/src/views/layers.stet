@@ -29,7 +29,7 @@ pub view Layers(job: Job) {
       />
       :details => <DetailsForm key={id} candidate={candidate} on.close={overlays.close_form()}/>
       :drop_out => <DropOutForm candidate={candidate}/>
-      :offer => <OfferCheck key={id} job={job} candidate={candidate}/>
+      :offer(before) => <OfferCheck key={id} job={job} candidate={candidate} before={before}/>
     }
   }
 }

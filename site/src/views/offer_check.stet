@@ -1,6 +1,6 @@
 // The last look before an offer. It says what stands in the way, and what can be done about it.
 import icons { Icon }
-import ../rules/candidate { Candidate, Exception }
+import ../rules/candidate { Candidate, CandidateId, Exception }
 import ../rules/evidence { finding, scores }
 import ../rules/job { Job }
 import ../rules/pipeline
@@ -14,7 +14,7 @@ import ./form_dialog { FormDialog }
 import ./marks { FindingChip, Scale }
 import ./wording { listed, skill_list }
 
-pub view OfferCheck(job: Job, candidate: Candidate) {
+pub view OfferCheck(job: Job, candidate: Candidate, before: CandidateId?) {
   live blockers = job.blockers(candidate)
   live concerns = pipeline.concerns(job, candidate)
   live holders = job.candidates.filter(it => it.holds_offer()).map(it => "{it.name}")
@@ -65,7 +65,7 @@ pub view OfferCheck(job: Job, candidate: Candidate) {
       <button
         class="primary"
         disabled={not job.can_offer(candidate)}
-        on.click={if moves.make(candidate, :offer) { overlays.close_form() }}
+        on.click={if moves.make(candidate, :offer, before) { overlays.close_form() }}
       >
         "Make the offer"
       </button>
