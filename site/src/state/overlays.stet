@@ -6,7 +6,8 @@ import ../rules/skill { SkillId }
 // What a scorecard starts with, when it comes from a planned interview.
 pub data Agenda { interviewer: InterviewerId? = none, questions: Map<SkillId, Text> = Map() }
 
-// The dialogs that are about one candidate. If an offer is made, its card lands just above `before`.
+// The dialogs that are about one candidate. If an offer is made, its card lands just above
+// `before`.
 pub type Form = offer(before: CandidateId?) | scorecard(Agenda) | details | drop_out
 
 pub var profile: CandidateId? = none

@@ -12,7 +12,11 @@ pub view ExceptionDialog(skill_name: Str, on.sign: Exception, on.close, children
     Exception { reason: try read_words(@reason), signed_by: try read_words(@signed_by) }
   }
 
-  <FormDialog title="Exception for {skill_name}" has_entries={@reason != "" or @signed_by != ""} on.close={on.close()}>
+  <FormDialog
+    title="Exception for {skill_name}"
+    has_entries={@reason != "" or @signed_by != ""}
+    on.close={on.close()}
+  >
     <p class="muted">children()</p>
     <form on.submit={if written() is some(exception) { on.sign(exception) }}>
       <label>

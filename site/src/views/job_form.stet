@@ -8,7 +8,12 @@ pub view JobForm(job: read Job?, on.save: (Words, Openings), on.close) {
   live title = field_draft(job?.title else "")
   live digits = field_draft("{job?.openings else 1}")
 
-  live openings: Openings? = if @digits.value.to_int() is some(count) { Openings.of(count) } else { none }
+  live openings: Openings? = if @digits.value.to_int() is some(count) {
+    Openings.of(count)
+  } else {
+    none
+  }
+
   live offers = job?.offers_held() else 0
   live is_too_few = @openings is some(count) and count < @offers
 
@@ -23,7 +28,10 @@ pub view JobForm(job: read Job?, on.save: (Words, Openings), on.close) {
   >
     <form on.submit={if entered() is some(details) { on.save(details) }}>
       <label>"Title" <input autofocus value={@title.value} on.input={@title.set(value)}/></label>
-      <label>"Openings" <input type="number" min="1" value={@digits.value} on.input={@digits.set(value)}/></label>
+      <label>
+        "Openings"
+        <input type="number" min="1" value={@digits.value} on.input={@digits.set(value)}/>
+      </label>
       if @is_too_few {
         <p class="alert danger" role="alert">
           "{@offers} offers are open or accepted, and each needs an opening."
