@@ -7,7 +7,9 @@ import ./words { is_same_name }
 
 pub fn save_skill(edit job: Job, skill: Skill) {
   claim if fails { identical(job, old job) } else { job.skills.has(skill) }
+  claim every at, other in old job.skills { other.id == skill.id or job.skills.get(at) == other }
   claim identical((job.candidates, job.panel), old (job.candidates, job.panel))
+  claim job.openings == old job.openings
 
   if job.skills.any(other => other.id != skill.id and is_same_name(other.name, skill.name)) {
     fail Refusal.name_taken
@@ -19,6 +21,7 @@ pub fn save_skill(edit job: Job, skill: Skill) {
 pub fn remove_skill(edit job: Job, id: SkillId) {
   claim job.skills == (old job.skills).filter(skill => skill.id != id)
   claim identical(job.candidates, old job.candidates)
+  claim job.openings == old job.openings
 
   job.remove_skill(id)
   for edit person in job.panel { person.skills.retain(skill => skill != id) }
@@ -29,6 +32,7 @@ pub fn save_interviewer(edit job: Job, person: Interviewer) {
   claim if fails { identical(job, old job) } else { job.panel.has(person) }
   claim every at, other in old job.panel { other.id == person.id or job.panel.get(at) == other }
   claim identical(job.candidates, old job.candidates)
+  claim (job.skills, job.openings) == old (job.skills, job.openings)
 
   if job.panel.any(other => other.id != person.id and is_same_name(other.name, person.name)) {
     fail Refusal.name_taken
@@ -54,6 +58,7 @@ pub fn remove_interviewer(edit job: Job, id: InterviewerId) {
   }
 
   claim identical(job.candidates, old job.candidates)
+  claim (job.skills, job.openings) == old (job.skills, job.openings)
 
   if workload(job, id) > 0 { fail Refusal.has_scorecards }
   job.panel.retain(person => person.id != id)
