@@ -33,7 +33,10 @@ pub proof fn everyone_is_accounted_for(candidates: [Candidate]) {
 pub fn Step.decided(self) -> Int { @passed + @left }
 
 pub fn Step.percent_lost(self) -> Int? {
-  claim (result is none) == (@decided() == 0)
+  // It's the share of those who moved on or left, to within half a percent.
+  spec gone = @passed + @left
+  claim (result is none) == (gone == 0)
+  claim if result is some(percent) { -gone <= 2 * (percent * gone - 100 * @left) <= gone }
 
   if @decided() == 0 { none } else { (@left * 100 + @decided() / 2) / @decided() }
 }
