@@ -86,7 +86,7 @@ proof fn passes_around(ordered: [Score], at: Int) {
 fn weigh(given: [Score]) -> Finding {
   claim (result is :untested) == given.is_empty()
   claim if result is :established(level) {
-    any score in given { score * 10 <= level }
+    given.any(score => score * 10 <= level) and given.any(score => score * 10 >= level)
   }
 
   spec passes = given.count(score => score >= 3)
@@ -114,6 +114,13 @@ pub fn finding(candidate: Candidate, skill: SkillId) -> Finding {
   claim every floor: Score {
     if is_always_rated_at_least(candidate, skill, floor) and result is :established(level) {
       level >= floor * 10
+    }
+  }
+
+  // Nor is anyone shown as better than the highest.
+  claim if result is :established(level) {
+    any card in candidate.scorecards {
+      card.ratings.get(skill) is some(rating) and rating.score * 10 >= level
     }
   }
 

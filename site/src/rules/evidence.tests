@@ -24,6 +24,17 @@ test "an established level is on the majority's side of the bar" (given: List<Sc
   }
 }
 
+test "an established level is what's left once the extremes are struck off" (given: List<Score>) {
+  :established(level) = weigh(given) else return
+  var middle = given.sorted()
+  while middle.size > 2 {
+    _ = middle.pop()
+    _ = middle.remove(0)
+  }
+
+  expect level * middle.size == middle.sum(score => score * 10)
+}
+
 test "an interviewer who rates a skill again replaces only that rating" {
   ada = person("Ada", [card("Ivo", [("SQL", 1), ("Go", 3)]), card("Ivo", [("SQL", 4)])])
   expect finding(ada, SkillId("SQL")) == :established(40)
