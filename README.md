@@ -10,50 +10,58 @@ A hiring board that shows what you know about each candidate, and what nobody ha
 
 It opens with two made-up jobs. Try giving Amara Diallo an offer, and follow what it says.
 
-- **Board.** Drag a card, or press its button. Click one for its proposed interviewers and questions, to enter a scorecard, or to record that someone has dropped out.
+- **Board.** Drag a card, or press its button. Click one for its proposed interviewers and questions, to enter or read a scorecard, or to record that someone has dropped out.
 - **Compare** puts everyone who's still in play side by side.
 - **Drop-outs** shows at which stage people leave, and why.
 - **Setup** has the job's skills, questions, interviewers and openings. The **Jobs** menu adds a job, or switches to another.
 
 Undo is in the top bar, or Ctrl+Z outside a dialog. It goes back up to 100 changes, until you reload or another tab changes something.
 
-## An open question
+## Open questions
 
-Should the funnel remember how far someone once got? Today it goes by their present stage. Move Ingrid Solberg from Offer back to Interviews and drop her out, and she's a loss at Interviews who never reached Offer. Bringing someone back also takes their drop-out off the count. Remembering either would mean saving each candidate's history.
+1. **Should the funnel remember how far someone once got?** Today it goes by their present stage. Move Ingrid Solberg from Offer back to Interviews and drop her out, and she's a loss at Interviews who never reached Offer. Bring Dmitri Volkov back, or delete him, and Offer's rate falls from 50% to 0%. Remembering would mean saving each candidate's history.
+2. **Should deleting a skill or a candidate ask first?** Each takes one click, and Undo doesn't outlast a reload. Adding a skill again under the same name doesn't bring back its ratings.
+3. **Should saved data that can't be read be offered back?** One bad job hides them all, and the next change saves the sample in their place. The old text is then kept in the browser's storage as `jobs.unread`, which the page doesn't show. It could offer a download, or load the jobs that are sound.
+4. **Is any visible text a written exception?** A full stop will do for both the reason and the name. The page could ask for a few words.
+5. **Should a half-filled form outlast its subject?** It closes if another tab deletes its candidate, skill or job, and an exception's form closes if another tab makes the offer or drops the candidate. It could stay open, to be copied from.
+6. **Does saving have to be safer?** If two tabs save within a few milliseconds, one change can be lost, and a browser that's killed can lose its last minute. The rules hold either way. Doing better would mean moving what's saved to another kind of storage.
+7. **Should an interview have the fewest people possible?** They're chosen a skill at a time. If X can judge A and B, Y can judge A and C, and Z can judge B and D, an hour's interview gets all three, though Y and Z would do.
 
 ## The three rules, and what's proved
 
 1. **An untested skill is never treated as a low score.** It's proved that "Not asked" on a scorecard makes no rating, and that a skill is untested exactly when no scorecard rates it. It then has no number, reads "Untested", and has a tone of its own. A skill looks weak or disputed, or casts doubt on a card or an offer, only if someone really gave it a 1 or a 2. A candidate's average is what it would be if the untested skills weren't listed, and neither it nor a level is ever under the lowest rating that was given. *The proof stops at the words and tones that the views are given.* Drawing them, and sorting the Compare table, are only tested. Of the colors, a test only reads the style sheet's line that makes untested gray.
-2. **Nobody reaches the offer column with a required skill unrated, unless a written exception is attached.** This is proved of every job that the code can make, for open and accepted offers. So it still holds after a scorecard is deleted or a skill is added. *"Written" only means that the reason and the name aren't blank.*
+2. **Nobody reaches the offer column with a required skill unrated, unless a written exception is attached.** This is proved of every job that the code can make, for open and accepted offers. So it still holds after a scorecard is deleted or a skill is added. *In the proof, "written" only means that the reason and the name aren't blank.* That the form wants a visible character in each is only tested.
 3. **Open and accepted offers together never exceed the openings.** This is proved in the same way, so it also holds when the openings are edited.
 
 | Also proved | Where that stops, and is only tested |
 |-|-|
 | An offer to someone in Screening or Interviews is refused only if it would break rule 2 or 3. A move to Hired needs an offer, an offer can always be taken back, and anyone can drop out. | Which reason a refusal gives. |
-| A change to a candidate alters just what it's about, and nobody else, or it's refused and alters nothing. So dropping out keeps their scorecards and exceptions. Reordering puts a card where it was asked to, and loses or alters nobody. No two candidates share an id. | That a click or a drag asks for the right change. |
-| Requiring a skill late always goes through in full, and gives the exception to exactly the offers that need it. No other change under Setup alters a candidate, short of deleting the job. Someone whose name is on a scorecard can't be removed. | Refusing a name that's taken, and where a dragged skill lands. |
-| Each interviewer's latest rating is their voice. A skill is disputed exactly when neither side of the bar has two thirds, and its level is otherwise on the majority's side. | That the level is the median. |
+| A change to a candidate alters just what it's about, and nobody else, or it's refused and alters nothing. So dropping out keeps their scorecards and exceptions. A signed exception can be removed, but no change to a candidate writes over one. Reordering puts a card where it was asked to, and loses or alters nobody. No two candidates share an id. | That a click or a drag asks for the right change. |
+| Requiring a skill late always goes through in full, and gives the exception to exactly the offers that need it. No other change under Setup alters a candidate, short of deleting the job. Saving or deleting a skill or an interviewer keeps the other skills and the openings. Someone whose name is on a scorecard can't be removed. | Refusing a name that's taken, and where a dragged skill lands. |
+| Each interviewer's latest rating is their voice. A skill is disputed exactly when neither side of the bar has two thirds, and its level is otherwise on the majority's side, and never above the highest rating. | That the level is the median. |
 | The doubts before an offer are exactly the required skills that are disputed or below the bar. A card says "Ready for an offer" only if there are none, and the offer is allowed. | That a doubt opens the offer check, and a card's other wordings. |
 | A planned interview covers only skills that aren't established, and no more than there's room for, beginning with those that hold up an offer. Every other such skill is listed as left for later, or as having nobody to ask. | Turning minutes into room, the order of equally urgent skills, and which questions are proposed. |
-| A proposed interviewer can judge the skill, isn't away, and hasn't rated this candidate on it. Nobody is called in for a skill that someone who's already there could ask about. Each single choice follows the order of preference below. | That a choice is given the rest of the agenda to weigh, and the grouping into sessions. Nothing says that the whole interview has the fewest people possible. |
-| The funnel counts everyone once at their present stage, or the one that they left from, and as having moved on at each earlier one. | The rates, the reasons and the leakiest stage. **The proof goes by the present stage,** so someone who's moved back from Offer is no longer counted as having reached it. |
-| A job is deleted, or the sample put in its place, only after a yes in a dialog. This rests on Stet's experimental model of a page. | What that dialog asks. Undo and Redo don't ask. |
+| A proposed interviewer can judge the skill, isn't away, and hasn't rated this candidate on it. Nobody is called in for a skill that someone who was chosen for an earlier one could ask about. Each single choice follows the order of preference below. | That a choice is given the rest of the agenda to weigh, and the grouping into sessions. Nothing says that the whole interview has the fewest people possible. |
+| The funnel counts everyone once at their present stage, or the one that they left from, and as having moved on at each earlier one. A stage's rate is the share who left, of those who left or moved on. | The reasons and the leakiest stage. **The proof goes by the present stage,** so someone who's moved back from Offer is no longer counted as having reached it. |
+| "Delete job" and "Start over" act only after a yes in a dialog. This and the next rest on Stet's experimental model of a page. | What that dialog asks. Undo and Redo don't ask, and nor does the first change after data couldn't be read. |
+| No change to the jobs is saved unless the tab's check for missed changes has passed. | That the check notices them, and that it's made again when a toast's Undo is pressed. |
 
 **Checked at run time:** saved data is checked whenever it's read, against rules 2 and 3, the range of scores, blank names and repeated candidate ids. If it fails, the page says so and shows the sample.
 
-**Only tested,** besides the above: saving, Undo, several tabs at once, and everything that the page draws.
+**Only tested,** besides the above: saving, Undo, several tabs at once, asking before entries are thrown away, and everything that the page draws.
 
 ## What was decided where the brief is silent
 
 - Ratings run from 1 to 4, and 3 is the bar. Each interviewer has one voice on a skill, which is their latest rating.
 - A skill is **established**, at the median, when at least two thirds of the voices are on one side of the bar. So one rating is enough. Otherwise it's **disputed**, and is left out of the average.
 - A required skill that's disputed or weak has been rated, so it brings a warning before an offer, and doesn't stop one. A bonus skill never brings a warning, though it counts in the average. Moving from Screening to Interviews needs no scorecard.
-- An exception covers one skill of one candidate, and needs a reason and a name. There are no accounts, so nothing checks who signed it.
+- An exception covers one skill of one candidate, and needs a reason and a name. If two are written at once, the first to be signed stays. There are no accounts, so nothing checks who signed it.
 - To require a skill after offers have gone out, you write an exception for those who weren't rated on it. Until then it's a bonus skill.
 - An interview gives each skill 15 minutes, beginning with those that hold up an offer. It prefers someone who's already in the interview, then whoever can cover most of the rest, and then the least busy. A dispute goes to someone who hasn't rated that skill, and questions that a candidate has had aren't repeated while there are others.
 - A stage's drop-out rate leaves out those who are still there. Someone who skipped a stage counts as having passed it.
 - A hire who backs out is a drop-out at Offer. If they're brought back, it's to Interviews, and they need a new offer.
-- Two tabs stay in step, but if both save within a few milliseconds, one change can be lost. The rules hold either way. A tab that has missed a change, as a frozen one can, refuses its next edit or Undo, says why, and catches up.
+- Escape or leaving the page asks before it throws away what's typed or rated in a dialog, and Cancel doesn't. Leaving also asks while there's a change that the browser wouldn't store.
+- Two tabs stay in step, and each stays on its own job while that exists. A form changes only the fields that were typed in, and if two tabs edit the same field, the later save wins. A tab that has missed a change, as a frozen one can, refuses its next edit or Undo, says why, and catches up.
 
 ## The code
 
