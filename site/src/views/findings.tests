@@ -1,6 +1,6 @@
 import json
 import test_tabs { css, open_blank_tab }
-import ../rules/candidate { Rating, Score }
+import ../rules/candidate { Rating }
 import ../rules/helpers { job_with, person, required }
 import ../rules/interviewer { InterviewerId }
 import ../rules/skill { SkillId }
@@ -10,13 +10,13 @@ with test_tabs
 // There are few of each, so that someone often rates a skill twice.
 type Author = ivo | jo
 type Subject = sql | go
-type Ratings = List<(Author, Subject, Score)> where it.size <= 4
 
-test "every note and question on every scorecard can be read by the keys" (given: Ratings) {
+test "every note and question on every scorecard can be read by the keys" {
   set_time_limit(120s)
+  given = [(each(Author.all), each(Subject.all)), (each(Author.all), each(Subject.all))]
   cards = List.filled_by(given.size, at => {
-    (author, subject, score) = given[at]
-    rating = Rating { score, note: "Note {at}", question: "Question {at}" }
+    (author, subject) = given[at]
+    rating = Rating { score: 2 + at, note: "Note {at}", question: "Question {at}" }
     Scorecard {
       interviewer: InterviewerId(author.name),
       ratings: Map.of([subject], it => (SkillId(it.name), rating)),
