@@ -17,15 +17,19 @@ It opens with two made-up jobs. Try giving Amara Diallo an offer, and follow wha
 
 Undo is in the top bar, or Ctrl+Z outside a dialog. It goes back up to 100 changes, until you reload or another tab changes something.
 
-## Open questions
+## Offers, deletions and old text
 
-1. **Should the funnel remember how far someone once got?** Today it goes by their present stage. Move Ingrid Solberg from Offer back to Interviews and drop her out, and she's a loss at Interviews who never reached Offer. Bring Dmitri Volkov back, or delete him, and Offer's rate falls from 50% to 0%. Remembering would mean saving each candidate's history.
-2. **Should deleting a skill or a candidate ask first?** Each takes one click, and Undo doesn't outlast a reload. Adding a skill again under the same name doesn't bring back its ratings.
-3. **Should saved data that can't be read be offered back?** One bad job hides them all, and the next change saves the sample in their place. The old text is then kept in the browser's storage as `jobs.unread`, which the page doesn't show. It could offer a download, or load the jobs that are sound.
-4. **Is any visible text a written exception?** A full stop will do for both the reason and the name. The page could ask for a few words.
-5. **Should a half-filled form outlast its subject?** It closes if another tab deletes its candidate, skill or job, and an exception's form closes if another tab makes the offer or drops the candidate. It could stay open, to be copied from.
-6. **Does saving have to be safer?** If two tabs save within a few milliseconds, one change can be lost, and a browser that's killed can lose its last minute. The rules hold either way. Doing better would mean moving what's saved to another kind of storage.
-7. **Should an interview have the fewest people possible?** They're chosen a skill at a time. If X can judge A and B, Y can judge A and C, and Z can judge B and D, an hour's interview gets all three, though Y and Z would do.
+- **Drop-outs remembers an offer.** Anyone who has had one has reached Offer, and has moved on at Screening and Interviews, wherever their card is now. Only a present hire has reached Hired. In an earlier column they count at Offer as "moved back", and are left out of its rate. They hold no opening, and a new offer is checked like a first one. If they drop out, it's at Offer. Undoing an offer forgets it.
+- In jobs that were saved before offers were remembered, those at Offer or Hired, and those who dropped out at Offer, have had one.
+- **Deleting a candidate or a skill asks first,** and says how many scorecards or rated candidates are at stake.
+- **Saved text that can't be read is offered back** as a download, for as long as the browser holds it. Once a change has been saved in its place, you can discard it, after a question. The page doesn't repair it, or load any part of it.
+- **A new exception has to say something.** Its reason needs ten letters, and its name one, in any script. Digits, spaces and punctuation don't count. Those that are already saved stay valid, however short. The page can't tell whether a reason is a good one.
+
+These must hold, beside the three rules below:
+
+- Drop-outs counts each candidate exactly once as dropped out, still there, moved back or hired, and as having moved on at every stage before that one.
+- No move, drop-out or bringing back lowers the number who have reached Offer.
+- Short of Undo and Redo, no candidate or skill is deleted without a yes.
 
 ## The three rules, and what's proved
 
@@ -57,11 +61,13 @@ Undo is in the top bar, or Ctrl+Z outside a dialog. It goes back up to 100 chang
 - A required skill that's disputed or weak has been rated, so it brings a warning before an offer, and doesn't stop one. A bonus skill never brings a warning, though it counts in the average. Moving from Screening to Interviews needs no scorecard.
 - An exception covers one skill of one candidate, and needs a reason and a name. If two are written at once, the first to be signed stays. There are no accounts, so nothing checks who signed it.
 - To require a skill after offers have gone out, you write an exception for those who weren't rated on it. Until then it's a bonus skill.
-- An interview gives each skill 15 minutes, beginning with those that hold up an offer. It prefers someone who's already in the interview, then whoever can cover most of the rest, and then the least busy. A dispute goes to someone who hasn't rated that skill, and questions that a candidate has had aren't repeated while there are others.
-- A stage's drop-out rate leaves out those who are still there. Someone who skipped a stage counts as having passed it.
-- A hire who backs out is a drop-out at Offer. If they're brought back, it's to Interviews, and they need a new offer.
+- An interview gives each skill 15 minutes, beginning with those that hold up an offer. It prefers someone who's already in the interview, then whoever can cover most of the rest, and then the least busy. A dispute goes to someone who hasn't rated that skill, and questions that a candidate has had aren't repeated while there are others. Interviewers are chosen a skill at a time, and an interview needn't have the fewest people possible.
+- A stage's drop-out rate leaves out those who are still there, or were moved back. Someone who skipped a stage counts as having passed it.
+- A hire who backs out is a drop-out at Offer. Anyone who dropped out at Offer is brought back to Interviews, and needs a new offer.
 - Escape or leaving the page asks before it throws away what's typed or rated in a dialog, and Cancel doesn't. Leaving also asks while there's a change that the browser wouldn't store.
 - Two tabs stay in step, and each stays on its own job while that exists. A form changes only the fields that were typed in, and if two tabs edit the same field, the later save wins. A tab that has missed a change, as a frozen one can, refuses its next edit or Undo, says why, and catches up.
+- A half-filled form closes when its subject is gone: if another tab deletes its candidate, skill or job, or for an exception, makes the offer or drops the candidate.
+- Saving is safe enough as it is. If two tabs save within a few milliseconds, one change can be lost, and a browser that's killed can lose its last minute.
 
 ## The code
 
