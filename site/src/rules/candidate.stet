@@ -35,7 +35,7 @@ pub data Scorecard { interviewer: InterviewerId, ratings: Map<SkillId, Rating> }
 // A written, signed reason to make an offer although a required skill has no rating.
 pub data Exception { reason: Words, signed_by: Words }
 
-// Scorecards are kept oldest first. Someone who has an `exit` keeps the stage that they left from.
+// Scorecards are kept oldest first. If someone has an `exit`, `stage` is where they dropped out.
 pub data Candidate {
   key id: CandidateId,
   name: Words,
@@ -44,6 +44,7 @@ pub data Candidate {
   exit: Exit? = none,
   scorecards: List<Scorecard> = [],
   exceptions: Map<SkillId, Exception> = Map(),
+  is_moved_back: Bool = false,  // They've had an offer, and are now in an earlier column.
 }
 
 pub fn Candidate.is_at(self, stage: Stage) -> Bool { @exit is none and @stage == stage }
@@ -53,6 +54,13 @@ pub fn Candidate.holds_offer(self) -> Bool {
   claim result == (@is_at(:offer) or @is_at(:hired))
 
   @exit is none and @stage is :offer | :hired
+}
+
+// Whether they hold an offer, or once did.
+pub fn Candidate.has_had_offer(self) -> Bool {
+  claim result == (@stage == :offer or @stage == :hired or @is_moved_back)
+
+  @is_moved_back or @stage is :offer | :hired
 }
 
 pub fn Candidate.is_rated_on(self, skill: SkillId) -> Bool {

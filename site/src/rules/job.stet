@@ -43,7 +43,7 @@ pub type Refusal =
   | not_found           // Another tab may have removed it.
   | unrated_skill       // Someone would hold an offer with a required skill unrated.
   | too_many_offers     // There would be more offers than openings.
-  | no_offer_to_accept  // Only someone who has had an offer can be hired.
+  | no_offer_to_accept  // Only someone who holds an offer can be hired.
   | has_left            // They'd have to be brought back first.
   | empty_scorecard
   | already_added
@@ -147,6 +147,11 @@ pub fn Job.update_candidate(edit self, changed: Candidate) {
     every skill, signed in was.exceptions {
       if changed.exceptions.get(skill) is some(kept) { kept == signed }
     }
+  }
+
+  // No change forgets that someone has had an offer.
+  proved require if @candidate(changed.id) is some(was) and was.has_had_offer() {
+    changed.has_had_offer()
   }
 
   spec is_covered = every skill in old @skills { not changed.is_held_up_by(skill) }

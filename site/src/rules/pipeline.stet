@@ -22,7 +22,11 @@ pub fn edit_details(edit job: Job, id: CandidateId, name: Words, background: Str
 pub fn move(edit job: Job, id: CandidateId, to: Stage) {
   claim if fails { identical(job, old job) } else { job.column(to).any(it => it.id == id) }
   claim if succeeds and (old job).candidate(id) is some(was) {
-    job.is_update_of(old job, Candidate { ..was, stage: to })
+    job.is_update_of(old job, Candidate {
+      ..was,
+      stage: to,
+      is_moved_back: was.has_had_offer() and Int(to) < Int(Stage.offer),
+    })
   }
 
   // A new offer goes through exactly when the page shows no lock on it.
@@ -45,7 +49,8 @@ pub fn move(edit job: Job, id: CandidateId, to: Stage) {
   candidate = find(job, id)
   if candidate.exit is not none { fail Refusal.has_left }
   if to == :hired and not candidate.holds_offer() { fail Refusal.no_offer_to_accept }
-  job.update_candidate(Candidate { ..candidate, stage: to })
+  is_moved_back = candidate.has_had_offer() and to is :screening | :interviews
+  job.update_candidate(Candidate { ..candidate, stage: to, is_moved_back })
 }
 
 // The required skills that are disputed or below the bar. They're worth a second look before an
@@ -65,7 +70,7 @@ pub fn concerns(job: Job, candidate: Candidate) -> List<Skill> {
   })
 }
 
-// A hire who backs out counts as an offer that fell through.
+// Anyone who has had an offer drops out at Offer, even if they were hired or moved back.
 pub fn drop_out(edit job: Job, id: CandidateId, exit: Exit) {
   // No rule ever traps someone in the process.
   claim succeeds == ((old job).candidate(id) is not none)
@@ -73,15 +78,16 @@ pub fn drop_out(edit job: Job, id: CandidateId, exit: Exit) {
     job.is_update_of(old job, Candidate {
       ..was,
       exit,
-      stage: if was.stage == :hired { :offer } else { was.stage },
+      stage: if was.has_had_offer() { :offer } else { was.stage },
+      is_moved_back: false,
     })
   } else {
     identical(job, old job)
   }
 
   candidate = find(job, id)
-  stage = if candidate.stage == :hired { Stage.offer } else { candidate.stage }
-  job.update_candidate(Candidate { ..candidate, stage, exit })
+  stage = if candidate.has_had_offer() { Stage.offer } else { candidate.stage }
+  job.update_candidate(Candidate { ..candidate, stage, exit, is_moved_back: false })
 }
 
 // An offer doesn't come back with its candidate, since the opening may have gone to someone else.
@@ -91,7 +97,8 @@ pub fn bring_back(edit job: Job, id: CandidateId) {
     job.is_update_of(old job, Candidate {
       ..was,
       exit: none,
-      stage: if was.stage is :offer | :hired { :interviews } else { was.stage },
+      stage: if was.has_had_offer() { :interviews } else { was.stage },
+      is_moved_back: was.has_had_offer(),
     })
   } else {
     identical(job, old job)
@@ -99,8 +106,9 @@ pub fn bring_back(edit job: Job, id: CandidateId) {
 
   candidate = find(job, id)
   if candidate.exit is none { return }
-  stage = if candidate.stage == :screening { Stage.screening } else { Stage.interviews }
-  job.update_candidate(Candidate { ..candidate, stage, exit: none })
+  is_moved_back = candidate.has_had_offer()
+  stage = if is_moved_back { Stage.interviews } else { candidate.stage }
+  job.update_candidate(Candidate { ..candidate, stage, exit: none, is_moved_back })
 }
 
 pub fn add_scorecard(edit job: Job, id: CandidateId, card: Scorecard) {

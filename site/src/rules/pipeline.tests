@@ -53,3 +53,29 @@ test "a late requirement gives an exception only to the offers that need one" {
   expect job.skills == [required("SQL")]
   expect job.candidates.map(it => it.exceptions.size) == [1, 0, 0]
 }
+
+test "someone who's moved back holds no opening, and a new offer is checked like a first one" {
+  rated = person("Bo", [card("Ivo", [("SQL", 3)])])
+  var job = job_with([required("SQL")], [person("Ada"), rated])
+  attach_exception(edit job, ada, sql, excuse)
+  move(edit job, ada, :offer)
+  move(edit job, ada, :interviews)
+  expect move(edit job, ada, :hired) fails :no_offer_to_accept
+  move(edit job, bo, :offer)
+  expect move(edit job, ada, :offer) fails :too_many_offers
+  move(edit job, bo, :interviews)
+  remove_exception(edit job, ada, sql)
+  expect move(edit job, ada, :offer) fails :unrated_skill
+}
+
+test "someone who has had an offer drops out at Offer from any column, and returns to Interviews" {
+  var job = job_with([], [person("Ada")])
+  for to in [Stage.offer, each(Stage.all), each(Stage.screening, Stage.interviews)] {
+    move(edit job, ada, to)
+  }
+
+  drop_out(edit job, ada, :pay)
+  expect find(job, ada).stage == :offer
+  bring_back(edit job, ada)
+  expect find(job, ada).is_at(:interviews) and find(job, ada).has_had_offer()
+}

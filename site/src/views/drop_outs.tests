@@ -35,17 +35,17 @@ test "someone who declined an offer comes back to Interviews, and leaves the los
   expect column(tab, "interviews").has("Dmitri Volkov")
 }
 
-test "someone who's moved back and then drops out is counted where they left, and not at Offer" {
+test "someone who's moved back and then drops out is a loss at Offer" {
   set_time_limit(120s)
   tab = open_tab("/")
   for target in ["Ingrid Solberg", "Move to Interviews", "Drop out", "Pay or terms", "Drop-outs"] {
     tab.click(target)
   }
 
-  expect tab.texts(css(".river strong")) == ["14", "10", "2", "1"]
+  expect tab.texts(css(".river strong")) == ["14", "10", "3", "1"]
   expect tab.texts(css(".tally"))[1..]
-    == ["5 dropped out, 2 moved on, 3 still there", "1 dropped out, 1 moved on, 0 still there"]
+    == ["4 dropped out, 3 moved on, 3 still there", "2 dropped out, 1 moved on, 0 still there"]
   tab.click("Ingrid Solberg")
-  expect tab.is_visible("Dropped out at Interviews: Pay or terms")
+  expect tab.is_visible("Dropped out at Offer: Pay or terms")
   expect tab.is_visible("Exception signed by Dana Whitfield")
 }
