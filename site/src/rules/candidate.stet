@@ -63,6 +63,15 @@ pub fn Candidate.has_had_offer(self) -> Bool {
   @is_moved_back or @stage is :offer | :hired
 }
 
+// How far they've got, as Drop-outs counts it. An offer is remembered, but no other stage is.
+pub fn Candidate.reached(self) -> Stage {
+  claim (result == :hired) == @is_at(:hired)
+  claim (result is :offer | :hired) == @has_had_offer()
+  claim if not @has_had_offer() { result == @stage }
+
+  if @has_had_offer() and not @is_at(:hired) { :offer } else { @stage }
+}
+
 pub fn Candidate.is_rated_on(self, skill: SkillId) -> Bool {
   claim result == any card in @scorecards { card.ratings.get(skill) is not none }
 

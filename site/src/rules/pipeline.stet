@@ -2,6 +2,7 @@
 // Refusal and changes nothing.
 import ./candidate { Candidate, CandidateId, Exception, Exit, Scorecard, Stage }
 import ./evidence { finding, was_rated_low }
+import ./funnel
 import ./job { Job, Refusal }
 import ./skill { Skill, SkillId }
 import ./words { Words }
@@ -19,6 +20,8 @@ pub fn edit_details(edit job: Job, id: CandidateId, name: Words, background: Str
   job.update_candidate(Candidate { ..find(job, id), name, background })
 }
 
+spec fn reached_offer(job: Job) -> Int { funnel.step(job.candidates, :offer).reached }
+
 pub fn move(edit job: Job, id: CandidateId, to: Stage) {
   claim if fails { identical(job, old job) } else { job.column(to).any(it => it.id == id) }
   claim if succeeds and (old job).candidate(id) is some(was) {
@@ -28,6 +31,10 @@ pub fn move(edit job: Job, id: CandidateId, to: Stage) {
       is_moved_back: was.has_had_offer() and Int(to) < Int(Stage.offer),
     })
   }
+
+  // No move lowers the number who have reached Offer, and only an offer raises it.
+  claim reached_offer(job) >= reached_offer(old job)
+  claim if to != :offer { reached_offer(job) == reached_offer(old job) }
 
   // A new offer goes through exactly when the page shows no lock on it.
   claim if to == :offer
@@ -72,6 +79,8 @@ pub fn concerns(job: Job, candidate: Candidate) -> List<Skill> {
 
 // Anyone who has had an offer drops out at Offer, even if they were hired or moved back.
 pub fn drop_out(edit job: Job, id: CandidateId, exit: Exit) {
+  claim reached_offer(job) == reached_offer(old job)
+
   // No rule ever traps someone in the process.
   claim succeeds == ((old job).candidate(id) is not none)
   claim if (old job).candidate(id) is some(was) {
@@ -92,6 +101,7 @@ pub fn drop_out(edit job: Job, id: CandidateId, exit: Exit) {
 
 // An offer doesn't come back with its candidate, since the opening may have gone to someone else.
 pub fn bring_back(edit job: Job, id: CandidateId) {
+  claim reached_offer(job) == reached_offer(old job)
   claim succeeds == ((old job).candidate(id) is not none)
   claim if (old job).candidate(id) is some(was) and was.exit is not none {
     job.is_update_of(old job, Candidate {

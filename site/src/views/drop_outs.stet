@@ -17,7 +17,9 @@ pub view DropOuts(job: Job) {
   <section class="paper">
     <hgroup>
       <h2>{headline(@leakiest)}</h2>
-      <p>"A stage's rate counts those who moved on or left, and not those who are still there."</p>
+      <p>
+        "A stage's rate counts those who moved on or left, and not those who are still there or moved back."
+      </p>
     </hgroup>
     <Flow steps={@steps}/>
   </section>
@@ -42,6 +44,7 @@ view Losses(job: Job, step: Step, is_worst: Bool) {
       }
       <p class="tally">
         "{step.left} dropped out, {step.passed} moved on, {step.waiting} still there"
+        if step.moved_back > 0 { ", {step.moved_back} moved back" }
       </p>
     </header>
     for (exit, count) in funnel.reasons(job.candidates, step.stage) key exit {
@@ -51,7 +54,9 @@ view Losses(job: Job, step: Step, is_worst: Bool) {
             if exit.is_withdrawal { "Withdrew" } else { "We said no" }
           </small>
         </p>
-        for candidate in job.candidates.filter(it => it.stage == step.stage and it.exit == exit) {
+        for candidate in job.candidates.filter(
+          it => it.reached() == step.stage and it.exit == exit
+        ) {
           <button class="link" on.click={overlays.open_profile(candidate.id)}>
             {candidate.name}
           </button>

@@ -8,6 +8,7 @@ svg { display: block; width: 100%; height: clamp(9rem, 20vw, 15rem); }
 rect, path { fill: var(--band); }
 .passed { --band: color-mix(in srgb, var(--chart-1) 60%, var(--card)); }
 .waiting { --band: color-mix(in srgb, var(--input) 35%, var(--card)); }
+.moved-back { --band: light-dark(#e6c35c, #a8872b); }
 .left { --band: light-dark(#f0a58a, #b8603f); }
 .hired { --band: var(--success-mark); }
 .gate { --band: var(--foreground); }

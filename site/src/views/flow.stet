@@ -21,6 +21,7 @@ pub view Flow(steps: [Step]) {
     <figcaption>
       <span class="passed">"Moved on"</span>
       <span class="waiting">"Still there"</span>
+      if steps.any(it => it.moved_back > 0) { <span class="moved-back">"Moved back"</span> }
       <span class="left">"Dropped out"</span>
       <span class="hired">"Hired"</span>
     </figcaption>
@@ -29,6 +30,7 @@ pub view Flow(steps: [Step]) {
 
 view Bands(step: Step, unit: F64) {
   (passed, waiting) = (F64(step.passed) * unit, F64(step.waiting) * unit)
+  moved_back = F64(step.moved_back) * unit
 
   <svg viewBox="0 0 100 100" preserveAspectRatio="none" aria-hidden="true">
     <rect class="passed" width="100" height={passed.to_fixed(1)}/>
@@ -38,8 +40,11 @@ view Bands(step: Step, unit: F64) {
       width={if step.stage == :hired { 100 } else { 35 }}
       height={waiting.to_fixed(1)}
     />
+    if step.moved_back > 0 {
+      <rect class="moved-back" y={(passed + waiting).to_fixed(1)} width="35" height={moved_back.to_fixed(1)}/>
+    }
     if step.left > 0 {
-      <path class="left" d={falling_band(passed + waiting, F64(step.left) * unit)}/>
+      <path class="left" d={falling_band(passed + waiting + moved_back, F64(step.left) * unit)}/>
     }
     <rect class="gate" width="1.5" height={(F64(step.reached) * unit).to_fixed(1)}/>
   </svg>

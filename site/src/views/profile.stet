@@ -44,7 +44,7 @@ pub view Profile(job: Job, candidate: Candidate) {
 view Toolbar(job: Job, candidate: Candidate) {
   <div class="toolbar">
     if candidate.exit is some(exit) {
-      <strong>"Dropped out at {candidate.stage.label}: {exit.label}"</strong>
+      <strong>"Dropped out at {candidate.reached().label}: {exit.label}"</strong>
       <button on.click={records.bring_back(candidate)}>
         <Icon name={icons.log_in}/>"Bring back"
       </button>
