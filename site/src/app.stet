@@ -3,11 +3,14 @@ import widgets/dialog { ConfirmDialog }
 import widgets/shortcuts { Command, Listener }
 import widgets/toasts { ToastList }
 import widgets/tooltips { Tooltips }
+import ./rules/job { Job }
 import ./state/workspace
 import ./views/job_page { JobPage }
 import ./views/top_bar { TopBar }
 
-// Undo doesn't outlast a reload, so nothing on the page throws a job away without asking.
+// Undo doesn't outlast a reload, so nothing on the page throws records away without asking.
+claim before Job.remove_candidate(_, _) { dialog.confirm returned true }
+claim before Job.remove_skill(_, _) { dialog.confirm returned true }
 claim before workspace.remove_job(_) { dialog.confirm returned true }
 claim before workspace.start_over() { dialog.confirm returned true }
 

@@ -22,7 +22,9 @@ test "a double click doesn't reach whatever slides in under the pointer" {
   expect column(tab, "screening") == ["Felix Brandt"] and tab.count(css("dialog")) == 0
   tab.click("Setup")
   tab.double_click("Delete Debugging")
-  expect tab.count(css(".skill-name")) == 5
+  expect tab.count(css(".skill-name")) == 6
+  tab.click("Delete")
+  expect tab.count(css(".skill-name")) == 5 and tab.count(css("dialog")) == 0
 }
 
 test "saved data that breaks a rule isn't loaded" {

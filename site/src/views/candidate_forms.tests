@@ -1,5 +1,5 @@
 import test_tabs { css, open_tab }
-import ./reading { column, on_card, openings }
+import ./reading { column, on_card, openings, reached }
 
 with test_tabs
 
@@ -44,8 +44,37 @@ test "a deletion can be undone, and the profile stays closed" {
   expect tab.count(css("dialog")) == 1
   tab.click("More")
   tab.click("Delete candidate")
+  expect tab.has_text(css("body"), "with its 1 scorecard.")
+  tab.click("Delete")
   expect column(tab, "screening") == ["Felix Brandt"]
   tab.click("Undo")
   expect column(tab, "screening") == ["Noor Haddad", "Felix Brandt"]
     and tab.count(css("dialog")) == 0
+}
+
+test "deleting a candidate asks first, and takes them out of the Drop-outs counts" {
+  set_time_limit(120s)
+  tab = open_tab("/")
+  for target in ["Drop-outs", "Dmitri Volkov", "More", "Delete candidate"] { tab.click(target) }
+  expect tab.is_visible("Delete Dmitri Volkov?")
+  expect tab.is_visible(
+    "Their record goes, with its 3 scorecards. They'll leave the Drop-outs counts too."
+  )
+  if each(true, false) { tab.press("escape") } else { tab.click("Cancel") }
+  expect reached(tab) == ["14", "10", "3", "1"] and tab.stored(:local, "jobs") is none
+
+  for target in ["More", "Delete candidate", "Delete"] { tab.click(target) }
+  expect reached(tab) == ["13", "9", "2", "1"]
+  tab.click("Undo")
+  expect reached(tab) == ["14", "10", "3", "1"]
+  expect tab.texts(css(".rate")) == ["17% drop out", "57% drop out", "50% drop out"]
+}
+
+test "the question goes if another tab deletes its candidate" {
+  set_time_limit(120s)
+  (tab, other) = (open_tab("/"), open_tab("/"))
+  for target in ["Wen Zhao", "More", "Delete candidate"] { tab.click(target) }
+  expect tab.is_visible("Delete Wen Zhao?")
+  for target in ["Wen Zhao", "More", "Delete candidate", "Delete"] { other.click(target) }
+  expect tab.count(css("dialog")) == 0
 }

@@ -42,6 +42,21 @@ pub view Profile(job: Job, candidate: Candidate) {
 }
 
 view Toolbar(job: Job, candidate: Candidate) {
+  var is_asking = false
+
+  // A task stops with its view, so the question goes if another tab deletes the candidate.
+  task ask_to_delete {
+    run while @is_asking
+
+    scorecards = candidate.scorecards.size.with_noun("scorecard", "scorecards")
+    detail = "Their record goes, with its {scorecards}. They'll leave the Drop-outs counts too."
+    if await dialog.confirm("Delete {candidate.name}?", detail, accept: "Delete", is_destructive: true) {
+      records.delete(candidate)
+    }
+
+    @is_asking = false
+  }
+
   <div class="toolbar">
     if candidate.exit is some(exit) {
       <strong>"Dropped out at {candidate.reached().label}: {exit.label}"</strong>
@@ -60,7 +75,7 @@ view Toolbar(job: Job, candidate: Candidate) {
     <Menu class="ghost icon" aria-label="More">
       view label() { <Icon name={icons.ellipsis}/> }
       <MenuItem on.click={overlays.open_form(candidate.id, :details)}>"Edit details"</MenuItem>
-      <MenuItem on.click={records.delete(candidate)}>"Delete candidate"</MenuItem>
+      <MenuItem on.click={@is_asking = true}>"Delete candidate"</MenuItem>
     </Menu>
   </div>
 }

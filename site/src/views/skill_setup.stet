@@ -3,6 +3,7 @@ import page
 import text_search
 import extra/sortable { Sortable }
 import widgets/combobox { Combobox }
+import widgets/dialog
 import ../content/library
 import ../rules/job { Job }
 import ../rules/pipeline { caught_out_by }
@@ -105,7 +106,31 @@ view LateRequirement(job: Job, skill: Skill, on.close) {
 
 view SkillRow(job: Job, skill: Skill, on.toggle: Bool) {
   var is_editing = false
+  var is_asking = false
   live judges = job.panel.count(person => not person.is_away and person.skills.has(skill.id))
+
+  // A task stops with its view. Otherwise, if another tab deleted this job, the question would
+  // stay, and a yes would delete the skill from the job that's shown in its place.
+  task ask_to_delete {
+    run while @is_asking
+
+    rated = job.candidates.count(it => it.is_rated_on(skill.id))
+    var detail = "{rated.with_noun("candidate has", "candidates have")} been rated on it."
+    if rated > 0 {
+      detail += " Adding the skill again won't bring their ratings back."
+    }
+
+    if await dialog.confirm(
+      "Delete {skill.name}?",
+      detail,
+      accept: "Delete",
+      is_destructive: true,
+    ) {
+      settings.remove_skill(skill)
+    }
+
+    @is_asking = false
+  }
 
   <div class="setup-row">
     <p>
@@ -137,11 +162,7 @@ view SkillRow(job: Job, skill: Skill, on.toggle: Bool) {
     >
       <Icon name={icons.pencil}/>
     </button>
-    <button
-      class="ghost icon small"
-      aria-label="Delete {skill.name}"
-      on.click={settings.remove_skill(skill)}
-    >
+    <button class="ghost icon small" aria-label="Delete {skill.name}" on.click={@is_asking = true}>
       <Icon name={icons.trash_2}/>
     </button>
   </div>

@@ -47,6 +47,7 @@ test "a skill that's no longer required, or is deleted, holds nobody up" {
   expect on_card(tab, "Amara Diallo", ".standing") == "Covered, with a dispute"
   tab.click("Setup")
   tab.click("Delete System design")
+  tab.click("Delete")
   tab.click("Board")
   expect on_card(tab, "Wen Zhao", ".standing") == "Covered, with a weak skill"
 }
@@ -100,4 +101,44 @@ test "renaming a skill keeps the questions that another tab saved while the form
   tab.click("Save")
   other.click("Edit Safety")
   expect other.value("Questions, one on each line") == "What's a nonce?"
+}
+
+test "deleting a skill asks first, and Undo brings back its ratings" {
+  set_time_limit(120s)
+  tab = open_tab("/")
+  for target in ["Setup", "Delete Debugging"] { tab.click(target) }
+  expect tab.is_visible("Delete Debugging?")
+  expect tab.is_visible(
+    "7 candidates have been rated on it. Adding the skill again won't bring their ratings back."
+  )
+  if each(true, false) { tab.press("escape") } else { tab.click("Cancel") }
+  tab.reload()
+  findings = "Untested 2.0 4.0 3.0 Untested Untested"
+  expect on_card(tab, "Wen Zhao", ".finding") == findings
+
+  for target in ["Setup", "Delete Debugging", "Delete", "Board"] { tab.click(target) }
+  expect not tab.has_text(css(".board"), "Debugging")
+  tab.click("Undo")
+  expect tab.has_text(css(".board"), "Debugging")
+    and on_card(tab, "Wen Zhao", ".finding") == findings
+}
+
+test "a skill that nobody has been rated on is asked about too, with no warning about ratings" {
+  set_time_limit(120s)
+  tab = open_tab("/")
+  for target in ["Jobs", "Support Team Lead", "Setup", "Delete Prioritization"] {
+    tab.click(target)
+  }
+
+  expect tab.is_visible("0 candidates have been rated on it.")
+}
+
+// Mentoring has the same id in both of the sample's jobs.
+test "a yes can't delete the skill from another job, if another tab has deleted this one" {
+  set_time_limit(120s)
+  (tab, other) = (open_tab("/"), open_tab("/"))
+  for target in ["Setup", "Delete Mentoring"] { tab.click(target) }
+  expect tab.is_visible("Delete Mentoring?")
+  for target in ["Setup", "Delete job", "Delete"] { other.click(target) }
+  expect tab.texts(css("h1")) == ["Support Team Lead"] and tab.count(css("dialog")) == 0
 }
