@@ -7,6 +7,7 @@ import ./rules/job { Job }
 import ./state/workspace
 import ./views/job_page { JobPage }
 import ./views/top_bar { TopBar }
+import ./views/unread_notice { UnreadNotice }
 
 // Undo doesn't outlast a reload, so nothing on the page throws records away without asking.
 claim before Job.remove_candidate(_, _) { dialog.confirm returned true }
@@ -37,11 +38,7 @@ view Page() {
     }}
   >
     <TopBar/>
-    if workspace.is_unreadable {
-      <p class="alert warning" role="alert">
-        "What was saved in this browser couldn't be read, so this is the sample."
-      </p>
-    }
+    <UnreadNotice/>
     if workspace.job is some(job) {
       <JobPage key={job.id} job={job}/>
     } else {

@@ -43,7 +43,9 @@ test "saved data that breaks a rule isn't loaded" {
   tab.store(:local, "jobs", saved.replace(sound, broken))
   tab.reload()
   expect openings(tab) == "3 openings: 1 hired, 1 offered, 1 free"
-  expect tab.is_visible("What was saved in this browser couldn't be read, so this is the sample.")
+  expect tab.is_visible(
+    "What was saved in this browser couldn't be read, so the page began again from the sample."
+  )
 }
 
 test "random use never makes the page panic" {

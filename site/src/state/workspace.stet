@@ -8,8 +8,10 @@ import ../content/sample
 import ../rules/job { Job, JobId, Openings, Refusal }
 import ../rules/words { Words }
 
+pub const jobs_key = "jobs"
+
 // Undo puts back every job as it was, so it would erase what another tab has done since.
-live saved = storage.slot("jobs", sample.jobs(), on.outside_change: forget_history())
+live saved = storage.slot(jobs_key, sample.jobs(), on.outside_change: forget_history())
 var history = History<List<Job>>.new(max_steps: 100)
 
 // A tab opens on the job that was picked last, and after that doesn't follow other tabs.

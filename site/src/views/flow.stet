@@ -41,7 +41,12 @@ view Bands(step: Step, unit: F64) {
       height={waiting.to_fixed(1)}
     />
     if step.moved_back > 0 {
-      <rect class="moved-back" y={(passed + waiting).to_fixed(1)} width="35" height={moved_back.to_fixed(1)}/>
+      <rect
+        class="moved-back"
+        y={(passed + waiting).to_fixed(1)}
+        width="35"
+        height={moved_back.to_fixed(1)}
+      />
     }
     if step.left > 0 {
       <path class="left" d={falling_band(passed + waiting + moved_back, F64(step.left) * unit)}/>

@@ -50,7 +50,12 @@ view Toolbar(job: Job, candidate: Candidate) {
 
     scorecards = candidate.scorecards.size.with_noun("scorecard", "scorecards")
     detail = "Their record goes, with its {scorecards}. They'll leave the Drop-outs counts too."
-    if await dialog.confirm("Delete {candidate.name}?", detail, accept: "Delete", is_destructive: true) {
+    if await dialog.confirm(
+      "Delete {candidate.name}?",
+      detail,
+      accept: "Delete",
+      is_destructive: true,
+    ) {
       records.delete(candidate)
     }
 

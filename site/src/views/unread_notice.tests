@@ -1,0 +1,70 @@
+import test_tabs { BrowserTab, css, open_tab }
+import ./reading { column }
+
+with test_tabs
+
+const notice =
+  "What was saved in this browser couldn't be read, so the page began again from the sample."
+
+const oops = "[oops é"
+
+fn open_with(saved: Str) -> BrowserTab {
+  tab = open_tab("/")
+  tab.store(:local, "jobs", saved)
+  tab.reload()
+  tab
+}
+
+fn download(tab: BrowserTab, button: Str = "Download old text") -> List<u8> {
+  earlier = tab.downloads().size
+  tab.click(button)
+  tab.downloads()[earlier].body
+}
+
+fn start_over(tab: BrowserTab) {
+  for target in ["Jobs", "Start over with the sample", "Start over"] { tab.click(target) }
+}
+
+test "unreadable text is offered back through changes, reloads and Start over" {
+  set_time_limit(120s)
+  tab = open_with(oops)
+  expect column(tab, "screening") == ["Noor Haddad", "Felix Brandt"]
+  expect tab.is_visible(notice) and download(tab) == oops.bytes
+  start_over(tab)
+  expect tab.is_visible(notice) and download(tab) == oops.bytes
+  tab.click("Interviews: Noor Haddad")
+  expect tab.is_visible(notice) and download(tab) == oops.bytes
+  tab.reload()
+  expect tab.is_visible(notice) and download(tab) == oops.bytes
+  start_over(tab)
+  expect tab.is_visible(notice) and download(tab) == oops.bytes
+}
+
+test "the download is exact, even if the text is empty or has odd characters" {
+  set_time_limit(120s)
+  saved = each("", "null", "\u{feff} \"a\"\r\n\u{0}😀\n")
+  tab = open_with(saved)
+  expect download(tab) == saved.bytes
+  tab.click("Interviews: Noor Haddad")
+  expect download(tab) == saved.bytes
+}
+
+test "text that goes bad under an open tab is offered, even if the tab saves before it hears" {
+  set_time_limit(120s)
+  is_heard = each(true, false)
+  tab = open_tab("/")
+  tab.store(:local, "jobs", oops, is_heard: is_heard)
+  expect tab.is_visible(notice) == is_heard
+  tab.click("Interviews: Noor Haddad")
+  expect download(tab) == oops.bytes
+}
+
+test "if it happens twice, both texts are offered" {
+  set_time_limit(120s)
+  tab = open_with(oops)
+  tab.click("Interviews: Noor Haddad")
+  tab.store(:local, "jobs", "[again")
+  if each(false, true) { tab.click("Interviews: Felix Brandt") }
+  expect download(tab, "Download old text 1") == oops.bytes
+  expect download(tab, "Download old text 2") == "[again".bytes
+}
