@@ -4,6 +4,7 @@ import widgets/shortcuts { Command, Listener }
 import widgets/toasts { ToastList }
 import widgets/tooltips { Tooltips }
 import ./rules/job { Job }
+import ./state/unread
 import ./state/workspace
 import ./views/job_page { JobPage }
 import ./views/top_bar { TopBar }
@@ -14,11 +15,18 @@ claim before Job.remove_candidate(_, _) { dialog.confirm returned true }
 claim before Job.remove_skill(_, _) { dialog.confirm returned true }
 claim before workspace.remove_job(_) { dialog.confirm returned true }
 claim before workspace.start_over() { dialog.confirm returned true }
+claim before unread.discard(_) { dialog.confirm returned true }
 
 // A tab saves only after it has looked for another tab's changes, and found that it missed none.
 claim before workspace.save(_) { workspace.catch_up returned false }
 claim before workspace.restore(_) { workspace.catch_up returned false }
-claim never uses Storage.set except [workspace.save, workspace.restore, workspace.show]
+
+claim never uses Storage.set except [
+  workspace.save,
+  workspace.restore,
+  workspace.show,
+  unread.discard,
+]
 
 type Shortcut = undo | redo
 

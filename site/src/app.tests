@@ -44,7 +44,7 @@ test "saved data that breaks a rule isn't loaded" {
   tab.reload()
   expect openings(tab) == "3 openings: 1 hired, 1 offered, 1 free"
   expect tab.is_visible(
-    "What was saved in this browser couldn't be read, so the page began again from the sample."
+    "What was saved in this browser couldn't be read, so it wasn't loaded. Its text has been kept."
   )
 }
 

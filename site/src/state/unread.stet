@@ -5,12 +5,27 @@ import ./workspace { jobs_key }
 
 // There's seldom more than one.
 pub var texts = stored_texts()
+pub live can_discard = not workspace.is_unreadable
 
 live other_tabs = storage.watch(jobs_key, on.outside_change: read_again())
 
 // `watch` doesn't hear this tab's own saves.
 task follow_saves {
   restart on workspace.jobs, workspace.is_unreadable
+
+  read_again()
+}
+
+// Takes the texts that were asked about, since another may have been set aside after the question.
+pub fn discard(unwanted: [Text]) {
+  // The present jobs are left alone.
+  claim before Storage.set(_, key, _) { key.starts_with("jobs.unread") }
+
+  for key in keys_of_copies() {
+    if Storage.get(:local, key) is some(text) and unwanted.has(text) {
+      _ = Storage.set(:local, key, none)  // If the browser refuses, the notice stays.
+    }
+  }
 
   read_again()
 }

@@ -4,7 +4,7 @@ import ./reading { column }
 with test_tabs
 
 const notice =
-  "What was saved in this browser couldn't be read, so the page began again from the sample."
+  "What was saved in this browser couldn't be read, so it wasn't loaded. Its text has been kept."
 
 const oops = "[oops é"
 
@@ -67,4 +67,49 @@ test "if it happens twice, both texts are offered" {
   if each(false, true) { tab.click("Interviews: Felix Brandt") }
   expect download(tab, "Download old text 1") == oops.bytes
   expect download(tab, "Download old text 2") == "[again".bytes
+}
+
+test "once a change is saved in its place, the text can be discarded, after a yes" {
+  set_time_limit(120s)
+  tab = open_with(oops)
+  other = open_tab("/")
+  expect not tab.is_visible("Discard old text")
+  tab.click("Interviews: Noor Haddad")
+  tab.reload()
+  jobs = tab.stored(:local, "jobs")
+  tab.click("Discard old text")
+  tab.press("escape")
+  expect download(tab) == oops.bytes and other.is_visible("Discard old text")
+
+  for target in ["Discard old text", "Discard"] { tab.click(target) }
+  expect not tab.is_visible(notice) and not other.is_visible(notice)
+  tab.reload()
+  expect not tab.is_visible(notice) and column(tab, "interviews").has("Noor Haddad")
+  expect tab.stored(:local, "jobs") == jobs
+}
+
+test "a change that storage wouldn't take leaves the text in place, with no way to discard it" {
+  set_time_limit(120s)
+  tab = open_with(oops)
+  tab.set_storage_full(true)
+  tab.click("Interviews: Noor Haddad")
+  expect download(tab) == oops.bytes and not tab.is_visible("Discard old text")
+  tab.set_storage_full(false)
+  tab.click("Offer: Tomás Rivera")
+  expect download(tab) == oops.bytes and tab.is_visible("Discard old text")
+}
+
+test "a yes discards every text that it was asked about, and not one that was set aside since" {
+  set_time_limit(120s)
+  (tab, other) = (open_tab("/"), open_tab("/"))
+  for saved in ["[one", "[two", "[three"] {
+    if saved == "[three" { tab.click("Discard old text") }
+    other.store(:local, "jobs", saved)
+    other.reload()
+    other.click("Interviews: Noor Haddad")
+  }
+
+  expect tab.is_visible("Discard all 2 old texts?")
+  tab.click("Discard")
+  expect download(tab) == "[three".bytes
 }
