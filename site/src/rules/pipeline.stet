@@ -4,6 +4,7 @@ import ./candidate { Candidate, CandidateId, Exception, Exit, Scorecard, Stage }
 import ./evidence { finding, was_rated_low }
 import ./funnel
 import ./job { Job, Refusal }
+import ./signing { NewException }
 import ./skill { Skill, SkillId }
 import ./words { Words }
 
@@ -170,7 +171,7 @@ spec fn differs_by_exception(
     }
 }
 
-pub fn attach_exception(edit job: Job, id: CandidateId, skill: SkillId, exception: Exception) {
+pub fn attach_exception(edit job: Job, id: CandidateId, skill: SkillId, exception: NewException) {
   claim succeeds == ((old job).candidate(id) is some(was) and not was.exceptions.has(skill))
   claim if succeeds and (old job).candidate(id) is some(was) {
     job.candidate(id) is some(now)
@@ -231,7 +232,7 @@ spec fn is_excepted_if_needed(
 }
 
 // Requires a skill after offers have gone out, with the same exception for each that needs one.
-pub fn require_late(edit job: Job, skill: Skill, exception: Exception) {
+pub fn require_late(edit job: Job, skill: Skill, exception: NewException) {
   // It makes several changes, but none of them can be refused, so it never stops halfway.
   claim succeeds and job.skills.has(skill)
   claim every at, other in old job.skills { other.id == skill.id or job.skills.get(at) == other }

@@ -21,6 +21,16 @@ pub fn read_words(typed: Str) -> Words? {
   none
 }
 
+// Unicode counts a few blank fillers as letters, such as U+3164, but they say nothing.
+pub fn letter_count(text: Str) -> Int {
+  var count = 0
+  for c in text.chars {
+    if unicode.is_letter(c) and is_visible(c) { count += 1 }
+  }
+
+  count
+}
+
 pub fn is_same_name(a: Str, b: Str) -> Bool { unicode.name_key(a) == unicode.name_key(b) }
 
 expect read_words("  Ada ") == "Ada"

@@ -1,7 +1,8 @@
 // Changes to a candidate's record. Each returns whether it was made.
 import page
-import ../rules/candidate { Candidate, CandidateId, Exception, Exit, Scorecard }
+import ../rules/candidate { Candidate, CandidateId, Exit, Scorecard }
 import ../rules/pipeline
+import ../rules/signing { NewException }
 import ../rules/skill { SkillId }
 import ../rules/words { Words }
 import ./workspace
@@ -36,7 +37,11 @@ pub fn bring_back(candidate: Candidate) -> ignorable Bool {
   )
 }
 
-pub fn attach_exception(id: CandidateId, skill: SkillId, exception: Exception) -> ignorable Bool {
+pub fn attach_exception(
+  id: CandidateId,
+  skill: SkillId,
+  exception: NewException,
+) -> ignorable Bool {
   workspace.change(
     "Exception attached.",
     job => pipeline.attach_exception(edit job, id, skill, exception),

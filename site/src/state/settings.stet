@@ -1,10 +1,10 @@
 // Changes to the job that's showing. Each returns whether it was made.
 import page
-import ../rules/candidate { Exception }
 import ../rules/interviewer { Interviewer, InterviewerId }
 import ../rules/job { Openings }
 import ../rules/pipeline
 import ../rules/setup
+import ../rules/signing { NewException }
 import ../rules/skill { Skill, SkillId }
 import ../rules/words { Words }
 import ./workspace
@@ -20,7 +20,7 @@ pub fn save_skill(skill: Skill) -> ignorable Bool {
   workspace.change("", job => setup.save_skill(edit job, skill))
 }
 
-pub fn require_late(skill: Skill, exception: Exception) -> Bool {
+pub fn require_late(skill: Skill, exception: NewException) -> Bool {
   workspace.change(
     "{skill.name} is now required.",
     job => pipeline.require_late(edit job, skill, exception),

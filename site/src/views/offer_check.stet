@@ -1,10 +1,11 @@
 // The last look before an offer. It says what stands in the way, and what can be done about it.
 import icons { Icon }
-import ../rules/candidate { Candidate, CandidateId, Exception }
+import ../rules/candidate { Candidate, CandidateId }
 import ../rules/evidence { finding, scores }
 import ../rules/job { Job }
 import ../rules/pipeline
 import ../rules/plan
+import ../rules/signing { NewException }
 import ../rules/skill { Skill }
 import ../state/moves
 import ../state/overlays
@@ -76,7 +77,7 @@ pub view OfferCheck(job: Job, candidate: Candidate, before: CandidateId?) {
 view Check(candidate: Candidate, skill: Skill) {
   var is_writing = false
 
-  fn attach(exception: Exception) {
+  fn attach(exception: NewException) {
     @is_writing = not records.attach_exception(candidate.id, skill.id, exception)
   }
 

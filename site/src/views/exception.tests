@@ -1,0 +1,44 @@
+import test_tabs { css, open_tab }
+import ./reading { column, old_sample }
+
+with test_tabs
+
+test "wherever an exception is written, it needs ten letters and a name" {
+  set_time_limit(120s)
+  tab = open_tab("/")
+  clicks = each(
+    ["Offer: Amara Diallo", "Write an exception for Security"],
+    ["Setup", "Required: Mentoring"],
+  )
+  for target in clicks { tab.click(target) }
+  expect tab.has_text(css("dialog form"), "at least 10 letters, and the name at least one")
+  before = tab.stored(:local, "jobs")
+  tab.type("Signed by", "Dana")
+  for too_short in [".", "1234567890", "Known to us"] {
+    tab.type("Why go ahead without a rating?", too_short)
+    expect tab.is_disabled("Attach exception")
+  }
+
+  (reason, name) = each(("Known to all", "Dana"), ("她去年负责了我们的安全审计", "李"))
+  tab.type("Why go ahead without a rating?", reason)
+  tab.type("Signed by", ".")
+  tab.press("enter")
+  expect tab.is_disabled("Attach exception") and tab.stored(:local, "jobs") == before
+  tab.type("Signed by", name)
+  tab.click("Attach exception")
+  expect tab.stored(:local, "jobs") is some(saved) and saved.contains(reason)
+}
+
+test "an exception that's already saved stays valid, however short" {
+  set_time_limit(120s)
+  reason = "She ran our security audit in the spring, and we've read her report."
+  tab = open_tab("/")
+  tab.store(:local, "jobs", old_sample.replace(reason, ".").replace("Dana Whitfield", "."))
+  tab.reload()
+  expect column(tab, "offer") == ["Ingrid Solberg"]
+  tab.click("Accepted: Ingrid Solberg")
+  tab.reload()
+  expect column(tab, "hired").has("Ingrid Solberg")
+  tab.click("Ingrid Solberg")
+  expect tab.is_visible("Exception signed by .")
+}
