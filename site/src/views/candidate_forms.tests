@@ -70,11 +70,13 @@ test "deleting a candidate asks first, and takes them out of the Drop-outs count
   expect tab.texts(css(".rate")) == ["17% drop out", "57% drop out", "50% drop out"]
 }
 
-test "the question goes if another tab deletes its candidate" {
+test "the question follows another tab's changes, and goes if that deletes its candidate" {
   set_time_limit(120s)
   (tab, other) = (open_tab("/"), open_tab("/"))
   for target in ["Wen Zhao", "More", "Delete candidate"] { tab.click(target) }
   expect tab.is_visible("Delete Wen Zhao?")
-  for target in ["Wen Zhao", "More", "Delete candidate", "Delete"] { other.click(target) }
+  for target in ["Wen Zhao", "Delete scorecard 1"] { other.click(target) }
+  expect tab.has_text(css("body"), "with its 1 scorecard.")
+  for target in ["More", "Delete candidate", "Delete"] { other.click(target) }
   expect tab.count(css("dialog")) == 0
 }

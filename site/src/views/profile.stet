@@ -47,6 +47,7 @@ view Toolbar(job: Job, candidate: Candidate) {
   // A task stops with its view, so the question goes if another tab deletes the candidate.
   task ask_to_delete {
     run while @is_asking
+    restart on candidate.name, candidate.scorecards.size
 
     scorecards = candidate.scorecards.size.with_noun("scorecard", "scorecards")
     detail = "Their record goes, with its {scorecards}. They'll leave the Drop-outs counts too."

@@ -108,15 +108,16 @@ view SkillRow(job: Job, skill: Skill, on.toggle: Bool) {
   var is_editing = false
   var is_asking = false
   live judges = job.panel.count(person => not person.is_away and person.skills.has(skill.id))
+  live rated = job.candidates.count(it => it.is_rated_on(skill.id))
 
   // A task stops with its view. Otherwise, if another tab deleted this job, the question would
   // stay, and a yes would delete the skill from the job that's shown in its place.
   task ask_to_delete {
     run while @is_asking
+    restart on skill.name, @rated
 
-    rated = job.candidates.count(it => it.is_rated_on(skill.id))
-    var detail = "{rated.with_noun("candidate has", "candidates have")} been rated on it."
-    if rated > 0 {
+    var detail = "{@rated.with_noun("candidate has", "candidates have")} been rated on it."
+    if @rated > 0 {
       detail += " Adding the skill again won't bring their ratings back."
     }
 

@@ -123,7 +123,7 @@ test "deleting a skill asks first, and Undo brings back its ratings" {
     and on_card(tab, "Wen Zhao", ".finding") == findings
 }
 
-test "a skill that nobody has been rated on is asked about too, with no warning about ratings" {
+test "the question warns about ratings only once there are some, even if another tab adds them" {
   set_time_limit(120s)
   tab = open_tab("/")
   for target in ["Jobs", "Support Team Lead", "Setup", "Delete Prioritization"] {
@@ -131,6 +131,18 @@ test "a skill that nobody has been rated on is asked about too, with no warning 
   }
 
   expect tab.is_visible("0 candidates have been rated on it.")
+  other = open_tab("/")
+  for target in ["Zoe Adler", "Add a scorecard", "Prioritization: Well above"] {
+    other.click(target)
+  }
+
+  other.type("Interviewer", "Priya Raman")
+  other.click("Save scorecard")
+  expect tab.is_visible(
+    "1 candidate has been rated on it. Adding the skill again won't bring their ratings back."
+  )
+  tab.click("Delete")
+  expect tab.texts(css(".skill-name")) == ["Customer empathy", "Mentoring"]
 }
 
 // Mentoring has the same id in both of the sample's jobs.
