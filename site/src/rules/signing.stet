@@ -8,8 +8,10 @@ pub type NewException = Exception
   where letter_count(it.reason) >= min_reason_letters and letter_count(it.signed_by) >= 1
 
 pub fn read_exception(reason: Str, signed_by: Str) -> NewException? {
-  claim if result is some(written) {
-    letter_count(written.reason) >= 10 and letter_count(written.signed_by) >= 1
+  // The type refuses what's too short, and nothing else is refused or altered.
+  claim if read_words(reason) is some(why) and read_words(signed_by) is some(name) {
+    (result is some(written) and written.reason == why and written.signed_by == name)
+      == (letter_count(why) >= 10 and letter_count(name) >= 1)
   }
 
   NewException.of(Exception {
