@@ -20,10 +20,10 @@ Undo is in the top bar, or Ctrl+Z outside a dialog. It goes back up to 100 chang
 ## Offers, deletions and old text
 
 - **Drop-outs remembers an offer.** Anyone who has had one has reached Offer, and has moved on at Screening and Interviews, wherever their card is now. Only a present hire has reached Hired. In an earlier column they count at Offer as "moved back", and are left out of its rate. They hold no opening, and a new offer is checked like a first one. If they drop out, it's at Offer. Undoing an offer forgets it.
-- In jobs that were saved before offers were remembered, those at Offer or Hired, and those who dropped out at Offer, have had one.
-- **Deleting a candidate or a skill asks first,** and says how many scorecards or rated candidates are at stake.
-- **Saved text that can't be read is offered back** as a download, for as long as the browser holds it. Once a change has been saved in its place, you can discard it, after a question. The page doesn't repair it, or load any part of it.
-- **A new exception has to say something.** Its reason needs ten letters, and its name one, in any script. Digits, spaces and punctuation don't count. Those that are already saved stay valid, however short. The page can't tell whether a reason is a good one.
+- In jobs that were saved before offers were remembered, those at Offer or Hired, and those who dropped out at Offer, have had one. A tab that still runs that older page forgets who was moved back when it saves, so reload it.
+- **Deleting a candidate or a skill asks first,** and says how many scorecards or rated candidates are at stake. The question follows another tab's changes, and goes if its subject does.
+- **Saved text that can't be read is offered back** as a download, for as long as the browser holds it. Once a change has been saved in its place, you can discard it, after a question. The page doesn't repair it, or load any part of it. If it has happened more than once, each text has its own download, and Discard takes them all. If there's no room to set a text aside, as when it fills over half of the browser's storage, it stays where it is, and the page says that changes can't be saved.
+- **A new exception has to say something.** Its reason needs ten letters, and its name one, in any script. Digits, spaces and punctuation don't count, and nor do invisible characters, or marks that attach to a letter, such as accents and vowel signs. Those that are already saved stay valid, however short. The page can't tell whether a reason is a good one.
 
 These must hold, beside the three rules below:
 
@@ -34,7 +34,7 @@ These must hold, beside the three rules below:
 ## The three rules, and what's proved
 
 1. **An untested skill is never treated as a low score.** It's proved that "Not asked" on a scorecard makes no rating, and that a skill is untested exactly when no scorecard rates it. It then has no number, reads "Untested", and has a tone of its own. A skill looks weak or disputed, or casts doubt on a card or an offer, only if someone really gave it a 1 or a 2. A candidate's average is what it would be if the untested skills weren't listed, and neither it nor a level is ever under the lowest rating that was given. *The proof stops at the words and tones that the views are given.* Drawing them, and sorting the Compare table, are only tested. Of the colors, a test only reads the style sheet's line that makes untested gray.
-2. **Nobody reaches the offer column with a required skill unrated, unless a written exception is attached.** This is proved of every job that the code can make, for open and accepted offers. So it still holds after a scorecard is deleted or a skill is added. *In the proof, "written" only means that the reason and the name aren't blank.* That the form wants a visible character in each is only tested.
+2. **Nobody reaches the offer column with a required skill unrated, unless a written exception is attached.** This is proved of every job that the code can make, for open and accepted offers. So it still holds after a scorecard is deleted or a skill is added. *In the proof, "written" only means that the reason and the name aren't blank.* A new exception's letters are checked each time that one is written, and it's proved that one with enough is accepted. Trimming what's typed, and counting its letters, are only tested.
 3. **Open and accepted offers together never exceed the openings.** This is proved in the same way, so it also holds when the openings are edited.
 
 | Also proved | Where that stops, and is only tested |
@@ -46,13 +46,14 @@ These must hold, beside the three rules below:
 | The doubts before an offer are exactly the required skills that are disputed or below the bar. A card says "Ready for an offer" only if there are none, and the offer is allowed. | That a doubt opens the offer check, and a card's other wordings. |
 | A planned interview covers only skills that aren't established, and no more than there's room for, beginning with those that hold up an offer. Every other such skill is listed as left for later, or as having nobody to ask. | Turning minutes into room, the order of equally urgent skills, and which questions are proposed. |
 | A proposed interviewer can judge the skill, isn't away, and hasn't rated this candidate on it. Nobody is called in for a skill that someone who was chosen for an earlier one could ask about. Each single choice follows the order of preference below. | That a choice is given the rest of the agenda to weigh, and the grouping into sessions. Nothing says that the whole interview has the fewest people possible. |
-| The funnel counts everyone once at their present stage, or the one that they left from, and as having moved on at each earlier one. A stage's rate is the share who left, of those who left or moved on. | The reasons and the leakiest stage. **The proof goes by the present stage,** so someone who's moved back from Offer is no longer counted as having reached it. |
-| "Delete job" and "Start over" act only after a yes in a dialog. This and the next rest on Stet's experimental model of a page. | What that dialog asks. Undo and Redo don't ask, and nor does the first change after data couldn't be read. |
+| Drop-outs counts everyone exactly once as dropped out, still there, moved back or hired, and as having moved on at each earlier stage. Those who have reached Offer are exactly those who have had one, and only present hires have reached Hired. A stage's rate is the share who left, of those who left or moved on. | The reasons, the leakiest stage, and drawing the tally and the chart. |
+| No change to a candidate forgets their offer. No move, drop-out or bringing back lowers the number who have reached Offer, and of those only a move to Offer raises it. Someone who has had an offer drops out at Offer. | That Undo forgets an offer, and that older saves open. |
+| Deleting a candidate, a skill or a job, starting over, and discarding old text each happen only after a yes in a dialog. Discarding writes only to the copies of unreadable text. This and the next rest on Stet's experimental model of a page. | What that dialog asks, and that it's about the thing that's deleted. Undo and Redo don't ask. Nor does the first change after data couldn't be read, which sets the old text aside. |
 | No change to the jobs is saved unless the tab's check for missed changes has passed. | That the check notices them, and that it's made again when a toast's Undo is pressed. |
 
-**Checked at run time:** saved data is checked whenever it's read, against rules 2 and 3, the range of scores, blank names and repeated candidate ids. If it fails, the page says so and shows the sample.
+**Checked at run time:** saved data is checked whenever it's read, against rules 2 and 3, the range of scores, blank names and repeated candidate ids. If it fails, the page says so, offers the text, and shows the sample. A tab that was already open keeps the jobs that it had.
 
-**Only tested,** besides the above: saving, Undo, several tabs at once, asking before entries are thrown away, and everything that the page draws.
+**Only tested,** besides the above: saving, keeping and downloading unreadable text, Undo, several tabs at once, asking before entries are thrown away, and everything that the page draws.
 
 ## What was decided where the brief is silent
 
