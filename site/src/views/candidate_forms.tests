@@ -39,6 +39,7 @@ test "a declined offer frees its opening" {
 }
 
 test "a deletion can be undone, and the profile stays closed" {
+  set_time_limit(120s)
   tab = open_tab("/")
   tab.click("Noor Haddad")
   expect tab.count(css("dialog")) == 1

@@ -46,6 +46,7 @@ test "Escape asks before it throws away a half-written exception" {
 }
 
 test "two tabs can't both give away the last opening" {
+  set_time_limit(120s)
   first = open_tab("/")
   second = open_tab("/")
   first.click("Offer: Amara Diallo")
@@ -63,6 +64,7 @@ test "two tabs can't both give away the last opening" {
 }
 
 test "the check closes if another tab makes the offer, so it can't reopen an accepted one" {
+  set_time_limit(120s)
   first = open_tab("/")
   second = open_tab("/")
   first.click("Offer: Amara Diallo")

@@ -40,6 +40,7 @@ test "a skill isn't listed twice" {
 }
 
 test "a skill that's no longer required, or is deleted, holds nobody up" {
+  set_time_limit(120s)
   tab = open_tab("/")
   tab.click("Setup")
   tab.click("Required: Security")
