@@ -10,12 +10,31 @@ A hiring board that shows what you know about each candidate, and what nobody ha
 
 It opens with two made-up jobs. Try giving Amara Diallo an offer, and follow what it says.
 
-- **Board.** Drag a card, or press its button. Click one for its proposed interviewers and questions, to enter or read a scorecard, or to record that someone has dropped out.
+- **Board.** Drag a card, or press its button. Click one for its proposed interviewers and questions, to book them, to enter or read a scorecard, or to record that someone has dropped out.
+- **Schedule** lists the booked interviews, who owes a scorecard, and who still needs a booking.
 - **Compare** puts everyone who's still in play side by side.
 - **Drop-outs** shows at which stage people leave, and why.
 - **Setup** has the job's skills, questions, interviewers and openings. The **Jobs** menu adds a job, or switches to another.
 
 Undo is in the top bar, or Ctrl+Z outside a dialog. It goes back up to 100 changes, until you reload or another tab changes something.
+
+## Bookings
+
+- **Book** one interviewer's part of a proposal for a date and a start time, to the minute. The past is allowed. It can go to anyone who could be proposed for all of its skills. It keeps the skills and questions that were showing, and lasts 15 minutes a skill. You can cancel it, change its time or interviewer, copy its brief, or enter its ratings.
+- **Times are plain clock times, without zones or daylight saving.** 10:00 stays 10:00 wherever the device is, and is compared with the device's own clock.
+- **A booking can't overlap** another of its candidate's, or its interviewer's in any job. Back to back is fine. Interviewers in different jobs are one person if Setup would call their names the same, and candidates in different jobs are always different people. A refusal names the other booking's job, people and time, and keeps what you entered.
+- **Proposals leave out booked skills,** and say so when all that's left is booked.
+- **Saving ratings from a booking ends it,** and the scorecard is by its interviewer. Any other scorecard ends each booking that has its interviewer, its candidate and a skill that it rates. An ended booking is gone, and its remaining gaps are proposed again. Deleting the scorecard doesn't bring it back.
+- **A scorecard is owed** once its booking's end has come. The Schedule lists those first, and shows no ratings. A profile lists its bookings, and a card shows its earliest in place of "Next". "Needs a booking" has, in board order, everyone in Screening or Interviews who has no booking and a required skill untested or disputed.
+- **Dropping out or being hired cancels** a candidate's bookings, and the message says how many. Bringing them back restores none, and other moves keep them.
+- Deleting a skill takes it out of bookings, which keep their start and get shorter. An empty one goes.
+- An interviewer with bookings can't be removed. If they're marked away, their bookings stay, and are flagged. Changing what they can judge leaves bookings alone.
+
+These must hold:
+
+- No candidate, and no interviewer across all jobs, is ever in two bookings at once.
+- A booking is never a rating. Making, changing or cancelling one alters no skill's standing, no average, and nobody's right to an offer.
+- Until a candidate is hired or drops out, each of their untested or disputed skills is exactly one of these: in one booking, proposed, left for later, or without anyone to ask.
 
 ## Offers, deletions and old text
 
@@ -62,7 +81,7 @@ These must hold, beside the three rules below:
 - A required skill that's disputed or weak has been rated, so it brings a warning before an offer, and doesn't stop one. A bonus skill never brings a warning, though it counts in the average. Moving from Screening to Interviews needs no scorecard.
 - An exception covers one skill of one candidate, and needs a reason and a name. If two are written at once, the first to be signed stays. There are no accounts, so nothing checks who signed it.
 - To require a skill after offers have gone out, you write an exception for those who weren't rated on it. Until then it's a bonus skill.
-- An interview gives each skill 15 minutes, beginning with those that hold up an offer. It prefers someone who's already in the interview, then whoever can cover most of the rest, and then the least busy. A dispute goes to someone who hasn't rated that skill, and questions that a candidate has had aren't repeated while there are others. Interviewers are chosen a skill at a time, and an interview needn't have the fewest people possible.
+- An interview gives each skill 15 minutes, beginning with those that hold up an offer. It prefers someone who's already in the interview, then whoever can cover most of the rest, and then the least busy, who has the fewest bookings in this job, and then the fewest scorecards. A dispute goes to someone who hasn't rated that skill, and questions that a candidate has had aren't repeated while there are others. Interviewers are chosen a skill at a time, and an interview needn't have the fewest people possible.
 - A stage's drop-out rate leaves out those who are still there, or were moved back. Someone who skipped a stage counts as having passed it.
 - A hire who backs out is a drop-out at Offer. Anyone who dropped out at Offer is brought back to Interviews, and needs a new offer.
 - Escape or leaving the page asks before it throws away what's typed or rated in a dialog, and Cancel doesn't. Leaving also asks while there's a change that the browser wouldn't store.
