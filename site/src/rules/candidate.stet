@@ -56,6 +56,13 @@ pub fn Candidate.holds_offer(self) -> Bool {
   @exit is none and @stage is :offer | :hired
 }
 
+// Whether they've neither been hired nor dropped out.
+pub fn Candidate.can_be_interviewed(self) -> Bool {
+  claim result == (@is_at(:screening) or @is_at(:interviews) or @is_at(:offer))
+
+  @exit is none and @stage != :hired
+}
+
 // Whether they hold an offer, or once did.
 pub fn Candidate.has_had_offer(self) -> Bool {
   claim result == (@stage == :offer or @stage == :hired or @is_moved_back)

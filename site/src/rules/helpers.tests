@@ -1,5 +1,7 @@
 // Short ways to build records for the rules' tests. Each record's id is its name.
+import ./booking { Booking, BookingId }
 import ./candidate { Candidate, CandidateId, Rating, Score, Scorecard }
+import ./clock_time { ClockTime }
 import ./interviewer { Interviewer, InterviewerId }
 import ./job { Job, JobId, Openings }
 import ./skill { Skill, SkillId }
@@ -29,4 +31,20 @@ pub fn job_with(skills: List<Skill>, candidates: List<Candidate>, openings: Open
 
 pub fn judge(name: Str, skills: List<Text>) -> Interviewer {
   Interviewer { id: InterviewerId(name), name, skills: skills.map(skill => SkillId(skill)) }
+}
+
+// Its id is made of its candidate and its skills.
+pub fn booking_of(
+  candidate: Str,
+  interviewer: Str,
+  start: ClockTime,
+  skills: List<Text>,
+) -> Booking {
+  Booking {
+    id: BookingId("{candidate} on {skills.join(", ")}"),
+    candidate: CandidateId(candidate),
+    interviewer: InterviewerId(interviewer),
+    start,
+    questions: Map.of(skills, skill => (SkillId(skill), "What about {skill}?")),
+  }
 }

@@ -1,6 +1,7 @@
-// A job, with the two rules about offers. Other files can't write its openings, skills or
-// candidates, so nothing that the page does can break those rules.
+// A job, with the rules about offers and bookings. Other files can't write its openings, skills,
+// candidates or bookings, so nothing that the page does can break those rules.
 import json { Json }
+import ./booking { Booking, BookingId }
 import ./candidate { Candidate, CandidateId, Stage }
 import ./interviewer { Interviewer, InterviewerId }
 import ./skill { Skill, SkillId }
@@ -17,6 +18,7 @@ pub type Job {
   pub readonly skills: List<Skill> = [],
   pub readonly candidates: List<Candidate> = [],
   pub panel: List<Interviewer> = [],
+  pub readonly bookings: List<Booking> = [],
 }
   // Nobody has an offer with a required skill unrated, unless a written exception is attached.
   // allow(slow-guard): A job has a handful of skills, and only this browser writes its data.
@@ -35,8 +37,27 @@ pub type Job {
   claim every later in 0..@candidates.size {
     every earlier in 0..later { @candidates[earlier].id != @candidates[later].id }
   }
+  // Nobody is in two bookings at once, and none of a candidate's skills is in two.
+  // allow(slow-guard): A booking goes once it's rated, so there are few at a time.
+  claim every later in 0..@bookings.size {
+    every earlier in 0..later { can_both_stand(@bookings[earlier], @bookings[later]) }
+  }
+  // A booking asks about some of the job's skills, of someone who can still be interviewed.
+  // allow(slow-guard): As above.
+  claim every booking in @bookings {
+    booking.questions.size > 0
+      and booking.questions.all((id, _) => @skills.any(skill => skill.id == id))
+      and @candidates.any(it => it.id == booking.candidate and it.can_be_interviewed())
+  }
 
 pub Job is Json
+
+fn can_both_stand(a: Booking, b: Booking) -> Bool {
+  a.id != b.id and not a.clashes_with(b) and not a.repeats(b)
+}
+
+// A booking, with the names that its ids stand for.
+pub data NamedBooking { job: Text, candidate: Text, interviewer: Text, booking: Booking }
 
 // Why a change wasn't made.
 pub type Refusal =
@@ -49,7 +70,10 @@ pub type Refusal =
   | already_added
   | already_excepted
   | name_taken
-  | has_scorecards  // A scorecard has to keep its author.
+  | has_scorecards       // A scorecard has to keep its author.
+  | clash(NamedBooking)  // That's the booking that's in the way.
+  | already_booked
+  | cannot_be_interviewed
 
 pub fn Job.new(id: JobId, title: Words, openings: Openings) -> Job { Job { id, title, openings } }
 
@@ -124,15 +148,26 @@ pub fn Job.add_candidate(edit self, id: CandidateId, name: Words, background: St
 pub fn Job.remove_candidate(edit self, id: CandidateId) {
   claim succeeds == ((old self).candidate(id) is not none)
   claim identical(@candidates, (old @candidates).filter(other => other.id != id))
-  claim identical(self, Job { ..old self, candidates: @candidates })
+  claim identical(@bookings, (old @bookings).filter(it => it.candidate != id))
+  claim identical(self, Job { ..old self, candidates: @candidates, bookings: @bookings })
 
   at = @candidates.find_where(candidate => candidate.id == id) else fail Refusal.not_found
+  @bookings.retain(it => it.candidate != id)
   _ = @candidates.remove(at)
 }
 
 // Whether this is the job `before`, with `changed` in place of the candidate who has its id.
+// If they've been hired or have dropped out, their bookings are gone. All others are as they were.
 pub spec fn Job.is_update_of(self, before: Job, changed: Candidate) -> Bool {
-  identical(self, Job { ..before, candidates: @candidates })
+  identical(self, Job { ..before, candidates: @candidates, bookings: @bookings })
+    and identical(
+      @bookings,
+      if changed.can_be_interviewed() {
+        before.bookings
+      } else {
+        before.bookings.filter(it => it.candidate != changed.id)
+      },
+    )
     and identical(@candidates, before.candidates.map(it => if it.id == changed.id {
       changed
     } else {
@@ -172,6 +207,7 @@ pub fn Job.update_candidate(edit self, changed: Candidate) {
     }
   }
 
+  if not changed.can_be_interviewed() { @bookings.retain(it => it.candidate != changed.id) }
   @candidates[at] = changed
 }
 
@@ -229,9 +265,16 @@ pub fn Job.put_skill(edit self, skill: Skill) {
 
 pub fn Job.remove_skill(edit self, id: SkillId) {
   claim @skills == (old @skills).filter(other => other.id != id)
-  claim identical(self, Job { ..old self, skills: @skills })
+  claim identical(self, Job { ..old self, skills: @skills, bookings: @bookings })
+
+  // Bookings lose the skill and keep their start, and an empty one goes.
+  claim identical(
+    @bookings,
+    (old @bookings).map(it => it.without(id)).filter(it => it.questions.size > 0),
+  )
 
   @skills.retain(skill => skill.id != id)
+  @bookings = @bookings.map(it => it.without(id)).filter(it => it.questions.size > 0)
 }
 
 // Puts a skill just before another, or last.
@@ -251,4 +294,61 @@ pub fn Job.reorder_skill(edit self, id: SkillId, before: SkillId?) {
 
 pub fn Job.interviewer_name(self, id: InterviewerId) -> Text {
   @panel.first_where(person => person.id == id)?.name else "A former interviewer"
+}
+
+pub fn Job.booking(self, id: BookingId) -> read Booking? {
+  @bookings.first_where(booking => booking.id == id)
+}
+
+pub fn Job.named(self, booking: Booking) -> NamedBooking {
+  NamedBooking {
+    job: @title,
+    candidate: @candidate(booking.candidate)?.name else panic("a booking goes with its candidate"),
+    interviewer: @interviewer_name(booking.interviewer),
+    booking,
+  }
+}
+
+// Adds a booking, or replaces the one that has its id. It's refused only if it would break a rule.
+pub fn Job.put_booking(edit self, booking: Booking) {
+  claim succeeds == (old self).has_room_for(booking)
+  claim if fails {
+    identical(self, old self)
+  } else {
+    identical(@bookings, (old @bookings).filter(it => it.id != booking.id) + [booking])
+  }
+
+  claim identical(self, Job { ..old self, bookings: @bookings })
+
+  candidate = @candidate(booking.candidate) else fail Refusal.not_found
+  if not candidate.can_be_interviewed() { fail Refusal.cannot_be_interviewed }
+  if booking.questions.is_empty() or booking.questions.any((id, _) => @skill(id) is none) {
+    fail Refusal.not_found
+  }
+
+  others = @bookings.filter(it => it.id != booking.id)
+  if others.any(it => it.repeats(booking)) { fail Refusal.already_booked }
+  if others.first_where(it => it.clashes_with(booking)) is some(other) {
+    fail Refusal.clash(@named(other))
+  }
+
+  @bookings = others + [booking]
+}
+
+// Whether this job's own rules allow the booking, in place of any that has its id.
+pub spec fn Job.has_room_for(self, booking: Booking) -> Bool {
+  @candidate(booking.candidate) is some(candidate)
+    and candidate.can_be_interviewed()
+    and booking.questions.size > 0
+    and (every id, _ in booking.questions { @skill(id) is not none })
+    and every other in @bookings { other.id == booking.id or can_both_stand(other, booking) }
+}
+
+pub fn Job.cancel_booking(edit self, id: BookingId) {
+  claim succeeds == ((old self).booking(id) is not none)
+  claim identical(@bookings, (old @bookings).filter(it => it.id != id))
+  claim identical(self, Job { ..old self, bookings: @bookings })
+
+  if @booking(id) is none { fail Refusal.not_found }
+  @bookings.retain(it => it.id != id)
 }

@@ -1,4 +1,4 @@
-import ./helpers { card, job_with, optional, person, required }
+import ./helpers { booking_of, card, job_with, judge, optional, person, required }
 
 test "an offer needs a rating for each required skill, however low, and for no other" {
   var job = job_with([required("SQL"), optional("Go")], [person("Ada")])
@@ -64,4 +64,65 @@ test "a saved job reads back as it was" (
   }
 
   expect json.try_decode<Job>(json.encode(job)) == job
+}
+
+// Ivo has Ada from minute 600 to 630.
+fn booked_job() -> Job {
+  var job =
+    job_with([optional("SQL"), optional("Go"), optional("CSS")], [person("Ada"), person("Bo")])
+  job.panel = [judge("Ivo", []), judge("Jo", [])]
+  job.put_booking(booking_of("Ada", "Ivo", 600, ["SQL", "Go"]))
+  job
+}
+
+test "a booking can't overlap its candidate's or its interviewer's, but can be back to back" {
+  (candidate, interviewer) = each(("Ada", "Jo"), ("Bo", "Ivo"))
+  var job = booked_job()
+  overlapping = booking_of(candidate, interviewer, each(586, 600, 629), ["CSS"])
+  expect job.put_booking(overlapping) fails :clash(NamedBooking {
+    job: "Engineer",
+    candidate: "Ada",
+    interviewer: "Ivo",
+    ..,
+  })
+
+  job.put_booking(booking_of(candidate, interviewer, each(585, 630), ["CSS"]))
+  expect job.bookings.size == 2
+}
+
+test "other people can meet at the same time, and a booking isn't in its own way" {
+  var job = booked_job()
+  job.put_booking(booking_of("Bo", "Jo", 600, ["SQL"]))
+  job.put_booking(booking_of("Ada", "Ivo", 615, ["SQL", "Go"]))
+  expect job.bookings.map(it => (it.start, it.end())) == [(600, 615), (615, 645)]
+}
+
+test "a booking needs a candidate, and skills of the job that they aren't booked for" {
+  var job = booked_job()
+  expect job.put_booking(booking_of("Ada", "Jo", 900, ["CSS", "Go"])) fails :already_booked
+  expect job.put_booking(booking_of("Bo", "Jo", 900, ["Tact"])) fails :not_found
+  expect job.put_booking(booking_of("Bo", "Jo", 900, [])) fails :not_found
+  expect job.put_booking(booking_of("Cy", "Jo", 900, ["Go"])) fails :not_found
+}
+
+test "a candidate's bookings go when they're hired, drop out or are deleted, and not at an offer" {
+  var job = booked_job()
+  job.put_booking(booking_of("Bo", "Jo", 600, ["SQL"]))
+  job.update_candidate(Candidate { ..person("Ada"), stage: :offer })
+  expect job.bookings.size == 2
+  job.update_candidate(
+    each(Candidate { ..person("Ada"), stage: :hired }, Candidate { ..person("Ada"), exit: :pay })
+  )
+  expect job.bookings == [booking_of("Bo", "Jo", 600, ["SQL"])]
+  expect job.put_booking(booking_of("Ada", "Ivo", 0, ["Go"])) fails :cannot_be_interviewed
+  job.remove_candidate(CandidateId("Bo"))
+  expect job.bookings == []
+}
+
+test "a deleted skill shortens a booking, and an empty one goes" {
+  var job = booked_job()
+  job.remove_skill(SkillId("SQL"))
+  expect job.bookings.map(it => it.when()) == ["Thursday 1 January 1970, 10:00 to 10:15"]
+  job.remove_skill(SkillId("Go"))
+  expect job.bookings == []
 }

@@ -5,8 +5,6 @@ import ./interviewer { Interviewer, InterviewerId }
 import ./job { Job }
 import ./skill { Skill }
 
-pub const minutes_per_skill = 15
-
 // How many skills an interview covers, unless someone chooses another length.
 pub const usual_room = 3
 

@@ -93,17 +93,20 @@ fn save(make_change: pure fn(edit List<Job>) fails Refusal) -> List<Job> {
   })
 }
 
-table explain(refusal: Refusal) -> Str {
-  :not_found          => "That's no longer here. It may have been removed in another tab."
-  :unrated_skill      => "That would leave an offer with a required skill unrated, and no exception."
-  :too_many_offers    => "That would leave more offers than openings."
-  :no_offer_to_accept => "Make an offer first. Only then can it be accepted."
-  :has_left           => "They've dropped out, so bring them back first."
-  :already_added      => "That candidate has already been added."
-  :already_excepted   => "Someone has already signed an exception for that skill."
-  :name_taken         => "That name is already on the list."
-  :has_scorecards     => "Their name is on scorecards, so mark them as away instead."
-  :empty_scorecard    => "Rate at least one skill."
+table explain(refusal: Refusal) -> Text {
+  :not_found             => "That's no longer here. It may have been removed in another tab."
+  :unrated_skill         => "That would leave an offer with a required skill unrated, and no exception."
+  :too_many_offers       => "That would leave more offers than openings."
+  :no_offer_to_accept    => "Make an offer first. Only then can it be accepted."
+  :has_left              => "They've dropped out, so bring them back first."
+  :already_added         => "That candidate has already been added."
+  :already_excepted      => "Someone has already signed an exception for that skill."
+  :name_taken            => "That name is already on the list."
+  :has_scorecards        => "Their name is on scorecards, so mark them as away instead."
+  :empty_scorecard       => "Rate at least one skill."
+  :clash(other)          => "That overlaps {other.interviewer} with {other.candidate} for {other.job}, on {other.booking.when()}."
+  :already_booked        => "They already have a booking for one of those skills."
+  :cannot_be_interviewed => "They've been hired or have dropped out, so they can't be booked."
 }
 
 // Each change takes away the last one's toast, so its Undo can't take back the wrong thing.

@@ -2,10 +2,11 @@
 import avatar { Avatar }
 import icons { Icon }
 import widgets/toasts
+import ../rules/booking { minutes_per_skill }
 import ../rules/candidate { Candidate }
 import ../rules/evidence { finding }
 import ../rules/job { Job }
-import ../rules/plan { Session, minutes_per_skill, next_interview, questions, usual_room }
+import ../rules/plan { Session, next_interview, questions, usual_room }
 import ../rules/skill { Skill, SkillId }
 import ../state/overlays { Agenda }
 import ./marks { FindingChip }

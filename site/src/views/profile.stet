@@ -30,7 +30,7 @@ pub view Profile(job: Job, candidate: Candidate) {
     </header>
     <Toolbar job={job} candidate={candidate}/>
     <div class="halves">
-      if candidate.exit is none and candidate.stage != :hired {
+      if candidate.can_be_interviewed() {
         <NextInterview job={job} candidate={candidate}/>
       }
       <div class="half">
