@@ -4,6 +4,7 @@ import ../rules/candidate {
 }
 import ../rules/interviewer { Interviewer, InterviewerId }
 import ../rules/job { Job, JobId }
+import ../rules/jobs { Jobs }
 import ../rules/skill { Skill, SkillId }
 import ./library
 
@@ -22,7 +23,7 @@ const priya = "Priya Raman"
 const luis = "Luis Ortega"
 const hana = "Hana Sato"
 
-pub fn jobs() -> List<Job> {
+pub fn jobs() -> Jobs {
   { [engineer(), support_lead()] } catch _ { panic("the sample breaks a rule") }
 }
 

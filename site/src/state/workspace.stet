@@ -6,19 +6,20 @@ import extra/undo { History }
 import widgets/toasts
 import ../content/sample
 import ../rules/job { Job, JobId, Openings, Refusal }
+import ../rules/jobs as all_jobs { Jobs }
 import ../rules/words { Words }
 
 pub const jobs_key = "jobs"
 
 // Undo puts back every job as it was, so it would erase what another tab has done since.
-live saved = storage.slot(jobs_key, sample.jobs(), on.outside_change: forget_history())
-var history = History<List<Job>>.new(max_steps: 100)
+live saved = storage.slot<Jobs>(jobs_key, sample.jobs(), on.outside_change: forget_history())
+var history = History<Jobs>.new(max_steps: 100)
 
 // A tab opens on the job that was picked last, and after that doesn't follow other tabs.
 live last_picked = storage.slot<Text>("last-job", "")
 var picked: JobId? = JobId(@last_picked.value)
 
-pub live jobs = @saved.value
+pub live jobs: Jobs = @saved.value
 pub live job: Job? = @jobs.get(@jobs.find_where(it => it.id == @picked) else 0)
 pub live is_unreadable = @saved.is_unreadable
 pub live can_undo = @history.can_undo()
@@ -46,13 +47,13 @@ pub fn show(id: JobId) {
 
 pub fn add_job(title: Words, openings: Openings) -> Bool {
   id = JobId(page.uuid())
-  was_added = change_jobs("", all => all.push(Job(id, title, openings)))
+  was_added = change_jobs("", all => all_jobs.add_job(edit all, id, title, openings))
   if was_added { show(id) }
   was_added
 }
 
 pub fn remove_job(id: JobId) {
-  change_jobs("The job was deleted.", all => all.retain(it => it.id != id))
+  change_jobs("The job was deleted.", all => all_jobs.remove_job(edit all, id))
 }
 
 pub fn start_over() {
@@ -63,13 +64,10 @@ pub fn start_over() {
 // the change, this says why and returns false.
 pub fn change(news: Str, make_change: pure fn(edit Job) fails Refusal) -> ignorable Bool {
   id = copy (@job?.id else return false)
-  change_jobs(news, all => {
-    at = all.find_where(it => it.id == id) else fail Refusal.not_found
-    make_change(edit all[at])
-  })
+  change_jobs(news, all => all_jobs.change_job(edit all, id, make_change))
 }
 
-fn change_jobs(news: Str, make_change: pure fn(edit List<Job>) fails Refusal) -> ignorable Bool {
+fn change_jobs(news: Str, make_change: pure fn(edit Jobs) fails Refusal) -> ignorable Bool {
   if catch_up() { return false }
   before = save(make_change) catch refusal {
     toasts.show(explain(refusal), kind: :warning)
@@ -85,7 +83,7 @@ fn change_jobs(news: Str, make_change: pure fn(edit List<Job>) fails Refusal) ->
 }
 
 // Returns the jobs as they were.
-fn save(make_change: pure fn(edit List<Job>) fails Refusal) -> List<Job> {
+fn save(make_change: pure fn(edit Jobs) fails Refusal) -> Jobs {
   @saved.change(all => {
     was = copy all
     make_change(edit all)
@@ -118,7 +116,7 @@ action announce(news: Text) {
 
 fn step_back() {
   if catch_up() { return }
-  var all = copy @jobs
+  var all: Jobs = copy @jobs
   if @history.undo(edit all) { restore(all) }
 }
 
@@ -129,12 +127,12 @@ pub fn undo() {
 
 pub fn redo() {
   if catch_up() { return }
-  var all = copy @jobs
+  var all: Jobs = copy @jobs
   if @history.redo(edit all) { restore(all) }
 }
 
 // Goes to the job that's affected, so that nothing is undone out of sight.
-fn restore(all: List<Job>) {
+fn restore(all: Jobs) {
   before = copy @jobs
   @saved.set(all)
   if all.first_where(it => not before.has(it)) is some(affected) { show(affected.id) }

@@ -1,0 +1,58 @@
+import json
+import ./helpers { booking_of, job_with, judge, optional, person }
+import ./job { NamedBooking }
+
+const second = JobId("second")
+
+// In the first job, Émile has Ada from minute 600 to 630. The second has no bookings.
+fn two_jobs(interviewer: Str) -> Jobs {
+  var first = job_with([optional("SQL"), optional("Go")], [person("Ada")])
+  first.panel = [judge("Émile", [])]
+  first.put_booking(booking_of("Ada", "Émile", 600, ["SQL", "Go"]))
+
+  var jobs: Jobs = [first]
+  add_job(edit jobs, second, "Buyer", 1)
+  change_job(edit jobs, second, job => {
+    job.put_skill(optional("SQL"))
+    job.add_candidate(person("Ada").id, "Ada", "")
+    job.panel = [judge(interviewer, [])]
+  })
+
+  jobs
+}
+
+fn book_in_second(edit jobs: Jobs, booking: Booking) {
+  change_job(edit jobs, second, job => job.put_booking(booking))
+}
+
+test "an interviewer of the same name can't be booked in two jobs at once" {
+  name = each("Émile", "E\u{301}MILE")
+  var jobs: Jobs = two_jobs(name)
+  expect book_in_second(edit jobs, booking_of("Ada", name, each(586, 629), ["SQL"])) fails :clash(
+    NamedBooking { job: "Engineer", candidate: "Ada", interviewer: "Émile", .. }
+  )
+  expect jobs == two_jobs(name)
+  book_in_second(edit jobs, booking_of("Ada", name, each(585, 630), ["SQL"]))
+  expect jobs.map(job => job.bookings.size) == [1, 1]
+}
+
+test "candidates in different jobs are different people, and so are Émile and Emile" {
+  var jobs: Jobs = two_jobs("Emile")
+  book_in_second(edit jobs, booking_of("Ada", "Emile", 600, ["SQL"]))
+  expect change_job(edit jobs, second, job => job.panel[0].name = "Émile") fails :clash(_)
+}
+
+test "a deleted job's bookings are in nobody's way" {
+  var jobs: Jobs = two_jobs("Émile")
+  remove_job(edit jobs, JobId("job"))
+  book_in_second(edit jobs, booking_of("Ada", "Émile", 600, ["SQL"]))
+  expect jobs.map(job => job.bookings.size) == [1]
+}
+
+test "saved jobs read back, unless they have an interviewer in two places" {
+  var jobs: Jobs = two_jobs("Émile")
+  book_in_second(edit jobs, booking_of("Ada", "Émile", 630, ["SQL"]))
+  saved = json.encode(jobs)
+  expect json.try_decode<Jobs>(saved) == jobs
+  expect json.try_decode<Jobs>(saved.replace(`"start":630`, `"start":629`)) is none
+}
