@@ -10,8 +10,14 @@ pub const usual_room = 3
 
 pub data Topic { skill: Skill, interviewer: Interviewer }
 
-// `later` has the gaps that there's no time for, and `unstaffed` those that nobody can ask about.
-pub data Plan { topics: List<Topic>, later: List<Skill>, unstaffed: List<Skill> }
+// `later` has the gaps that there's no time for, `unstaffed` those that nobody can ask about, and
+// `booked` those that are in a booking already.
+pub data Plan {
+  topics: List<Topic>,
+  later: List<Skill>,
+  unstaffed: List<Skill>,
+  booked: List<Skill>,
+}
 
 // One interviewer's share of a plan.
 pub data Session { interviewer: Interviewer, skills: List<Skill> }
@@ -72,6 +78,11 @@ pub fn workload(job: Job, id: InterviewerId) -> Int {
   job.candidates.sum(candidate => candidate.scorecards.count(card => card.interviewer == id))
 }
 
+// How many bookings someone has in this job.
+pub fn booking_count(job: Job, id: InterviewerId) -> Int {
+  job.bookings.count(booking => booking.interviewer == id)
+}
+
 // The order of preference that README.md gives.
 spec fn is_better_choice(
   a: Interviewer,
@@ -88,6 +99,10 @@ spec fn is_better_choice(
   a_covers = remaining.count(skill => can_ask(a, candidate, skill))
   b_covers = remaining.count(skill => can_ask(b, candidate, skill))
   if a_covers != b_covers { return a_covers > b_covers }
+
+  a_bookings = job.bookings.count(booking => booking.interviewer == a.id)
+  b_bookings = job.bookings.count(booking => booking.interviewer == b.id)
+  if a_bookings != b_bookings { return a_bookings < b_bookings }
   scorecards_by(job, a.id) < scorecards_by(job, b.id)
 }
 
@@ -106,8 +121,18 @@ fn choose(job: Job, candidate: Candidate, remaining: [Skill], so_far: [Topic]) -
   able.min_by(person => {
     is_extra = not so_far.any(topic => topic.interviewer.id == person.id)
     reach = remaining.count(skill => can_ask(person, candidate, skill))
-    (is_extra, -reach, workload(job, person.id))
+    (is_extra, -reach, booking_count(job, person.id), workload(job, person.id))
   }) else panic("only a skill that someone can ask about is on the agenda")
+}
+
+spec fn times_booked(job: Job, candidate: Candidate, skill: Skill) -> Int {
+  job.bookings.count(it => it.candidate == candidate.id and it.questions.has(skill.id))
+}
+
+fn is_booked(job: Job, candidate: Candidate, skill: Skill) -> Bool {
+  claim times_booked(job, candidate, skill) == if result { 1 } else { 0 }
+
+  job.bookings.any(it => it.candidate == candidate.id and it.questions.has(skill.id))
 }
 
 // `room` is how many skills there's time for.
@@ -130,9 +155,11 @@ pub fn next_interview(job: Job, candidate: Candidate, room: Size) -> Plan {
     }
   }
 
-  // The time goes to the most urgent gaps that someone can ask about.
+  // The time goes to the most urgent gaps that aren't booked, and that someone can ask about.
   claim result.topics.map(topic => topic.skill) + result.later
-    == gaps(job, candidate).filter(skill => is_staffed(job, candidate, skill))
+    == gaps(job, candidate)
+      .filter(skill => not is_booked(job, candidate, skill))
+      .filter(skill => is_staffed(job, candidate, skill))
 
   // No gap is forgotten.
   claim every skill in job.skills {
@@ -140,11 +167,30 @@ pub fn next_interview(job: Job, candidate: Candidate, room: Size) -> Plan {
       or result.topics.any(topic => topic.skill == skill)
       or result.later.has(skill)
       or result.unstaffed.has(skill)
+      or result.booked.has(skill)
+  }
+
+  claim result.booked
+    == gaps(job, candidate).filter(skill => times_booked(job, candidate, skill) > 0)
+
+  // Each gap is exactly one of these: in one booking, proposed, left for later, or without anyone
+  // to ask.
+  claim every skill in job.skills {
+    if finding(candidate, skill.id) is not :established(_)
+        and job.skills.count(it => it == skill) == 1 {
+      times_booked(job, candidate, skill)
+          + result.topics.count(topic => topic.skill == skill)
+          + result.later.count(it => it == skill)
+          + result.unstaffed.count(it => it == skill)
+        == 1
+    }
   }
 
   unknown = gaps(job, candidate)
-  staffed = unknown.filter(skill => is_staffed(job, candidate, skill))
-  unstaffed = unknown.filter(skill => not is_staffed(job, candidate, skill))
+  booked = unknown.filter(skill => is_booked(job, candidate, skill))
+  unbooked = unknown.filter(skill => not is_booked(job, candidate, skill))
+  staffed = unbooked.filter(skill => is_staffed(job, candidate, skill))
+  unstaffed = unbooked.filter(skill => not is_staffed(job, candidate, skill))
   agenda = staffed[..min(room, staffed.size)]
 
   var topics = List<Topic>()
@@ -154,7 +200,7 @@ pub fn next_interview(job: Job, candidate: Candidate, room: Size) -> Plan {
     topics.push(Topic { skill, interviewer: choose(job, candidate, agenda[at..], topics) })
   }
 
-  Plan { topics, later: staffed[agenda.size..], unstaffed }
+  Plan { topics, later: staffed[agenda.size..], unstaffed, booked }
 }
 
 fn is_staffed(job: Job, candidate: Candidate, skill: Skill) -> Bool {

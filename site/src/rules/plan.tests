@@ -1,5 +1,5 @@
 import ./candidate { Exception }
-import ./helpers { card, job_with, judge, optional, person, required }
+import ./helpers { booking_of, card, job_with, judge, optional, person, required }
 import ./skill { SkillId }
 
 fn names(skills: [Skill]) -> Text { skills.map(skill => skill.name).join(", ") }
@@ -34,6 +34,24 @@ test "between equals, the one with fewer scorecards is asked" {
   var job = job_with([required("SQL")], [person("Bo", [card("Ivo", [("SQL", 3)])])])
   job.panel = [judge("Ivo", ["SQL"]), judge("Jo", ["SQL"])]
   expect outline(next_interview(job, person("Ada"), 2)) == ["Jo: SQL"]
+}
+
+test "fewer bookings count before fewer scorecards, and after covering more" {
+  var job = job_with([required("SQL"), required("Go")], [person("Bo", [card("Ivo", [("SQL", 3)])])])
+  job.panel = [judge("Jo", ["SQL", "Go"]), judge("Ivo", ["SQL"])]
+  job.put_booking(booking_of("Bo", "Jo", 600, ["Go"]))
+  expect outline(next_interview(job, person("Ada"), 1)) == ["Ivo: SQL"]
+  expect outline(next_interview(job, person("Ada"), 2)) == ["Jo: SQL, Go"]
+}
+
+test "a booked skill is left out for its own candidate, even if nobody could now ask about it" {
+  var job = job_with([required("SQL"), required("Tact"), required("Go")], [person("Ada")])
+  job.panel = [judge("Ivo", ["SQL", "Go"])]
+  job.put_booking(booking_of("Ada", "Ivo", 600, ["SQL", "Tact"]))
+  plan = next_interview(job, person("Ada"), 1)
+  expect outline(plan) == ["Ivo: Go"] and names(plan.booked) == "SQL, Tact"
+  expect plan.later == [] and plan.unstaffed == []
+  expect outline(next_interview(job, person("Bo"), 1)) == ["Ivo: SQL"]
 }
 
 test "a skill that nobody can ask about takes none of the time" {
@@ -83,7 +101,7 @@ test "each interviewer has one session, with just their own topics" (askers: Lis
     interviewer: judge(askers[at].name, []),
   })
 
-  sessions = Plan { topics, later: [], unstaffed: [] }.sessions()
+  sessions = Plan { topics, later: [], unstaffed: [], booked: [] }.sessions()
   expect sessions.size == Set.of(askers).size
   for topic in topics {
     skills = topics.filter(it => it.interviewer == topic.interviewer).map(it => it.skill)
