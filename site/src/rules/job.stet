@@ -74,6 +74,8 @@ pub type Refusal =
   | clash(NamedBooking)  // That's the booking that's in the way.
   | already_booked
   | cannot_be_interviewed
+  | cannot_ask  // The interviewer couldn't be proposed for all of a booking's skills.
+  | has_bookings
 
 pub fn Job.new(id: JobId, title: Words, openings: Openings) -> Job { Job { id, title, openings } }
 
@@ -307,6 +309,10 @@ pub fn Job.named(self, booking: Booking) -> NamedBooking {
     interviewer: @interviewer_name(booking.interviewer),
     booking,
   }
+}
+
+pub spec fn Job.differs_only_in_bookings(self, other: Job) -> Bool {
+  identical(self, Job { ..other, bookings: @bookings })
 }
 
 // Adds a booking, or replaces the one that has its id. It's refused only if it would break a rule.

@@ -5,7 +5,6 @@ import ./booking { Booking }
 import ./job { Job, JobId, Openings, Refusal }
 import ./words { Words, is_same_name }
 
-// allow(slow-guard): A booking goes once it's rated, so there are few at a time.
 pub type Jobs = List<Job>
   where every later in 0..it.size {
     every earlier in 0..later { are_apart(it[earlier], it[later]) }
@@ -27,12 +26,14 @@ fn are_apart(a: Job, b: Job) -> Bool { not a.bookings.any(it => is_in_the_way(a,
 pub fn add_job(edit jobs: Jobs, id: JobId, title: Words, openings: Openings) {
   claim identical(jobs, old jobs + [Job(id, title, openings)])
 
+  // allow(slow-guard): A booking goes once it's rated, so there are few at a time.
   jobs.push(Job(id, title, openings))
 }
 
 pub fn remove_job(edit jobs: Jobs, id: JobId) {
   claim identical(jobs, (old jobs).filter(it => it.id != id))
 
+  // allow(slow-guard): As above.
   jobs.retain(it => it.id != id)
 }
 
@@ -52,6 +53,7 @@ pub fn put_job(edit jobs: Jobs, at: Size, changed: Job) {
     }
   }
 
+  // allow(slow-guard): As above.
   jobs[at] = changed
 }
 

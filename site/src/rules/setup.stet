@@ -1,7 +1,7 @@
 // Changes to what a job asks for, and to who does the asking.
 import ./interviewer { Interviewer, InterviewerId }
 import ./job { Job, Refusal }
-import ./plan { workload }
+import ./plan { booking_count, workload }
 import ./skill { Skill, SkillId }
 import ./words { is_same_name }
 
@@ -9,6 +9,7 @@ pub fn save_skill(edit job: Job, skill: Skill) {
   claim if fails { identical(job, old job) } else { job.skills.has(skill) }
   claim every at, other in old job.skills { other.id == skill.id or job.skills.get(at) == other }
   claim identical((job.candidates, job.panel), old (job.candidates, job.panel))
+  claim identical(job.bookings, old job.bookings)
   claim job.openings == old job.openings
 
   if job.skills.any(other => other.id != skill.id and is_same_name(other.name, skill.name)) {
@@ -33,6 +34,7 @@ pub fn save_interviewer(edit job: Job, person: Interviewer) {
   claim every at, other in old job.panel { other.id == person.id or job.panel.get(at) == other }
   claim identical(job.candidates, old job.candidates)
   claim (job.skills, job.openings) == old (job.skills, job.openings)
+  claim identical(job.bookings, old job.bookings)
 
   if job.panel.any(other => other.id != person.id and is_same_name(other.name, person.name)) {
     fail Refusal.name_taken
@@ -46,10 +48,13 @@ pub fn save_interviewer(edit job: Job, person: Interviewer) {
 }
 
 pub fn remove_interviewer(edit job: Job, id: InterviewerId) {
-  // No scorecard loses its author, even if its candidate has dropped out.
-  claim fails == any candidate in old job.candidates {
-    candidate.scorecards.any(card => card.interviewer == id)
-  }
+  // No scorecard loses its author, even if its candidate has dropped out, and no booking loses its
+  // interviewer.
+  claim fails
+    == ((old job.bookings).any(booking => booking.interviewer == id)
+      or any candidate in old job.candidates {
+        candidate.scorecards.any(card => card.interviewer == id)
+      })
 
   claim if fails {
     identical(job, old job)
@@ -59,7 +64,9 @@ pub fn remove_interviewer(edit job: Job, id: InterviewerId) {
 
   claim identical(job.candidates, old job.candidates)
   claim (job.skills, job.openings) == old (job.skills, job.openings)
+  claim identical(job.bookings, old job.bookings)
 
   if workload(job, id) > 0 { fail Refusal.has_scorecards }
+  if booking_count(job, id) > 0 { fail Refusal.has_bookings }
   job.panel.retain(person => person.id != id)
 }

@@ -1,4 +1,4 @@
-import ./helpers { job_with, judge, required }
+import ./helpers { booking_of, job_with, judge, person, required }
 
 test "a deleted skill leaves each interviewer with their others" {
   var job = job_with([required("SQL"), required("Go")], [])
@@ -13,4 +13,14 @@ test "an interviewer isn't listed twice" {
   save_interviewer(edit job, judge("Ivo", ["SQL"]))
   expect save_interviewer(edit job, judge("IVO", [])) fails :name_taken
   expect job.panel == [judge("Ivo", ["SQL"])]
+}
+
+test "an interviewer can't be removed while they have a booking" {
+  var job = job_with([required("SQL")], [person("Ada")])
+  job.panel = [judge("Ivo", ["SQL"])]
+  job.put_booking(booking_of("Ada", "Ivo", 600, ["SQL"]))
+  expect remove_interviewer(edit job, InterviewerId("Ivo")) fails :has_bookings
+  job.cancel_booking(job.bookings[0].id)
+  remove_interviewer(edit job, InterviewerId("Ivo"))
+  expect job.panel == []
 }

@@ -105,6 +105,8 @@ table explain(refusal: Refusal) -> Text {
   :clash(other)          => "That overlaps {other.interviewer} with {other.candidate} for {other.job}, on {other.booking.when()}."
   :already_booked        => "They already have a booking for one of those skills."
   :cannot_be_interviewed => "They've been hired or have dropped out, so they can't be booked."
+  :cannot_ask            => "That interviewer can't be asked about all of those skills."
+  :has_bookings          => "They have bookings, so cancel those or give them to someone else first."
 }
 
 // Each change takes away the last one's toast, so its Undo can't take back the wrong thing.

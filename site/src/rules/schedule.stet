@@ -1,0 +1,60 @@
+// Booking interviews. Only a job's bookings change here, so a booking is never a rating.
+import ./booking { Booking }
+import ./candidate { CandidateId }
+import ./interviewer { Interviewer }
+import ./job { Job, Refusal }
+import ./plan { can_ask }
+import ./skill { SkillId }
+
+// Those who could be proposed to ask this candidate about all of these skills.
+pub fn able_interviewers(job: Job, id: CandidateId, skills: [SkillId]) -> List<Interviewer> {
+  candidate = job.candidate(id) else return []
+  asked = job.skills.filter(skill => skills.has(skill.id))
+  job.panel.filter(person => asked.all(skill => can_ask(person, candidate, skill)))
+}
+
+spec fn could_be_proposed(job: Job, booking: Booking) -> Bool {
+  job.candidate(booking.candidate) is some(candidate) and any person in job.panel {
+    person.id == booking.interviewer and every skill in job.skills {
+      if booking.questions.has(skill.id) { can_ask(person, candidate, skill) }
+    }
+  }
+}
+
+// Makes a booking, or changes the one that has its id. Whoever has it already can keep it, even if
+// they're away or can no longer judge its skills.
+pub fn book(edit job: Job, booking: Booking) {
+  spec is_kept = (old job).booking(booking.id)?.interviewer == booking.interviewer
+  claim succeeds
+    == ((old job).has_room_for(booking) and (is_kept or could_be_proposed(old job, booking)))
+  claim if fails {
+    identical(job, old job)
+  } else {
+    identical(job.bookings, (old job.bookings).filter(it => it.id != booking.id) + [booking])
+  }
+
+  claim job.differs_only_in_bookings(old job)
+
+  able = able_interviewers(job, booking.candidate, booking.questions.keys())
+  if job.booking(booking.id)?.interviewer != booking.interviewer
+      and not able.any(person => person.id == booking.interviewer) {
+    fail Refusal.cannot_ask
+  }
+
+  job.put_booking(booking)
+}
+
+// Earliest first.
+pub fn by_start(bookings: [Booking]) -> List<Booking> {
+  claim is_permutation(result, bookings)
+  claim every at in 1..result.size { result[at - 1].start <= result[at].start }
+
+  bookings.sorted_by(booking => booking.start)
+}
+
+pub fn of_candidate(job: Job, id: CandidateId) -> List<Booking> {
+  claim is_permutation(result, job.bookings.filter(it => it.candidate == id))
+  claim every at in 1..result.size { result[at - 1].end() <= result[at].start }
+
+  by_start(job.bookings.filter(booking => booking.candidate == id))
+}
