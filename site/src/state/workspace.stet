@@ -67,6 +67,13 @@ pub fn change(news: Str, make_change: pure fn(edit Job) fails Refusal) -> ignora
   change_jobs(news, all => all_jobs.change_job(edit all, id, make_change))
 }
 
+// Says why `change` would refuse this, without making it.
+pub fn objection(make_change: pure fn(edit Job) fails Refusal) -> Text? {
+  var all: Jobs = copy @jobs
+  all_jobs.change_job(edit all, try @job?.id, make_change) catch refusal { return explain(refusal) }
+  none
+}
+
 fn change_jobs(news: Str, make_change: pure fn(edit Jobs) fails Refusal) -> ignorable Bool {
   if catch_up() { return false }
   before = save(make_change) catch refusal {

@@ -1,6 +1,7 @@
 // Draws whatever is open on top of the page.
 import ../rules/job { Job }
 import ../state/overlays
+import ./booking_form { BookingForm }
 import ./candidate_forms { DetailsForm, DropOutForm }
 import ./offer_check { OfferCheck }
 import ./profile { Profile }
@@ -27,6 +28,7 @@ pub view Layers(job: Job) {
         candidate={candidate}
         agenda={agenda}
       />
+      :booking(agenda) => <BookingForm key={id} job={job} candidate={candidate} agenda={agenda}/>
       :details => <DetailsForm key={id} candidate={candidate} on.close={overlays.close_form()}/>
       :drop_out => <DropOutForm candidate={candidate}/>
       :offer(before) => <OfferCheck key={id} job={job} candidate={candidate} before={before}/>

@@ -1,7 +1,6 @@
 // The proposed interview: who should ask what, to close this candidate's gaps.
 import avatar { Avatar }
 import icons { Icon }
-import widgets/toasts
 import ../rules/booking { minutes_per_skill }
 import ../rules/candidate { Candidate }
 import ../rules/evidence { finding }
@@ -9,6 +8,7 @@ import ../rules/job { Job }
 import ../rules/plan { Session, next_interview, questions, usual_room }
 import ../rules/skill { Skill, SkillId }
 import ../state/overlays { Agenda }
+import ./brief { CopyBrief }
 import ./marks { FindingChip }
 import ./wording { skill_list }
 
@@ -34,7 +34,13 @@ pub view NextInterview(job: Job, candidate: Candidate) {
         "List the job's skills under Setup, and an interview will be planned here."
       </p>
     } else if @plan.topics.is_empty() and @plan.unstaffed.is_empty() {
-      <p class="aside">"Every skill is established. There's nothing left to ask."</p>
+      <p class="aside">
+        if @plan.booked.is_empty() {
+          "Every skill is established. There's nothing left to ask."
+        } else {
+          "All that's left is booked."
+        }
+      </p>
     }
     for session in @plan.sessions() key session.interviewer.id {
       <SessionCard candidate={candidate} session={session}/>
@@ -60,23 +66,9 @@ view SessionCard(candidate: Candidate, session: Session) {
     choices[(@skips.get(skill.id) else 0) % choices.size]
   }
 
-  fn start_scorecard() {
+  fn agenda() -> Agenda {
     chosen = Map.of(session.skills, skill => (skill.id, question(skill)))
-    overlays.open_form(candidate.id, :scorecard(Agenda {
-      interviewer: session.interviewer.id,
-      questions: chosen,
-    }))
-  }
-
-  action copy_brief() {
-    skip if running
-
-    title = "{session.interviewer.name} with {candidate.name}, {@minutes} min"
-    lines = session.skills.map(skill => "- {skill.name}: {question(skill)}")
-    was_copied = await Clipboard.write("{title}\n{lines.join("\n")}")
-    toasts.show(
-      if was_copied { "Copied, ready to send." } else { "This browser wouldn't copy it." }
-    )
+    Agenda { interviewer: session.interviewer.id, questions: chosen }
   }
 
   <article class="session">
@@ -106,18 +98,23 @@ view SessionCard(candidate: Candidate, session: Session) {
     <footer class="row">
       <button
         class="primary small"
+        aria-label="Book {session.interviewer.name}"
+        on.click={overlays.open_form(candidate.id, :booking(agenda()))}
+      >
+        <Icon name={icons.calendar_plus}/>"Book"
+      </button>
+      <button
+        class="small"
         aria-label="Enter ratings from {session.interviewer.name}"
-        on.click={start_scorecard()}
+        on.click={overlays.open_form(candidate.id, :scorecard(agenda()))}
       >
         "Enter ratings"
       </button>
-      <button
-        class="ghost small"
+      <CopyBrief
         aria-label="Copy brief for {session.interviewer.name}"
-        on.click={copy_brief()}
-      >
-        <Icon name={icons.clipboard_copy}/>"Copy brief"
-      </button>
+        title="{session.interviewer.name} with {candidate.name}, {@minutes} min"
+        topics={session.skills.map(skill => (skill, question(skill)))}
+      />
     </footer>
   </article>
 }

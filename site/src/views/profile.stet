@@ -8,6 +8,7 @@ import ../rules/job { Job }
 import ../state/moves
 import ../state/overlays { Agenda }
 import ../state/records
+import ./booked { CandidateBookings }
 import ./findings { Findings, Scorecards }
 import ./next_interview { NextInterview }
 
@@ -31,7 +32,10 @@ pub view Profile(job: Job, candidate: Candidate) {
     <Toolbar job={job} candidate={candidate}/>
     <div class="halves">
       if candidate.can_be_interviewed() {
-        <NextInterview job={job} candidate={candidate}/>
+        <div class="half" tabindex="-1">
+          <CandidateBookings job={job} candidate={candidate}/>
+          <NextInterview job={job} candidate={candidate}/>
+        </div>
       }
       <div class="half">
         <Findings job={job} candidate={candidate}/>

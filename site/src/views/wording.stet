@@ -57,6 +57,16 @@ pub fn listed(names: [Text]) -> Text {
 
 pub fn skill_list(skills: [Skill]) -> Text { listed(skills.map(skill => "{skill.name}")) }
 
+// Each skill of the job that has one of these questions, in the questions' order.
+pub fn asked_skills(job: Job, questions: Map<SkillId, Text>) -> List<(Skill, Text)> {
+  var asked = List<(Skill, Text)>()
+  for id, question in questions {
+    if job.skill(id) is some(skill) { asked.push((skill, question)) }
+  }
+
+  asked
+}
+
 // The one line at the foot of a card, which says what matters most about it now.
 pub fn standing(job: Job, candidate: Candidate) -> (Tone, Text) {
   // Neither an untested skill nor a bonus skill can make a card look bad.

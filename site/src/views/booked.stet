@@ -1,0 +1,65 @@
+// A booking and its actions. No rating shows here.
+import ../rules/booking { Booking }
+import ../rules/candidate { Candidate }
+import ../rules/job { Job }
+import ../rules/schedule
+import ../state/bookings
+import ../state/overlays { Agenda }
+import ./brief { CopyBrief }
+import ./wording { asked_skills }
+
+pub view CandidateBookings(job: Job, candidate: Candidate) {
+  live booked = schedule.of_candidate(job, candidate.id)
+
+  if @booked.is_empty() { return }
+  <section class="booked">
+    <h3>"Booked"</h3>
+    for booking in @booked {
+      <BookingCard job={job} booking={booking}>
+        for (skill, question) in asked_skills(job, booking.questions) key skill.id {
+          <p class="asked"><strong>{skill.name}</strong> <q>{question}</q></p>
+        }
+      </BookingCard>
+    }
+  </section>
+}
+
+// `children` says what it covers.
+pub view BookingCard(job: Job, booking: Booking, children: view()) {
+  live names = job.named(booking)
+  live people = "{@names.interviewer} with {@names.candidate}"
+  live agenda = Agenda {
+    interviewer: booking.interviewer,
+    questions: booking.questions,
+    booking: booking.id,
+  }
+
+  <article class="booking">
+    <header>
+      <h4>{@people}</h4>
+      <p class="when">{booking.when()}</p>
+    </header>
+    children()
+    <footer class="row">
+      <CopyBrief
+        aria-label="Copy brief: {@people}"
+        title="{@people}, {booking.minutes()} min\n{booking.when()}"
+        topics={asked_skills(job, booking.questions)}
+      />
+      <button
+        class="ghost small"
+        aria-label="Change: {@people}"
+        on.click={overlays.open_form(booking.candidate, :booking(@agenda))}
+      >
+        "Change"
+      </button>
+      <button
+        class="ghost small"
+        aria-label="Cancel booking: {@people}"
+        on.click={bookings.cancel(booking.id)}
+      >
+        "Cancel booking"
+      </button>
+    </footer>
+  </article>
+}

@@ -1,0 +1,105 @@
+import test_tabs { css, open_tab }
+import ../content/library
+import ./booking_steps {
+  book, booked, choices, click_all, enter_time, felix_time, felix_with_jonas, refusal,
+  start_noor_with_jonas, times, tuesday, with_felix_booked,
+}
+import ./reading { on_card }
+
+with test_tabs
+
+const felix_in_the_way =
+  "That overlaps {felix_with_jonas} for Senior Product Engineer, on {felix_time}."
+
+test "a booking keeps the questions that were showing, and is left out of the proposal" {
+  set_time_limit(120s)
+  (design, debugging) =
+    (library.questions_for("System design")[0], library.questions_for("Debugging")[1])
+  tab = open_tab("/")
+  click_all(tab, ["Felix Brandt", "Another question on Debugging"])
+  book(tab, "Jonas Weber", tuesday, "10:00")
+  tab.reload()
+  expect on_card(tab, "Felix Brandt", ".finding")
+    == "Untested Untested Untested Untested Untested Untested"
+  expect on_card(tab, "Felix Brandt", ".standing") == "5 required skills to test"
+
+  tab.click("Felix Brandt")
+  expect booked(tab) == [felix_with_jonas] and times(tab) == [felix_time]
+  expect tab.texts(css(".asked q")) == [design, debugging]
+  tab.click("Copy brief: {felix_with_jonas}")
+  expect tab.copied()
+    == "{felix_with_jonas}, 30 min\n{felix_time}\n- System design: {design}\n- Debugging: {debugging}"
+  expect tab.texts(css(".session h4")) == ["Priya Raman", "Luis Ortega"]
+  expect tab.texts(css(".topic strong")) == ["Product sense", "Communication", "Security"]
+  expect tab.is_visible("Left for another day: Mentoring.")
+}
+
+test "a booking makes its interviewer busier until it's cancelled, which Undo takes back" {
+  set_time_limit(120s)
+  tab = with_felix_booked()
+  expect on_card(tab, "Noor Haddad", ".up-next") == "Next: Maya Okafor on System design"
+  tab.click("Cancel booking: {felix_with_jonas}")
+  expect booked(tab) == []
+  for name in ["Noor Haddad", "Felix Brandt"] {
+    expect on_card(tab, name, ".up-next") == "Next: Jonas Weber on System design"
+  }
+
+  tab.click("Undo")
+  expect times(tab) == [felix_time]
+}
+
+test "an interviewer's clash is refused by name, and what was entered stays" {
+  set_time_limit(120s)
+  tab = with_felix_booked()
+  tab.click("Close")
+  start_noor_with_jonas(tab)
+  expect choices(tab) == ["Maya Okafor", "Jonas Weber"]
+  for time in ["09:31", "10:29"] {
+    enter_time(tab, tuesday, time)
+    tab.press("enter")
+    expect refusal(tab) == felix_in_the_way and tab.is_disabled("Save booking")
+    expect ["Date", "Start time", "Interviewer"].map(it => tab.value(it))
+      == [tuesday, time, "Jonas Weber"]
+  }
+
+  tab.type("Start time", each("09:30", "10:30"))
+  tab.click("Save booking")
+  expect booked(tab) == ["Jonas Weber with Noor Haddad"]
+}
+
+test "a candidate's clash is refused, but a booking can move over itself, and past midnight" {
+  set_time_limit(120s)
+  tab = with_felix_booked()
+  tab.click("Book Priya Raman")
+  enter_time(tab, tuesday, "10:15")
+  expect refusal(tab) == felix_in_the_way
+  tab.click("Cancel")
+  for (start, end) in [("10:15", "10:45"), ("23:45", "00:15")] {
+    tab.click("Change: {felix_with_jonas}")
+    tab.type("Start time", start)
+    tab.click("Save booking")
+    expect times(tab) == ["Tuesday 2 March 2027, {start} to {end}"]
+  }
+
+  tab.click("Close")
+  start_noor_with_jonas(tab)
+  enter_time(tab, "2027-03-03", "00:00")
+  expect refusal(tab).contains(felix_with_jonas)
+  tab.type("Start time", "00:15")
+  tab.click("Save booking")
+  expect times(tab) == ["Wednesday 3 March 2027, 00:15 to 00:45"]
+}
+
+test "an interviewer of the same name in another job is the same person" {
+  set_time_limit(120s)
+  tab = with_felix_booked()
+  click_all(tab, ["Close", "Jobs", "Support Team Lead", "Setup"])
+  tab.type("New interviewer", "JONAS WEBER")
+  click_all(tab, ["Add interviewer", "Board", "Callum Reid", "Book JONAS WEBER"])
+  enter_time(tab, tuesday, "09:30")
+  expect refusal(tab) == felix_in_the_way
+  tab.type("Start time", "09:15")
+  tab.click("Save booking")
+  expect times(tab) == ["Tuesday 2 March 2027, 09:15 to 10:00"]
+  expect tab.is_visible("All that's left is booked.")
+}
