@@ -1,5 +1,5 @@
 // One interviewer's interview with one candidate, at a set time. It holds no rating.
-import ./candidate { CandidateId }
+import ./candidate { CandidateId, Scorecard }
 import ./clock_time { ClockTime, date_text, time_text }
 import ./interviewer { InterviewerId }
 import ./skill { SkillId }
@@ -45,6 +45,19 @@ pub fn Booking.clashes_with(self, other: Booking) -> Bool {
 // Whether both ask the same candidate about some skill.
 pub fn Booking.repeats(self, other: Booking) -> Bool {
   @candidate == other.candidate and @questions.any((skill, _) => other.questions.has(skill))
+}
+
+// `source` is the booking that the scorecard was entered from, if any.
+pub fn Booking.is_ended_by(self, rated: CandidateId, card: Scorecard, source: BookingId?) -> Bool {
+  // Other people's ratings leave a booking alone.
+  claim if result { card.interviewer == @interviewer and rated == @candidate }
+  claim if card.interviewer == @interviewer and rated == @candidate {
+    result == (source == @id or any skill, _ in card.ratings { @questions.has(skill) })
+  }
+
+  @candidate == rated
+    and @interviewer == card.interviewer
+    and (source == @id or @questions.any((skill, _) => card.ratings.has(skill)))
 }
 
 pub fn Booking.without(self, skill: SkillId) -> Booking {

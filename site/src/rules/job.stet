@@ -2,7 +2,7 @@
 // candidates or bookings, so nothing that the page does can break those rules.
 import json { Json }
 import ./booking { Booking, BookingId }
-import ./candidate { Candidate, CandidateId, Stage }
+import ./candidate { Candidate, CandidateId, Scorecard, Stage }
 import ./interviewer { Interviewer, InterviewerId }
 import ./skill { Skill, SkillId }
 import ./words { Words }
@@ -158,23 +158,25 @@ pub fn Job.remove_candidate(edit self, id: CandidateId) {
   _ = @candidates.remove(at)
 }
 
-// Whether this is the job `before`, with `changed` in place of the candidate who has its id.
-// If they've been hired or have dropped out, their bookings are gone. All others are as they were.
-pub spec fn Job.is_update_of(self, before: Job, changed: Candidate) -> Bool {
+// Whether this is the job `before`, with `changed` in place of the candidate who has its id, and
+// with any bookings.
+pub spec fn Job.has_in_place(self, before: Job, changed: Candidate) -> Bool {
   identical(self, Job { ..before, candidates: @candidates, bookings: @bookings })
-    and identical(
-      @bookings,
-      if changed.can_be_interviewed() {
-        before.bookings
-      } else {
-        before.bookings.filter(it => it.candidate != changed.id)
-      },
-    )
     and identical(@candidates, before.candidates.map(it => if it.id == changed.id {
       changed
     } else {
       it
     }))
+}
+
+// The same, and the bookings are as they were, less those of someone who was hired or dropped out.
+pub spec fn Job.is_update_of(self, before: Job, changed: Candidate) -> Bool {
+  @has_in_place(before, changed)
+    and if changed.can_be_interviewed() {
+      identical(@bookings, before.bookings)
+    } else {
+      identical(@bookings, before.bookings.filter(it => it.candidate != changed.id))
+    }
 }
 
 // Every change to a candidate comes through here. It's refused only if it would break a rule.
@@ -357,4 +359,12 @@ pub fn Job.cancel_booking(edit self, id: BookingId) {
 
   if @booking(id) is none { fail Refusal.not_found }
   @bookings.retain(it => it.id != id)
+}
+
+// Ends the bookings that this candidate's new scorecard settles.
+pub fn Job.end_bookings(edit self, id: CandidateId, card: Scorecard, source: BookingId?) {
+  claim identical(@bookings, (old @bookings).filter(it => not it.is_ended_by(id, card, source)))
+  claim identical(self, Job { ..old self, bookings: @bookings })
+
+  @bookings.retain(it => not it.is_ended_by(id, card, source))
 }

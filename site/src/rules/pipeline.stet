@@ -1,5 +1,6 @@
 // The things that a hiring team does to a candidate. Each either happens in full, or fails with a
 // Refusal and changes nothing.
+import ./booking { BookingId }
 import ./candidate { Candidate, CandidateId, Exception, Exit, Scorecard, Stage }
 import ./evidence { finding, was_rated_low }
 import ./funnel
@@ -122,12 +123,17 @@ pub fn bring_back(edit job: Job, id: CandidateId) {
   job.update_candidate(Candidate { ..candidate, stage, exit: none, is_moved_back })
 }
 
-pub fn add_scorecard(edit job: Job, id: CandidateId, card: Scorecard) {
+// `source` is the booking that the ratings were entered from, if any.
+pub fn add_scorecard(edit job: Job, id: CandidateId, card: Scorecard, source: BookingId? = none) {
   claim succeeds == ((old job).candidate(id) is not none and card.ratings.size > 0)
   claim if succeeds and (old job).candidate(id) is some(was) {
     job.candidate(id) is some(now)
       and now.scorecards == was.scorecards + [card]
-      and job.is_update_of(old job, Candidate { ..was, scorecards: now.scorecards })
+      and job.has_in_place(old job, Candidate { ..was, scorecards: now.scorecards })
+      and identical(
+        job.bookings,
+        (old job.bookings).filter(it => not it.is_ended_by(id, card, source)),
+      )
   } else {
     identical(job, old job)
   }
@@ -136,6 +142,7 @@ pub fn add_scorecard(edit job: Job, id: CandidateId, card: Scorecard) {
   var candidate = find(job, id)
   candidate.scorecards.push(card)
   job.update_candidate(candidate)
+  job.end_bookings(id, card, source)
 }
 
 pub fn remove_scorecard(edit job: Job, id: CandidateId, position: Size) {

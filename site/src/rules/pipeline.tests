@@ -1,4 +1,4 @@
-import ./helpers { card, job_with, optional, person, required }
+import ./helpers { booking_of, card, job_with, optional, person, required }
 
 const ada = CandidateId("Ada")
 const bo = CandidateId("Bo")
@@ -78,4 +78,24 @@ test "someone who has had an offer drops out at Offer from any column, and retur
   expect find(job, ada).stage == :offer
   bring_back(edit job, ada)
   expect find(job, ada).is_at(:interviews) and find(job, ada).has_had_offer()
+}
+
+test "a scorecard ends its own booking, and its author's others on a skill that it rates" {
+  var job =
+    job_with([required("SQL"), required("Go"), required("CSS")], [person("Ada"), person("Bo")])
+  job.put_booking(booking_of("Ada", "Ivo", 0, ["SQL"]))
+  job.put_booking(booking_of("Ada", "Ivo", 100, ["Go"]))
+  job.put_booking(booking_of("Bo", "Ivo", 200, ["SQL"]))
+  first: BookingId? = job.bookings[0].id
+  (author, skill, source, left) = each(
+    ("Ivo", "CSS", first, "100 200"),
+    ("Ivo", "Go", first, "200"),
+    ("Ivo", "CSS", none, "0 100 200"),
+    ("Ivo", "SQL", none, "100 200"),
+    ("Jo", "SQL", first, "0 100 200"),
+  )
+
+  add_scorecard(edit job, ada, card(author, [(skill, 3)]), source)
+  remove_scorecard(edit job, ada, 0)
+  expect job.bookings.map(it => "{it.start}").join(" ") == left
 }

@@ -1,5 +1,6 @@
 // Changes to a candidate's record. Each returns whether it was made.
 import page
+import ../rules/booking { BookingId }
 import ../rules/candidate { Candidate, CandidateId, Exit, Scorecard }
 import ../rules/pipeline
 import ../rules/signing { NewException }
@@ -52,8 +53,8 @@ pub fn remove_exception(id: CandidateId, skill: SkillId) -> ignorable Bool {
   workspace.change("Exception removed.", job => pipeline.remove_exception(edit job, id, skill))
 }
 
-pub fn add_scorecard(id: CandidateId, card: Scorecard) -> Bool {
-  workspace.change("Scorecard saved.", job => pipeline.add_scorecard(edit job, id, card))
+pub fn add_scorecard(id: CandidateId, card: Scorecard, source: BookingId?) -> Bool {
+  workspace.change("Scorecard saved.", job => pipeline.add_scorecard(edit job, id, card, source))
 }
 
 pub fn remove_scorecard(id: CandidateId, position: Size) -> ignorable Bool {

@@ -41,6 +41,13 @@ pub view BookingCard(job: Job, booking: Booking, children: view()) {
     </header>
     children()
     <footer class="row">
+      <button
+        class="small"
+        aria-label="Enter ratings: {@people}"
+        on.click={overlays.open_form(booking.candidate, :scorecard(@agenda))}
+      >
+        "Enter ratings"
+      </button>
       <CopyBrief
         aria-label="Copy brief: {@people}"
         title="{@people}, {booking.minutes()} min\n{booking.when()}"

@@ -39,6 +39,13 @@ pub view ScorecardForm(job: Job, candidate: Candidate, agenda: Agenda) {
   live planned = job.skills.filter(skill => agenda.questions.has(skill.id))
   live others = job.skills.filter(skill => not agenda.questions.has(skill.id))
   live author = job.panel.first_where(person => Text(person.id) == @author_id)?.id
+
+  // Another tab may end the booking or pass it on. What has been entered stays, under the same
+  // name.
+  live is_from_booking = agenda.booking is some(id)
+    and job.booking(id) is some(booking)
+    and booking.interviewer == agenda.interviewer
+    and booking.interviewer == @author
   live ratings = ratings_from(job.skills, @entries, agenda)
   live only_noted = job.skills.filter(
     skill => @entries.get(skill.id) is some(entry)
@@ -55,7 +62,7 @@ pub view ScorecardForm(job: Job, candidate: Candidate, agenda: Agenda) {
 
   fn save() {
     card = Scorecard { interviewer: @author else return, ratings: @ratings }
-    if records.add_scorecard(candidate.id, card) { overlays.close_form() }
+    if records.add_scorecard(candidate.id, card, agenda.booking) { overlays.close_form() }
   }
 
   <FormDialog
@@ -65,10 +72,15 @@ pub view ScorecardForm(job: Job, candidate: Candidate, agenda: Agenda) {
     on.close={overlays.close_form()}
   >
     <p class="muted">"Rate only what you asked about. “Not asked” never counts against anyone."</p>
+    if agenda.booking is not none and not @is_from_booking {
+      <p class="alert warning" role="alert">
+        "In another tab, this booking has ended or gone to someone else. Check whose ratings these are."
+      </p>
+    }
     <form on.submit={save()}>
       <label>
         "Interviewer"
-        <select value={edit @author_id}>
+        <select disabled={@is_from_booking} value={edit @author_id}>
           <option value="">"Choose…"</option>
           for person in job.panel { <option value={Text(person.id)}>{person.name}</option> }
         </select>
