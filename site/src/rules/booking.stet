@@ -25,6 +25,9 @@ pub fn Booking.end(self) -> Int {
   @start + @minutes()
 }
 
+// A booking is there until its scorecard is saved, so one whose end has come owes a scorecard.
+pub fn Booking.is_owed(self, now: ClockTime) -> Bool { @end() <= now }
+
 // Such as "Tuesday 2 March 2027, 10:00 to 10:30".
 pub fn Booking.when(self) -> Text {
   "{date_text(@start)}, {time_text(@start)} to {time_text(@end())}"

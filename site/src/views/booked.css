@@ -15,3 +15,4 @@ h4, p { margin: 0; }
 .when { color: var(--primary-text); font-size: 0.9rem; font-weight: 600; }
 .asked q { display: block; font: italic 1.08rem/1.35 var(--font-heading); }
 footer { --gap: 0.3rem; }
+.flag { display: block; color: var(--warning); font-size: 0.95em; font-weight: 600; }

@@ -5,6 +5,7 @@ import ../rules/job { Job }
 import ../rules/schedule
 import ../state/bookings
 import ../state/overlays { Agenda }
+import ../state/wall_clock
 import ./brief { CopyBrief }
 import ./wording { asked_skills }
 
@@ -38,11 +39,13 @@ pub view BookingCard(job: Job, booking: Booking, children: view()) {
     <header>
       <h4>{@people}</h4>
       <p class="when">{booking.when()}</p>
+      <BookingFlags job={job} booking={booking}/>
     </header>
     children()
     <footer class="row">
       <button
         class="small"
+        class.primary={booking.is_owed(wall_clock.now)}
         aria-label="Enter ratings: {@people}"
         on.click={overlays.open_form(booking.candidate, :scorecard(@agenda))}
       >
@@ -69,4 +72,13 @@ pub view BookingCard(job: Job, booking: Booking, children: view()) {
       </button>
     </footer>
   </article>
+}
+
+pub view BookingFlags(job: Job, booking: Booking) {
+  live name = job.interviewer_name(booking.interviewer)
+
+  if booking.is_owed(wall_clock.now) { <span class="flag">"{@name} owes a scorecard"</span> }
+  if job.panel.any(person => person.id == booking.interviewer and person.is_away) {
+    <span class="flag">"{@name} is away"</span>
+  }
 }

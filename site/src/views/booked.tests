@@ -1,7 +1,8 @@
-import test_tabs { BrowserTab, css, open_tab }
+import test_tabs { BrowserTab, css, open_blank_tab, open_tab, wait }
 import ./booking_steps {
-  book, booked, click_all, felix_with_jonas, monday, times, with_felix_booked,
+  book, booked, choices, click_all, felix_with_jonas, monday, times, with_felix_booked,
 }
+import ./reading { on_card }
 
 with test_tabs
 
@@ -49,4 +50,44 @@ test "if another tab passes a booking on, ratings that were begun keep their aut
   second.click("Save scorecard")
   expect first.has_text(css(".scorecard"), "Jonas Weber")
   expect booked(first) == ["Maya Okafor with Felix Brandt"]
+}
+
+test "a scorecard is owed once the booking's end has come on the device's clock, without a reload" {
+  set_time_limit(120s)
+  (zone, start) = each(("UTC", "08:40"), ("Asia/Kolkata", "14:10"), ("America/New_York", "03:40"))
+  tab = open_blank_tab()
+  tab.set_time_zone(zone)
+  tab.visit("/")
+  tab.click("Wen Zhao")
+  book(tab, "Luis Ortega", monday, start)
+  tab.click("Close")
+  wait(9m)
+  expect on_card(tab, "Wen Zhao", ".flag") == ""
+  wait(90s)
+  expect on_card(tab, "Wen Zhao", ".flag") == "Luis Ortega owes a scorecard"
+}
+
+test "a booking outlasts a deleted skill and an interviewer who's away, and holds on to a new one" {
+  set_time_limit(120s)
+  tab = with_felix_booked()
+  click_all(tab, ["Close", "Setup", "Delete Debugging", "Delete", "Away: Jonas Weber", "Board"])
+  expect on_card(tab, "Felix Brandt", ".flag") == "Jonas Weber is away"
+  tab.click("Felix Brandt")
+  expect times(tab) == ["Tuesday 2 March 2027, 10:00 to 10:15"]
+  expect tab.texts(css(".booking .flag")) == ["Jonas Weber is away"]
+  tab.click("Change: {felix_with_jonas}")
+  expect choices(tab) == ["Maya Okafor", "Jonas Weber (away)", "Luis Ortega"]
+
+  click_all(tab, ["Cancel", "Close", "Setup"])
+  tab.type("New interviewer", "Kit")
+  click_all(tab, ["Add interviewer", "Board", "Felix Brandt", "Change: {felix_with_jonas}"])
+  tab.type("Interviewer", "Kit")
+  tab.click("Save booking")
+  expect booked(tab) == ["Kit with Felix Brandt"] and tab.count(css(".flag")) == 0
+  click_all(tab, ["Close", "Setup", "Delete Kit"])
+  expect tab.is_visible("They have bookings, so cancel those or give them to someone else first.")
+  click_all(tab, ["Delete System design", "Delete", "Delete Kit"])
+  expect tab.is_visible("Kit was removed.")
+  click_all(tab, ["Board", "Felix Brandt"])
+  expect booked(tab) == []
 }

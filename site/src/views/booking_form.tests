@@ -21,6 +21,7 @@ test "a booking keeps the questions that were showing, and is left out of the pr
   tab.reload()
   expect on_card(tab, "Felix Brandt", ".finding")
     == "Untested Untested Untested Untested Untested Untested"
+  expect on_card(tab, "Felix Brandt", ".up-next") == "Jonas Weber, {felix_time}"
   expect on_card(tab, "Felix Brandt", ".standing") == "5 required skills to test"
 
   tab.click("Felix Brandt")

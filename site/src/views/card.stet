@@ -1,12 +1,15 @@
 import avatar { Avatar }
 import icons { Icon }
+import ../rules/booking { Booking }
 import ../rules/candidate { Candidate }
 import ../rules/evidence { finding, scores }
 import ../rules/job { Job }
 import ../rules/plan { next_interview, usual_room }
+import ../rules/schedule
 import ../rules/skill { Skill }
 import ../state/overlays
 import ./advance { AdvanceButton }
+import ./booked { BookingFlags }
 import ./marks { FindingChip, Scale }
 import ./wording { standing }
 
@@ -32,13 +35,27 @@ pub view Card(job: Job, candidate: Candidate) {
         for skill in job.skills { <SkillLine candidate={candidate} skill={skill}/> }
       </ul>
     </div>
-    if not candidate.holds_offer() { <UpNext job={job} candidate={candidate}/> }
+    if schedule.of_candidate(job, candidate.id).first() is some(earliest) {
+      <Booked job={job} booking={earliest}/>
+    } else if not candidate.holds_offer() {
+      <UpNext job={job} candidate={candidate}/>
+    }
     <footer>
       (tone, text) = standing(job, candidate)
       <span class="standing" data-tone={tone}>{text}</span>
       <AdvanceButton class="small" job={job} candidate={candidate}/>
     </footer>
   </article>
+}
+
+view Booked(job: Job, booking: Booking) {
+  <button class="plain up-next" on.click={overlays.open_profile(booking.candidate)}>
+    <Icon name={icons.calendar_clock}/>
+    <span>
+      <span class="earliest">"{job.interviewer_name(booking.interviewer)}, {booking.when()}"</span>
+      <BookingFlags job={job} booking={booking}/>
+    </span>
+  </button>
 }
 
 view UpNext(job: Job, candidate: Candidate) {
