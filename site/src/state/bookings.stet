@@ -1,5 +1,6 @@
-// Changes to the bookings of the job that's showing. Each returns whether it was made.
+// Changes to the bookings of the job that's showing.
 import ../rules/booking { Booking, BookingId }
+import ../rules/candidate { CandidateId }
 import ../rules/schedule
 import ./workspace
 
@@ -14,4 +15,11 @@ pub fn save(booking: Booking) -> Bool {
 
 pub fn cancel(id: BookingId) -> ignorable Bool {
   workspace.change("The booking was cancelled.", job => job.cancel_booking(id))
+}
+
+// Adds to the news of a change that's about to cancel all of this candidate's bookings.
+pub fn with_cancellations(news: Str, id: CandidateId) -> Text {
+  count = workspace.job.map(job => job.bookings.count(it => it.candidate == id)) else 0
+  if count == 0 { return news }
+  "{news} {count.with_noun("booking was", "bookings were")} cancelled."
 }

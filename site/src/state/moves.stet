@@ -2,6 +2,7 @@
 import ../rules/candidate { Candidate, CandidateId, Stage }
 import ../rules/job { Job }
 import ../rules/pipeline
+import ./bookings { with_cancellations }
 import ./overlays
 import ./workspace
 
@@ -26,7 +27,7 @@ pub fn make(candidate: Candidate, to: Stage, before: CandidateId?) -> ignorable 
 fn news(candidate: Candidate, to: Stage) -> Text {
   if to == candidate.stage { return "" }
   match (candidate.holds_offer(), to) {
-    (_, :hired) => "{candidate.name} accepted the offer."
+    (_, :hired) => with_cancellations("{candidate.name} accepted the offer.", candidate.id)
     (false, :offer) => "{candidate.name} has an offer."
     (true, :offer) => "The offer to {candidate.name} is open again."
     (true, _) => "The offer to {candidate.name} was taken back."

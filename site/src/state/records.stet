@@ -6,6 +6,7 @@ import ../rules/pipeline
 import ../rules/signing { NewException }
 import ../rules/skill { SkillId }
 import ../rules/words { Words }
+import ./bookings { with_cancellations }
 import ./workspace
 
 pub fn add(name: Words, take background: Text) -> Bool {
@@ -26,7 +27,7 @@ pub fn delete(candidate: Candidate) -> ignorable Bool {
 
 pub fn drop_out(candidate: Candidate, exit: Exit) -> Bool {
   workspace.change(
-    "{candidate.name} has dropped out.",
+    with_cancellations("{candidate.name} has dropped out.", candidate.id),
     job => pipeline.drop_out(edit job, candidate.id, exit),
   )
 }

@@ -1,6 +1,6 @@
 import test_tabs { BrowserTab, css, open_blank_tab, open_tab, wait }
 import ./booking_steps {
-  book, booked, choices, click_all, felix_with_jonas, monday, times, with_felix_booked,
+  book, booked, choices, click_all, felix_with_jonas, monday, times, tuesday, with_felix_booked,
 }
 import ./reading { on_card }
 
@@ -90,4 +90,36 @@ test "a booking outlasts a deleted skill and an interviewer who's away, and hold
   expect tab.is_visible("Kit was removed.")
   click_all(tab, ["Board", "Felix Brandt"])
   expect booked(tab) == []
+}
+
+test "a move keeps bookings, dropping out cancels them, and only Undo brings them back" {
+  set_time_limit(120s)
+  both: List<Text> = [felix_with_jonas, "Priya Raman with Felix Brandt"]
+  tab = with_felix_booked()
+  book(tab, "Priya Raman", tuesday, "11:00")
+  tab.click("Move to Interviews")
+  expect booked(tab) == both
+  click_all(tab, ["Drop out", "We took too long"])
+  expect tab.is_visible("Felix Brandt has dropped out. 2 bookings were cancelled.")
+  click_all(tab, ["Undo", "Felix Brandt"])
+  expect booked(tab) == both
+
+  click_all(tab, ["Drop out", "We took too long", "Noor Haddad"])
+  book(tab, "Jonas Weber", tuesday, "10:00")
+  expect booked(tab) == ["Jonas Weber with Noor Haddad"]
+  click_all(tab, ["Close", "Drop-outs", "Felix Brandt", "Bring back"])
+  expect booked(tab) == [] and tab.texts(css(".session h4"))[0] == "Maya Okafor"
+}
+
+test "someone with an offer can be booked, until they accept it" {
+  set_time_limit(120s)
+  tab = with_felix_booked()
+  click_all(tab, ["Close", "Ingrid Solberg"])
+  book(tab, "Luis Ortega", tuesday, "14:00")
+  tab.click("Close")
+  expect on_card(tab, "Ingrid Solberg", ".up-next")
+    == "Luis Ortega, Tuesday 2 March 2027, 14:00 to 14:15"
+  tab.click("Accepted: Ingrid Solberg")
+  expect tab.is_visible("Ingrid Solberg accepted the offer. 1 booking was cancelled.")
+  expect on_card(tab, "Ingrid Solberg", ".up-next") == "" and tab.count(css(".earliest")) == 1
 }
