@@ -6,7 +6,7 @@ with test_tabs
 test "every section fits a phone" {
   tab = open_tab("/")
   tab.resize(360, 740)
-  for section in ["Compare", "Drop-outs", "Setup", "Board"] {
+  for section in ["Schedule", "Compare", "Drop-outs", "Setup", "Board"] {
     tab.click(section)
     expect not tab.overflows_horizontally(css("html"))
   }

@@ -1,9 +1,11 @@
 // Booking interviews. Only a job's bookings change here, so a booking is never a rating.
 import ./booking { Booking }
-import ./candidate { CandidateId }
-import ./interviewer { Interviewer }
+import ./candidate { Candidate, CandidateId }
+import ./clock_time { ClockTime }
+import ./evidence { finding }
+import ./interviewer { Interviewer, InterviewerId }
 import ./job { Job, Refusal }
-import ./plan { can_ask }
+import ./plan { can_ask, gaps }
 import ./skill { SkillId }
 
 // Those who could be proposed to ask this candidate about all of these skills.
@@ -45,7 +47,7 @@ pub fn book(edit job: Job, booking: Booking) {
 }
 
 // Earliest first.
-pub fn by_start(bookings: [Booking]) -> List<Booking> {
+fn by_start(bookings: [Booking]) -> List<Booking> {
   claim is_permutation(result, bookings)
   claim every at in 1..result.size { result[at - 1].start <= result[at].start }
 
@@ -57,4 +59,41 @@ pub fn of_candidate(job: Job, id: CandidateId) -> List<Booking> {
   claim every at in 1..result.size { result[at - 1].end() <= result[at].start }
 
   by_start(job.bookings.filter(booking => booking.candidate == id))
+}
+
+pub data Timetable { owed: List<Booking>, ahead: List<Booking> }
+
+// This job's bookings, or only one interviewer's, split by whether their end has come.
+pub fn timetable(job: Job, only: InterviewerId?, now: ClockTime) -> Timetable {
+  spec wanted = job.bookings.filter(it => only is none or only == it.interviewer)
+  claim is_permutation(result.owed, wanted.filter(it => it.end() <= now))
+  claim is_permutation(result.ahead, wanted.filter(it => it.end() > now))
+  claim every at in 1..result.owed.size { result.owed[at - 1].start <= result.owed[at].start }
+  claim every at in 1..result.ahead.size { result.ahead[at - 1].start <= result.ahead[at].start }
+
+  shown = job.bookings.filter(it => only is none or only == it.interviewer)
+  Timetable {
+    owed: by_start(shown.filter(it => it.is_owed(now))),
+    ahead: by_start(shown.filter(it => not it.is_owed(now))),
+  }
+}
+
+fn needs_a_booking(job: Job, candidate: Candidate) -> Bool {
+  claim result
+    == ((every booking in job.bookings { booking.candidate != candidate.id })
+      and any skill in job.skills {
+        skill.is_required and finding(candidate, skill.id) is :untested | :disputed
+      })
+
+  not job.bookings.any(it => it.candidate == candidate.id)
+    and gaps(job, candidate).any(skill => skill.is_required)
+}
+
+// Those in Screening and then those in Interviews, as on the board.
+pub fn needing_a_booking(job: Job) -> List<Candidate> {
+  claim result
+    == job.column(:screening).filter(it => needs_a_booking(job, it))
+      + job.column(:interviews).filter(it => needs_a_booking(job, it))
+
+  (job.column(:screening) + job.column(:interviews)).filter(it => needs_a_booking(job, it))
 }

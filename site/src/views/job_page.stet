@@ -7,9 +7,11 @@ import ./compare { Compare }
 import ./drop_outs { DropOuts }
 import ./job_setup { JobSetup }
 import ./layers { Layers }
+import ./schedule { Schedule }
 
 table Section | label: Str {
   board       | "Board"
+  schedule    | "Schedule"
   compare     | "Compare"
   drop_outs   | "Drop-outs"
   setup       | "Setup"
@@ -39,6 +41,7 @@ pub view JobPage(job: Job) {
     <tabs.Panel id="sections" class="section">
       match @section {
         :board => <Board job={job}/>
+        :schedule => <Schedule job={job}/>
         :compare => <Compare job={job}/>
         :drop_outs => <DropOuts job={job}/>
         :setup => <JobSetup job={job}/>
