@@ -104,3 +104,90 @@ test "an interviewer of the same name in another job is the same person" {
   expect times(tab) == ["Tuesday 2 March 2027, 09:15 to 10:00"]
   expect tab.is_visible("All that's left is booked.")
 }
+
+test "a form that's open in a second tab can't double-book an interviewer" {
+  set_time_limit(120s)
+  (first, second) = (open_tab("/"), open_tab("/"))
+  click_all(second, ["Schedule", "Noor Haddad", "Book Jonas Weber"])
+  enter_time(second, tuesday, "10:00")
+  expect second.is_enabled("Save booking")
+  first.click("Felix Brandt")
+  book(first, "Jonas Weber", tuesday, "10:00")
+  expect second.texts(css(".waiting button")) == ["Noor Haddad", "Amara Diallo", "Wen Zhao"]
+  expect refusal(second) == felix_in_the_way and second.is_disabled("Save booking")
+}
+
+test "nor can it book the same skills twice" {
+  set_time_limit(120s)
+  (first, second) = (open_tab("/"), open_tab("/"))
+  click_all(second, ["Felix Brandt", "Book Jonas Weber"])
+  enter_time(second, tuesday, "15:00")
+  first.click("Felix Brandt")
+  book(first, "Jonas Weber", tuesday, "10:00")
+  expect refusal(second) == "They already have a booking for one of those skills."
+  expect second.is_disabled("Save booking") and times(second) == [felix_time]
+}
+
+test "a tab that's behind catches up before it books, and then sees the clash" {
+  set_time_limit(120s)
+  saved = with_felix_booked().stored(:local, "jobs")
+  tab = open_tab("/", browser: "frozen")
+  click_all(tab, ["Noor Haddad", "Book Jonas Weber"])
+  enter_time(tab, tuesday, "10:00")
+  tab.store(:local, "jobs", saved, is_heard: false)
+  tab.click("Save booking")
+  expect refusal(tab) == felix_in_the_way and tab.stored(:local, "jobs") == saved
+}
+
+test "one tab can change a booking's time while another changes its interviewer" {
+  set_time_limit(120s)
+  tabs = [with_felix_booked(), open_tab("/")]
+  tabs[1].click("Felix Brandt")
+  for tab in tabs { tab.click("Change: {felix_with_jonas}") }
+  tabs[0].type("Start time", "12:00")
+  tabs[1].type("Interviewer", "Maya Okafor")
+  for at in each([0, 1], [1, 0]) { tabs[at].click("Save booking") }
+  expect booked(tabs[0]) == ["Maya Okafor with Felix Brandt"]
+  expect times(tabs[0]) == ["Tuesday 2 March 2027, 12:00 to 12:30"]
+}
+
+test "a form closes if another tab cancels its booking, or drops its candidate" {
+  set_time_limit(120s)
+  is_new = each(false, true)
+  (first, second) = (with_felix_booked(), open_tab("/"))
+  click_all(second, [
+    "Felix Brandt",
+    if is_new { "Book Priya Raman" } else { "Change: {felix_with_jonas}" },
+  ])
+  expect second.count(css("[data-form]")) == 1
+  if is_new {
+    click_all(first, ["Drop out", "Lost interest"])
+  } else {
+    first.click("Cancel booking: {felix_with_jonas}")
+  }
+
+  expect second.count(css("[data-form]")) == 0 and booked(second) == []
+}
+
+test "a new booking follows a skill that another tab deletes, and an interviewer who goes away" {
+  set_time_limit(120s)
+  (first, second) = (open_tab("/"), open_tab("/"))
+  click_all(second, ["Felix Brandt", "Book Jonas Weber"])
+  enter_time(second, tuesday, "10:00")
+  click_all(first, ["Setup", "Delete Debugging", "Delete", "Away: Jonas Weber"])
+  expect choices(second) == ["Choose…", "Maya Okafor", "Luis Ortega"]
+  expect second.is_disabled("Save booking")
+  second.type("Interviewer", "Luis Ortega")
+  second.click("Save booking")
+  expect times(second) == ["Tuesday 2 March 2027, 10:00 to 10:15"]
+}
+
+test "Escape asks before it throws away a date" {
+  set_time_limit(120s)
+  tab = open_tab("/")
+  click_all(tab, ["Felix Brandt", "Book Jonas Weber"])
+  tab.type("Date", tuesday)
+  tab.press("escape")
+  tab.click("Keep editing")
+  expect tab.value("Date") == tuesday and tab.is_disabled("Save booking")
+}

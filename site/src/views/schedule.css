@@ -5,4 +5,4 @@ p { margin: 0; overflow-wrap: anywhere; }
 
 .bookings { display: grid; grid-template-columns: repeat(auto-fill, minmax(min(25rem, 100%), 1fr)); gap: 0.7rem; }
 .waiting { max-width: 30rem; }
-.waiting button { min-width: 0; overflow-wrap: anywhere; text-align: start; white-space: normal; }
+.waiting button { max-width: 100%; overflow-wrap: anywhere; text-align: start; white-space: normal; }

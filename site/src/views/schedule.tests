@@ -1,6 +1,6 @@
 import test_tabs { BrowserTab, css, open_tab, wait }
 import ./booking_steps {
-  book, booked, click_all, felix_with_jonas, monday, tuesday, with_felix_booked,
+  book, booked, click_all, enter_time, felix_with_jonas, monday, tuesday, with_felix_booked,
 }
 import ./reading { on_card, unbooked_sample }
 
@@ -94,4 +94,28 @@ test "jobs that were saved before open with no bookings, and everyone who needs 
   expect waiting(tab) == ["Noor Haddad", "Felix Brandt", "Amara Diallo", "Wen Li"]
   click_all(tab, ["Board", "Interviews: Noor Haddad", "Schedule"])
   expect waiting(tab) == ["Felix Brandt", "Amara Diallo", "Wen Li", "Noor Haddad"]
+}
+
+test "bookings fit a phone, even with a long name" {
+  set_time_limit(120s)
+  name = "Wolfeschlegelsteinhausenbergerdorff".repeat(2)
+  tab = open_tab("/")
+  tab.store(
+    :local,
+    "jobs",
+    unbooked_sample.replace("Jonas Weber", name).replace("Noor Haddad", "N{name}"),
+  )
+  tab.resize(360, 740)
+  tab.click("Felix Brandt")
+  book(tab, name, monday, "08:00")
+  tab.click("Book Priya Raman")
+  enter_time(tab, monday, "08:00")
+  expect tab.is_visible(css("[data-form] .alert"))
+  expect not tab.overflows_horizontally(css("[data-form]"))
+  tab.click("Cancel")
+  expect not tab.overflows_horizontally(css(".profile"))
+  tab.click("Close")
+  expect not tab.overflows_horizontally(css("[data-candidate='Felix Brandt']"))
+  tab.click("Schedule")
+  expect owed(tab).size == 1 and not tab.overflows_horizontally(css("html"))
 }
