@@ -69,6 +69,8 @@ pub fn Booking.without(self, skill: SkillId) -> Booking {
     result.questions.get(other) == if other == skill { none } else { @questions.get(other) }
   }
 
+  claim result.questions.size <= @questions.size
+
   var shorter = self
   shorter.questions.retain((other, _) => other != skill)
   shorter

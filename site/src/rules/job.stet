@@ -267,6 +267,12 @@ pub fn Job.put_skill(edit self, skill: Skill) {
   }
 }
 
+// A booking that gets shorter can't get in another's way.
+proof fn still_stand(a: Booking, b: Booking, skill: SkillId) {
+  require can_both_stand(a, b)
+  claim can_both_stand(a.without(skill), b.without(skill))
+}
+
 pub fn Job.remove_skill(edit self, id: SkillId) {
   claim @skills == (old @skills).filter(other => other.id != id)
   claim identical(self, Job { ..old self, skills: @skills, bookings: @bookings })
@@ -278,7 +284,14 @@ pub fn Job.remove_skill(edit self, id: SkillId) {
   )
 
   @skills.retain(skill => skill.id != id)
-  @bookings = @bookings.map(it => it.without(id)).filter(it => it.questions.size > 0)
+  shorter = @bookings.map(it => it.without(id))
+  prove every later in 0..shorter.size {
+    every earlier in 0..later { can_both_stand(shorter[earlier], shorter[later]) }
+  } by {
+    still_stand(@bookings[earlier], @bookings[later], id)
+  }
+
+  @bookings = shorter.filter(it => it.questions.size > 0)
 }
 
 // Puts a skill just before another, or last.

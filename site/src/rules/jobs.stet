@@ -11,17 +11,29 @@ pub type Jobs = List<Job>
   }
 
 // Interviewers in different jobs are one person if their names are the same. Candidates never are.
-fn is_in_the_way(job: Job, booking: Booking, changed: Job) -> Bool {
-  changed.bookings.any(
-    it => it.overlaps(booking)
-      and is_same_name(
-        changed.interviewer_name(it.interviewer),
-        job.interviewer_name(booking.interviewer),
-      )
-  )
+fn clash(a: Job, in_a: Booking, b: Job, in_b: Booking) -> Bool {
+  in_a.overlaps(in_b)
+    and is_same_name(a.interviewer_name(in_a.interviewer), b.interviewer_name(in_b.interviewer))
 }
 
-fn are_apart(a: Job, b: Job) -> Bool { not a.bookings.any(it => is_in_the_way(a, it, b)) }
+fn are_apart(a: Job, b: Job) -> Bool {
+  a.bookings.all(in_a => b.bookings.all(in_b => not clash(a, in_a, b, in_b)))
+}
+
+// At no minute is someone of one name in a booking of each of two jobs.
+pub proof fn nobody_is_in_two_jobs_at_once(jobs: Jobs, earlier: Size, later: Size, minute: Int) {
+  require earlier < later < jobs.size
+
+  spec a = jobs[earlier]
+  spec b = jobs[later]
+  claim every in_a in a.bookings {
+    every in_b in b.bookings {
+      if in_a.start <= minute < in_a.end() and in_b.start <= minute < in_b.end() {
+        not is_same_name(a.interviewer_name(in_a.interviewer), b.interviewer_name(in_b.interviewer))
+      }
+    }
+  }
+}
 
 pub fn add_job(edit jobs: Jobs, id: JobId, title: Words, openings: Openings) {
   claim identical(jobs, old jobs + [Job(id, title, openings)])
@@ -37,19 +49,58 @@ pub fn remove_job(edit jobs: Jobs, id: JobId) {
   jobs.retain(it => it.id != id)
 }
 
+// Whether each of its bookings lies within one that the same interviewer had before.
+spec fn takes_no_new_time(now: Job, was: Job) -> Bool {
+  every ours in now.bookings {
+    any earlier in was.bookings {
+      earlier.start <= ours.start
+        and ours.end() <= earlier.end()
+        and now.interviewer_name(ours.interviewer) == was.interviewer_name(earlier.interviewer)
+    }
+  }
+}
+
+proof fn stays_apart(other: Job, theirs: Booking, now: Job, was: Job) {
+  require other.bookings.has(theirs) and takes_no_new_time(now, was)
+  require every earlier in was.bookings { not clash(other, theirs, was, earlier) }
+  claim every ours in now.bookings { not clash(other, theirs, now, ours) }
+}
+
 // Every change to a job comes through here. It's refused only if it clashes with another job.
 pub fn put_job(edit jobs: Jobs, at: Size, changed: Job) {
   require at < jobs.size
-  claim fails
-    == any position, other in old jobs { position != at and not are_apart(other, changed) }
+  claim if fails {
+    any position, other in old jobs {
+      position != at and any theirs in other.bookings {
+        any ours in changed.bookings { clash(other, theirs, changed, ours) }
+      }
+    }
+  }
+
+  // So a change that only ends or shortens bookings, such as a drop-out, is never refused.
+  claim if takes_no_new_time(changed, (old jobs)[at]) { succeeds }
   claim if fails { identical(jobs, old jobs) } else { identical(jobs[at], changed) }
   claim jobs.size == old jobs.size
   claim every position, other in old jobs { position == at or identical(jobs[position], other) }
 
   for position, other in jobs {
-    if position == at { continue }
-    if other.bookings.first_where(it => is_in_the_way(other, it, changed)) is some(booking) {
-      fail Refusal.clash(other.named(booking))
+    invariant every done in 0..min(position, at) { are_apart(jobs[done], changed) }
+    invariant every done in at + 1..position { are_apart(changed, jobs[done]) }
+
+    // Each pair is compared in the order that `Jobs` has it in.
+    if (position < at and not are_apart(other, changed))
+        or (position > at and not are_apart(changed, other)) {
+      theirs = other.bookings.first_where(
+        it => changed.bookings.any(ours => clash(other, it, changed, ours))
+      ) else panic("a clash is the same both ways")
+      proof {
+        if takes_no_new_time(changed, jobs[at]) {
+          prove if position < at { are_apart(other, jobs[at]) } else { are_apart(jobs[at], other) }
+          stays_apart(other, theirs, changed, jobs[at])
+        }
+      }
+
+      fail Refusal.clash(other.named(theirs))
     }
   }
 

@@ -180,6 +180,7 @@ spec fn differs_by_exception(
 
 pub fn attach_exception(edit job: Job, id: CandidateId, skill: SkillId, exception: NewException) {
   claim succeeds == ((old job).candidate(id) is some(was) and not was.exceptions.has(skill))
+  claim identical(job.bookings, old job.bookings)
   claim if succeeds and (old job).candidate(id) is some(was) {
     job.candidate(id) is some(now)
       and differs_by_exception(was, now, skill, exception)
@@ -244,6 +245,7 @@ pub fn require_late(edit job: Job, skill: Skill, exception: NewException) {
   claim succeeds and job.skills.has(skill)
   claim every at, other in old job.skills { other.id == skill.id or job.skills.get(at) == other }
   claim (job.title, job.openings, job.panel) == old (job.title, job.openings, job.panel)
+  claim identical(job.bookings, old job.bookings)
   claim job.candidates.size == old job.candidates.size
   claim every at, was in old job.candidates {
     is_excepted_if_needed(was, job.candidates[at], skill, exception)
@@ -251,7 +253,7 @@ pub fn require_late(edit job: Job, skill: Skill, exception: NewException) {
 
   before = copy job.candidates
   for done, candidate in before {
-    invariant job.candidates.size == before.size
+    invariant job.candidates.size == before.size and identical(job.bookings, old job.bookings)
     invariant every at in 0..done {
       is_excepted_if_needed(before[at], job.candidates[at], skill, exception)
     }

@@ -161,6 +161,11 @@ pub fn next_interview(job: Job, candidate: Candidate, room: Size) -> Plan {
       .filter(skill => not is_booked(job, candidate, skill))
       .filter(skill => is_staffed(job, candidate, skill))
 
+  claim result.unstaffed
+    == gaps(job, candidate)
+      .filter(skill => not is_booked(job, candidate, skill))
+      .filter(skill => not is_staffed(job, candidate, skill))
+
   // No gap is forgotten.
   claim every skill in job.skills {
     finding(candidate, skill.id) is :established(_)
@@ -179,7 +184,7 @@ pub fn next_interview(job: Job, candidate: Candidate, room: Size) -> Plan {
     if finding(candidate, skill.id) is not :established(_)
         and job.skills.count(it => it == skill) == 1 {
       times_booked(job, candidate, skill)
-          + result.topics.count(topic => topic.skill == skill)
+          + result.topics.map(topic => topic.skill).count(it => it == skill)
           + result.later.count(it => it == skill)
           + result.unstaffed.count(it => it == skill)
         == 1
@@ -191,7 +196,33 @@ pub fn next_interview(job: Job, candidate: Candidate, room: Size) -> Plan {
   unbooked = unknown.filter(skill => not is_booked(job, candidate, skill))
   staffed = unbooked.filter(skill => is_staffed(job, candidate, skill))
   unstaffed = unbooked.filter(skill => not is_staffed(job, candidate, skill))
+  prove every skill in staffed { finding(candidate, skill.id) is not :established(_) }
+  prove every skill in unknown {
+    staffed.has(skill) or unstaffed.has(skill) or booked.has(skill)
+  }
+
   agenda = staffed[..min(room, staffed.size)]
+  prove every skill in job.skills {
+    finding(candidate, skill.id) is :established(_)
+      or unknown.count(it => it == skill) == job.skills.count(it => it == skill)
+  }
+
+  prove every skill in job.skills {
+    unbooked.count(it => it == skill)
+      == if times_booked(job, candidate, skill) == 0 { unknown.count(it => it == skill) } else { 0 }
+  }
+
+  prove every skill in job.skills {
+    staffed.count(it => it == skill) + unstaffed.count(it => it == skill)
+      == unbooked.count(it => it == skill)
+  }
+
+  prove every skill in job.skills {
+    agenda.count(it => it == skill) + staffed[agenda.size..].count(it => it == skill)
+      == staffed.count(it => it == skill)
+  }
+
+  prove every skill in job.skills { times_booked(job, candidate, skill) <= 1 }
 
   var topics = List<Topic>()
   for at, skill in agenda {

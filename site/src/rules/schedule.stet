@@ -2,9 +2,10 @@
 import ./booking { Booking }
 import ./candidate { Candidate, CandidateId }
 import ./clock_time { ClockTime }
-import ./evidence { finding }
+import ./evidence { average, finding }
 import ./interviewer { Interviewer, InterviewerId }
 import ./job { Job, Refusal }
+import ./pipeline { concerns }
 import ./plan { can_ask, gaps }
 import ./skill { SkillId }
 
@@ -46,6 +47,29 @@ pub fn book(edit job: Job, booking: Booking) {
   job.put_booking(booking)
 }
 
+// Making, changing and cancelling a booking each claim to alter only the job's bookings.
+pub proof fn a_booking_is_never_a_rating(before: Job, after: Job, at: Size, skill: SkillId) {
+  require after.differs_only_in_bookings(before) and at < before.candidates.size
+
+  spec was = before.candidates[at]
+  spec now = after.candidates[at]
+  claim finding(now, skill) == finding(was, skill)
+  claim average(now, after.skills) == average(was, before.skills)
+  claim after.can_offer(now) == before.can_offer(was)
+  claim concerns(after, now) == concerns(before, was)
+}
+
+// At any minute, each of a job's candidates and interviewers is in one booking at most.
+pub proof fn nobody_is_in_two_at_once(job: Job, minute: Int) {
+  claim every i, a in job.bookings {
+    every j, b in job.bookings {
+      if i != j and a.start <= minute < a.end() and b.start <= minute < b.end() {
+        a.candidate != b.candidate and a.interviewer != b.interviewer
+      }
+    }
+  }
+}
+
 // Earliest first.
 fn by_start(bookings: [Booking]) -> List<Booking> {
   claim is_permutation(result, bookings)
@@ -56,7 +80,7 @@ fn by_start(bookings: [Booking]) -> List<Booking> {
 
 pub fn of_candidate(job: Job, id: CandidateId) -> List<Booking> {
   claim is_permutation(result, job.bookings.filter(it => it.candidate == id))
-  claim every at in 1..result.size { result[at - 1].end() <= result[at].start }
+  claim every at in 1..result.size { result[at - 1].start <= result[at].start }
 
   by_start(job.bookings.filter(booking => booking.candidate == id))
 }

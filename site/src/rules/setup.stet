@@ -23,6 +23,10 @@ pub fn remove_skill(edit job: Job, id: SkillId) {
   claim job.skills == (old job.skills).filter(skill => skill.id != id)
   claim identical(job.candidates, old job.candidates)
   claim job.openings == old job.openings
+  claim identical(
+    job.bookings,
+    (old job.bookings).map(it => it.without(id)).filter(it => it.questions.size > 0),
+  )
 
   job.remove_skill(id)
   for edit person in job.panel { person.skills.retain(skill => skill != id) }
