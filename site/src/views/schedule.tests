@@ -119,3 +119,16 @@ test "bookings fit a phone, even with a long name" {
   tab.click("Schedule")
   expect owed(tab).size == 1 and not tab.overflows_horizontally(css("html"))
 }
+
+test "the Schedule follows another tab that deletes a booked candidate, or the whole job" {
+  set_time_limit(120s)
+  (first, second) = (with_felix_booked(), open_tab("/"))
+  second.click("Schedule")
+  expect booked(second) == [felix_with_jonas]
+  click_all(first, ["More", "Delete candidate", "Delete"])
+  expect booked(second) == [] and waiting(second) == ["Noor Haddad", "Amara Diallo", "Wen Zhao"]
+  first.click("Undo")
+  expect booked(second) == [felix_with_jonas]
+  click_all(first, ["Setup", "Delete job", "Delete"])
+  expect second.texts(css("h1")) == ["Support Team Lead"] and booked(second) == []
+}
