@@ -84,6 +84,7 @@ pub fn put_job(edit jobs: Jobs, at: Size, changed: Job) {
   claim every position, other in old jobs { position == at or identical(jobs[position], other) }
 
   for position, other in jobs {
+    // The jobs that have been compared, before this one and after it, are apart from it.
     invariant every done in 0..min(position, at) { are_apart(jobs[done], changed) }
     invariant every done in at + 1..position { are_apart(changed, jobs[done]) }
 

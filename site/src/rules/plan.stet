@@ -196,12 +196,20 @@ pub fn next_interview(job: Job, candidate: Candidate, room: Size) -> Plan {
   unbooked = unknown.filter(skill => not is_booked(job, candidate, skill))
   staffed = unbooked.filter(skill => is_staffed(job, candidate, skill))
   unstaffed = unbooked.filter(skill => not is_staffed(job, candidate, skill))
+
+  // No split of the gaps loses one.
   prove every skill in staffed { finding(candidate, skill.id) is not :established(_) }
+  prove every skill in job.skills {
+    finding(candidate, skill.id) is :established(_) or unknown.has(skill)
+  }
+
   prove every skill in unknown {
     staffed.has(skill) or unstaffed.has(skill) or booked.has(skill)
   }
 
   agenda = staffed[..min(room, staffed.size)]
+
+  // Nor does any split put a gap on both sides.
   prove every skill in job.skills {
     finding(candidate, skill.id) is :established(_)
       or unknown.count(it => it == skill) == job.skills.count(it => it == skill)
@@ -229,6 +237,10 @@ pub fn next_interview(job: Job, candidate: Candidate, room: Size) -> Plan {
     invariant topics.map(topic => topic.skill) == agenda[..at]
 
     topics.push(Topic { skill, interviewer: choose(job, candidate, agenda[at..], topics) })
+  }
+
+  prove every skill in staffed {
+    topics.any(topic => topic.skill == skill) or staffed[agenda.size..].has(skill)
   }
 
   Plan { topics, later: staffed[agenda.size..], unstaffed, booked }
