@@ -29,12 +29,13 @@ Undo is in the top bar, or Ctrl+Z outside a dialog. It goes back up to 100 chang
 - **Dropping out or being hired cancels** a candidate's bookings, and the message says how many. Bringing them back restores none, and other moves keep them.
 - Deleting a skill takes it out of bookings, which keep their start and get shorter. An empty one goes.
 - An interviewer with bookings can't be removed. If they're marked away, their bookings stay, and are flagged. Changing what they can judge leaves bookings alone.
+- Jobs that were saved before there were bookings open with none. A tab that still runs that older page drops every booking when it saves, so reload it.
 
 These must hold:
 
-- No candidate, and no interviewer across all jobs, is ever in two bookings at once.
-- A booking is never a rating. Making, changing or cancelling one alters no skill's standing, no average, and nobody's right to an offer.
-- Until a candidate is hired or drops out, each of their untested or disputed skills is exactly one of these: in one booking, proposed, left for later, or without anyone to ask.
+- **No candidate, and no interviewer across all jobs, is ever in two bookings at once.** Within a job, this is proved of every job that the code can make. Across jobs, each change is checked, and it's proved that one which passes leaves no clash. *Which names count as the same is only tested. Within a job, an interviewer is one entry under Setup.*
+- **A booking is never a rating.** Making, changing or cancelling one alters no skill's standing, no average, and nobody's right to an offer. This is proved.
+- **Until a candidate is hired or drops out, each of their untested or disputed skills is exactly one of these:** in one booking, proposed, left for later, or without anyone to ask. This is proved of the plan, for each skill that the job lists once. *Drawing it is only tested.*
 
 ## Offers, deletions and old text
 
@@ -59,20 +60,23 @@ These must hold, beside the three rules below:
 | Also proved | Where that stops, and is only tested |
 |-|-|
 | An offer to someone in Screening or Interviews is refused only if it would break rule 2 or 3. A move to Hired needs an offer, an offer can always be taken back, and anyone can drop out. | Which reason a refusal gives. |
-| A change to a candidate alters just what it's about, and nobody else, or it's refused and alters nothing. So dropping out keeps their scorecards and exceptions. A signed exception can be removed, but no change to a candidate writes over one. Reordering puts a card where it was asked to, and loses or alters nobody. No two candidates share an id. | That a click or a drag asks for the right change. |
-| Requiring a skill late always goes through in full, and gives the exception to exactly the offers that need it. No other change under Setup alters a candidate, short of deleting the job. Saving or deleting a skill or an interviewer keeps the other skills and the openings. Someone whose name is on a scorecard can't be removed. | Refusing a name that's taken, and where a dragged skill lands. |
+| A change to a candidate alters just what it's about, and nobody else, or it's refused and alters nothing. Their bookings go if they're hired, drop out or are deleted, and only a scorecard ends any other. So dropping out keeps their scorecards and exceptions. A signed exception can be removed, but no change to a candidate writes over one. Reordering puts a card where it was asked to, and loses or alters nobody. No two candidates share an id. | That a click or a drag asks for the right change, and the number of cancelled bookings in the message. |
+| Requiring a skill late always goes through in full, and gives the exception to exactly the offers that need it. No other change under Setup alters a candidate, short of deleting the job. Saving or deleting a skill or an interviewer keeps the other skills and the openings. Someone whose name is on a scorecard or a booking can't be removed. Deleting a skill shortens its bookings and drops the empty ones, and saving a skill or an interviewer leaves bookings alone. | Refusing a name that's taken, and where a dragged skill lands. |
 | Each interviewer's latest rating is their voice. A skill is disputed exactly when neither side of the bar has two thirds, and its level is otherwise on the majority's side, and never above the highest rating. | That the level is the median. |
 | The doubts before an offer are exactly the required skills that are disputed or below the bar. A card says "Ready for an offer" only if there are none, and the offer is allowed. | That a doubt opens the offer check, and a card's other wordings. |
-| A planned interview covers only skills that aren't established, and no more than there's room for, beginning with those that hold up an offer. Every other such skill is listed as left for later, or as having nobody to ask. | Turning minutes into room, the order of equally urgent skills, and which questions are proposed. |
+| A planned interview covers only skills that are neither established nor booked, and no more than there's room for, beginning with those that hold up an offer. Every other such skill is listed as left for later, or as having nobody to ask. | Turning minutes into room, the order of equally urgent skills, and which questions are proposed. |
 | A proposed interviewer can judge the skill, isn't away, and hasn't rated this candidate on it. Nobody is called in for a skill that someone who was chosen for an earlier one could ask about. Each single choice follows the order of preference below. | That a choice is given the rest of the agenda to weigh, and the grouping into sessions. Nothing says that the whole interview has the fewest people possible. |
+| Within its job, a booking is accepted exactly when its candidate can still be interviewed, it has some of the job's skills and none that's booked, it overlaps nothing of its two people's, and its interviewer has it already or could be proposed for all of it. Another job refuses a change only for a real clash, and never one that just ends or shortens bookings. A booking lasts 15 minutes a skill. | Reading and writing dates and times, that the form passes on the questions that were showing, who it offers, and what a refusal says. |
+| A scorecard ends exactly those bookings of its interviewer and its candidate that it was entered from, or that have a skill that it rates. Deleting it brings none back. | That the form fixes the interviewer, and says which booking it's from. |
+| The Schedule has each of the job's bookings, or one interviewer's, exactly once and by start time, and those whose end has come are owed. "Needs a booking" has exactly those that it should, in board order. | Reading the device's clock, keeping up with it, the flags, and that no rating shows. |
 | Drop-outs counts everyone exactly once as dropped out, still there, moved back or hired, and as having moved on at each earlier stage. Those who have reached Offer are exactly those who have had one, and only present hires have reached Hired. A stage's rate is the share who left, of those who left or moved on. | The reasons, the leakiest stage, and drawing the tally and the chart. |
 | No change to a candidate forgets their offer. No move, drop-out or bringing back lowers the number who have reached Offer, and of those only a move to Offer raises it. Someone who has had an offer drops out at Offer. | That Undo forgets an offer, and that older saves open. |
 | Deleting a candidate, a skill or a job, starting over, and discarding old text each happen only after a yes in a dialog. Discarding writes only to the copies of unreadable text. This and the next rest on Stet's experimental model of a page. | What that dialog asks, and that it's about the thing that's deleted. Undo and Redo don't ask. Nor does the first change after data couldn't be read, which sets the old text aside. |
 | No change to the jobs is saved unless the tab's check for missed changes has passed. | That the check notices them, and that it's made again when a toast's Undo is pressed. |
 
-**Checked at run time:** saved data is checked whenever it's read, against rules 2 and 3, the range of scores, blank names and repeated candidate ids. If it fails, the page says so, offers the text, and shows the sample. A tab that was already open keeps the jobs that it had.
+**Checked at run time:** saved data is checked whenever it's read, against rules 2 and 3, the range of scores, blank names, repeated candidate ids, and bookings that clash, repeat a skill, or have lost their candidate or skills. If it fails, the page says so, offers the text, and shows the sample. A tab that was already open keeps the jobs that it had.
 
-**Only tested,** besides the above: saving, keeping and downloading unreadable text, Undo, several tabs at once, asking before entries are thrown away, and everything that the page draws.
+**Only tested,** besides the above: saving, keeping and downloading unreadable text, Undo, several tabs at once, asking before entries are thrown away, and everything that the page draws. Bookings are also compared with a plain model, over generated steps in two jobs.
 
 ## What was decided where the brief is silent
 
@@ -82,15 +86,18 @@ These must hold, beside the three rules below:
 - An exception covers one skill of one candidate, and needs a reason and a name. If two are written at once, the first to be signed stays. There are no accounts, so nothing checks who signed it.
 - To require a skill after offers have gone out, you write an exception for those who weren't rated on it. Until then it's a bonus skill.
 - An interview gives each skill 15 minutes, beginning with those that hold up an offer. It prefers someone who's already in the interview, then whoever can cover most of the rest, and then the least busy, who has the fewest bookings in this job, and then the fewest scorecards. A dispute goes to someone who hasn't rated that skill, and questions that a candidate has had aren't repeated while there are others. Interviewers are chosen a skill at a time, and an interview needn't have the fewest people possible.
+- Whoever has a booking can keep it at another time, even if they're away or can no longer judge its skills. Ratings from one booking also end its interviewer's other bookings with that candidate, if they rate one of their skills.
+- If another tab ends a booking or passes it on while its ratings are being entered, the form stays, says so, and saves as any other scorecard does.
+- A booking's form shows a refusal as soon as the time is entered, and can't be saved until that's mended. Times are shown on a 24-hour clock, and years run to 9999.
 - A stage's drop-out rate leaves out those who are still there, or were moved back. Someone who skipped a stage counts as having passed it.
 - A hire who backs out is a drop-out at Offer. Anyone who dropped out at Offer is brought back to Interviews, and needs a new offer.
 - Escape or leaving the page asks before it throws away what's typed or rated in a dialog, and Cancel doesn't. Leaving also asks while there's a change that the browser wouldn't store.
 - Two tabs stay in step, and each stays on its own job while that exists. A form changes only the fields that were typed in, and if two tabs edit the same field, the later save wins. A tab that has missed a change, as a frozen one can, refuses its next edit or Undo, says why, and catches up.
-- A half-filled form closes when its subject is gone: if another tab deletes its candidate, skill or job, or for an exception, makes the offer or drops the candidate.
+- A half-filled form closes when its subject is gone: if another tab deletes its candidate, skill or job, or for an exception, makes the offer or drops the candidate. A booking's form closes if the booking has gone, or its candidate is hired or drops out.
 - Saving is safe enough as it is. If two tabs save within a few milliseconds, one change can be lost, and a browser that's killed can lose its last minute.
 
 ## The code
 
 In site/src, `rules/` has the types, plain functions and claims. Begin with `job.stet` and `evidence.stet`. `state/` saves the jobs and knows what's open, `views/` draws them, and `content/` has the sample and the questions.
 
-It uses Stet's look, sortable, data_table, undo, icons, avatar, dialog, toasts, tabs, menus, tooltips, shortcuts and combobox. It leaves out panes, since a profile needs most of the window and so opens as a drawer. Stet has no part for charts here, so the funnel is a small SVG.
+It uses Stet's look, sortable, data_table, undo, icons, avatar, dialog, toasts, tabs, menus, tooltips, shortcuts and combobox. It leaves out panes, since a profile needs most of the window and so opens as a drawer. It leaves out data_table in the Schedule, whose order is fixed, and whose bookings are the same cards as in a profile. It leaves out relative_time, since a booking has a clock time and no zone. Stet has no part for charts here, so the funnel is a small SVG.
