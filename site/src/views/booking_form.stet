@@ -44,6 +44,12 @@ pub view BookingForm(job: Job, candidate: Candidate, agenda: Agenda) {
     none
   }
 
+  // Saving what's already there would leave a step to undo, with nothing to see.
+  fn save() {
+    booking = entered() else return
+    if booking == @saved or bookings.save(booking) { overlays.close_form() }
+  }
+
   task close_when_gone {
     run while not candidate.can_be_interviewed()
       or @skills.is_empty()
@@ -66,9 +72,7 @@ pub view BookingForm(job: Job, candidate: Candidate, agenda: Agenda) {
     <p class="muted">
       "{@skills.size * minutes_per_skill} min on {skill_list(@skills.map(((skill, _)) => skill))}"
     </p>
-    <form
-      on.submit={if entered() is some(booking) and bookings.save(booking) { overlays.close_form() }}
-    >
+    <form on.submit={save()}>
       <div class="when">
         <label>
           "Date"

@@ -191,3 +191,17 @@ test "Escape asks before it throws away a date" {
   tab.click("Keep editing")
   expect tab.value("Date") == tuesday and tab.is_disabled("Save booking")
 }
+
+test "saving a booking as it was isn't a step to undo" {
+  set_time_limit(120s)
+  tab = with_felix_booked()
+  book(tab, "Priya Raman", tuesday, "11:00")
+  click_all(tab, [
+    "Change: {felix_with_jonas}",
+    "Save booking",
+    "Close",
+    "Undo the last change",
+    "Schedule",
+  ])
+  expect booked(tab) == [felix_with_jonas]
+}

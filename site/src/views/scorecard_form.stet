@@ -40,8 +40,8 @@ pub view ScorecardForm(job: Job, candidate: Candidate, agenda: Agenda) {
   live others = job.skills.filter(skill => not agenda.questions.has(skill.id))
   live author = job.panel.first_where(person => Text(person.id) == @author_id)?.id
 
-  // Another tab may end the booking or pass it on. What has been entered stays, under the same
-  // name.
+  // Another tab or an Undo may end the booking, or pass it on. What has been entered stays, under
+  // the same name.
   live is_from_booking = agenda.booking is some(id)
     and job.booking(id) is some(booking)
     and booking.interviewer == agenda.interviewer
@@ -74,7 +74,7 @@ pub view ScorecardForm(job: Job, candidate: Candidate, agenda: Agenda) {
     <p class="muted">"Rate only what you asked about. “Not asked” never counts against anyone."</p>
     if agenda.booking is not none and not @is_from_booking {
       <p class="alert warning" role="alert">
-        "In another tab, this booking has ended or gone to someone else. Check whose ratings these are."
+        "This booking has ended or gone to someone else. Check whose ratings these are."
       </p>
     }
     <form on.submit={save()}>
