@@ -37,6 +37,20 @@ These must hold:
 - **A booking is never a rating.** Making, changing or cancelling one alters no skill's standing, no average, and nobody's right to an offer. This is proved.
 - **Until a candidate is hired or drops out, each of their untested or disputed skills is exactly one of these:** in one booking, proposed, left for later, or without anyone to ask. This is proved of the plan, for each skill that the job lists once. *Drawing it is only tested.*
 
+## Renaming an interviewer
+
+- **Rename,** under Setup, changes their name in every job that lists them, however its capitals were typed there. Spaces around it are dropped, and it can't be blank. The message gives both names and the number of jobs, and one Undo takes it all back.
+- Changing only the capitals is a rename too. If no job's spelling would change, saving closes the form, and leaves nothing to undo.
+- **It's refused if someone else in one of their jobs has the name,** and the refusal names that job. Someone who has it only in other jobs keeps their spelling, and is the same person from then on.
+- **So it's also refused if those two have bookings that overlap,** since nobody can be in two at once. The refusal names both bookings. Move or cancel one, and try again.
+- The new name shows on their ratings, scorecards, proposals, bookings and briefs. They keep their place in each list, what they can judge, and whether they're away. A name that's signed on an exception stays as it was written. The old name is free for someone new, who gets nothing of theirs.
+- If another tab removes them from this job, or deletes it, the form closes. If it renames them, the form stays, and the later save wins.
+
+These must hold:
+
+- **A rename reaches all of that person's jobs or none of them, and changes nobody else's name.**
+- **A rename alters no rating, no booking's time or skills, and nobody's right to an offer.**
+
 ## Offers, deletions and old text
 
 - **Drop-outs remembers an offer.** Anyone who has had one has reached Offer, and has moved on at Screening and Interviews, wherever their card is now. Only a present hire has reached Hired. In an earlier column they count at Offer as "moved back", and are left out of its rate. They hold no opening, and a new offer is checked like a first one. If they drop out, it's at Offer. Undoing an offer forgets it.
