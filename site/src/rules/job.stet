@@ -5,7 +5,7 @@ import ./booking { Booking, BookingId }
 import ./candidate { Candidate, CandidateId, Scorecard, Stage }
 import ./interviewer { Interviewer, InterviewerId }
 import ./skill { Skill, SkillId }
-import ./words { Words }
+import ./words { Words, is_same_name }
 
 pub type JobId = distinct Text
 
@@ -76,6 +76,8 @@ pub type Refusal =
   | cannot_be_interviewed
   | cannot_ask  // The interviewer couldn't be proposed for all of a booking's skills.
   | has_bookings
+  | name_taken_in(job: Text)
+  | would_double_book(NamedBooking, NamedBooking)  // A rename would give both to one person.
 
 pub fn Job.new(id: JobId, title: Words, openings: Openings) -> Job { Job { id, title, openings } }
 
@@ -311,6 +313,23 @@ pub fn Job.reorder_skill(edit self, id: SkillId, before: SkillId?) {
 
 pub fn Job.interviewer_name(self, id: InterviewerId) -> Text {
   @panel.first_where(person => person.id == id)?.name else "A former interviewer"
+}
+
+// Whether the panel has someone of this name, however it's typed.
+pub fn Job.lists(self, name: Str) -> Bool { @panel.any(person => is_same_name(person.name, name)) }
+
+// This job, with the interviewer who was called `was` under their new name.
+pub fn Job.renamed(self, was: Str, name: Words) -> Job {
+  claim identical(result, Job { ..self, panel: result.panel })
+
+  var changed = self
+  changed.panel = @panel.map(person => if is_same_name(person.name, was) {
+    Interviewer { ..person, name }
+  } else {
+    person
+  })
+
+  changed
 }
 
 pub fn Job.booking(self, id: BookingId) -> read Booking? {

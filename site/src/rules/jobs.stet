@@ -66,7 +66,7 @@ proof fn stays_apart(other: Job, theirs: Booking, now: Job, was: Job) {
   claim every ours in now.bookings { not clash(other, theirs, now, ours) }
 }
 
-// Every change to a job comes through here. It's refused only if it clashes with another job.
+// Every change to a single job comes through here. It's refused only if it clashes with another.
 pub fn put_job(edit jobs: Jobs, at: Size, changed: Job) {
   require at < jobs.size
   claim if fails {
@@ -114,4 +114,31 @@ pub fn change_job(edit jobs: Jobs, id: JobId, make_change: pure fn(edit Job) fai
   var changed = copy jobs[at]
   make_change(edit changed)
   put_job(edit jobs, at, changed)
+}
+
+// Whether this job lists the person who's called `was`, and someone else who's called `name`.
+fn is_name_taken(job: Job, was: Str, name: Str) -> Bool {
+  job.lists(was) and job.lists(name) and not is_same_name(was, name)
+}
+
+// Renames the person who's called `was` in all of their jobs. Anyone in another job who has the new
+// name is the same person from then on, so it's refused if their bookings overlap.
+pub fn rename_interviewer(edit jobs: Jobs, was: Str, name: Words) {
+  if jobs.first_where(job => is_name_taken(job, was, name)) is some(job) {
+    fail Refusal.name_taken_in(job.title)
+  }
+
+  renamed = jobs.map(job => job.renamed(was, name))
+  for later, b in renamed {
+    for earlier, a in renamed[..later] {
+      for in_a in a.bookings {
+        if b.bookings.first_where(it => clash(a, in_a, b, it)) is some(in_b) {
+          fail Refusal.would_double_book(jobs[earlier].named(in_a), jobs[later].named(in_b))
+        }
+      }
+    }
+  }
+
+  // allow(slow-guard): As above.
+  jobs = renamed
 }

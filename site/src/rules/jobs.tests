@@ -56,3 +56,37 @@ test "saved jobs read back, unless they have an interviewer in two places" {
   expect json.try_decode<Jobs>(saved) == jobs
   expect json.try_decode<Jobs>(saved.replace(`"start":630`, `"start":629`)) is none
 }
+
+fn names(jobs: Jobs) -> List<Text> { jobs.map(job => job.panel.map(it => "{it.name}").join(", ")) }
+
+test "a rename reaches every job that lists the person, however it's typed there" {
+  var jobs: Jobs = two_jobs(each("Émile", "E\u{301}MILE"))
+  book_in_second(edit jobs, booking_of("Ada", jobs[1].panel[0].name, 630, ["SQL"]))
+  name = each("Milo", "émile")
+  rename_interviewer(edit jobs, "Émile", name)
+  expect names(jobs) == [name, name]
+  expect jobs.map(job => job.named(job.bookings[0]).interviewer) == [name, name]
+}
+
+test "a name that's taken in any of their jobs is refused in all of them" {
+  var jobs: Jobs = two_jobs("Émile")
+  change_job(edit jobs, second, job => job.panel.push(judge("Jo", [])))
+  expect rename_interviewer(edit jobs, "Émile", "JO") fails :name_taken_in("Buyer")
+  expect names(jobs) == ["Émile", "Émile, Jo"]
+}
+
+test "a rename makes one person of two in different jobs, unless their bookings overlap" {
+  (was, name, merged) = each(("Jo", "ÉMILE", "Émile | ÉMILE"), ("Émile", "jo", "jo | Jo"))
+  var jobs: Jobs = two_jobs("Jo")
+  book_in_second(edit jobs, booking_of("Ada", "Jo", each(586, 629), ["SQL"]))
+  expect rename_interviewer(edit jobs, was, name) fails :would_double_book(
+    NamedBooking { job: "Engineer", interviewer: "Émile", .. },
+    NamedBooking { job: "Buyer", interviewer: "Jo", .. },
+  )
+  expect names(jobs) == ["Émile", "Jo"]
+
+  book_in_second(edit jobs, booking_of("Ada", "Jo", each(585, 630), ["SQL"]))
+  rename_interviewer(edit jobs, was, name)
+  expect names(jobs).join(" | ") == merged
+  expect book_in_second(edit jobs, booking_of("Ada", "Jo", 600, ["SQL"])) fails :clash(_)
+}
