@@ -60,6 +60,21 @@ pub fn start_over() {
   change_jobs("The sample is back.", all => all = sample.jobs())
 }
 
+pub fn rename_interviewer(was: Str, name: Words) -> Bool {
+  count = @jobs.count(it => it.lists(was))
+  change_jobs(
+    "{was} was renamed to {name} in {count.with_noun("job", "jobs")}.",
+    all => all_jobs.rename_interviewer(edit all, was, name),
+  )
+}
+
+// Says why `rename_interviewer` would refuse this, without making the change.
+pub fn objection_to_rename(was: Str, name: Words) -> Text? {
+  var all: Jobs = copy @jobs
+  all_jobs.rename_interviewer(edit all, was, name) catch refusal { return explain(refusal) }
+  none
+}
+
 // Changes the job that's showing, and announces `news` unless that's empty. If the rules refuse
 // the change, this says why and returns false.
 pub fn change(news: Str, make_change: pure fn(edit Job) fails Refusal) -> ignorable Bool {

@@ -31,6 +31,8 @@ test "two tabs that each edit one field save the same as one tab that edits both
   expect tabs[0].stored(:local, "jobs") == alone.stored(:local, "jobs")
 }
 
+const rename_form = Form { clicks: ["Setup", "Rename Hana Sato"], fields: ["Name"] }
+
 const blank_forms: List<Form> = [
   Form { clicks: ["Jobs", "New job"], fields: ["Title", "Openings"] },
   Form { clicks: ["Add a candidate"], fields: ["Name", "Background"] },
@@ -43,7 +45,7 @@ const blank_forms: List<Form> = [
 
 test "both Escape and a reload ask before they throw away what's typed in any field" {
   set_time_limit(120s)
-  form = each(edit_forms + blank_forms)
+  form = each(edit_forms + [rename_form] + blank_forms)
   tab = open_form(form)
   tab.type(each(form.fields), "7")
   tab.press("escape")
@@ -54,7 +56,7 @@ test "both Escape and a reload ask before they throw away what's typed in any fi
 
 test "a form that's untouched or canceled doesn't hold up a reload" {
   set_time_limit(120s)
-  form = each(edit_forms + blank_forms)
+  form = each(edit_forms + [rename_form] + blank_forms)
   tab = open_form(form)
   if each(false, true) {
     tab.type(form.fields[0], "7")

@@ -8,6 +8,9 @@ import ../rules/plan { workload }
 import ../rules/skill { SkillId }
 import ../rules/words { read_words }
 import ../state/settings
+import ../state/workspace
+import ./field_draft { field_draft }
+import ./form_dialog { FormDialog }
 
 pub view PanelSetup(job: Job) {
   var typed = ""
@@ -34,6 +37,7 @@ pub view PanelSetup(job: Job) {
 
 view InterviewerRow(job: Job, person: Interviewer) {
   var search = ""
+  var is_renaming = false
   live options = job.skills.map(skill => Option { value: Text(skill.id), label: skill.name })
 
   <div class="interviewer" data-interviewer={person.name}>
@@ -55,6 +59,9 @@ view InterviewerRow(job: Job, person: Interviewer) {
         />
         "Away"
       </label>
+      <button class="ghost small" aria-label="Rename {person.name}" on.click={@is_renaming = true}>
+        "Rename"
+      </button>
       <button
         class="ghost icon small"
         aria-label="Delete {person.name}"
@@ -74,4 +81,39 @@ view InterviewerRow(job: Job, person: Interviewer) {
       })}
     />
   </div>
+  if @is_renaming {
+    <RenameForm key={person.id} person={person} on.close={@is_renaming = false}/>
+  }
+}
+
+view RenameForm(person: Interviewer, on.close) {
+  live typed = field_draft(person.name)
+  live entered = read_words(@typed.value)
+  live objection: Text? = if @entered is some(name) {
+    workspace.objection_to_rename(person.name, name)
+  } else {
+    none
+  }
+
+  fn save() {
+    name = @entered else return
+    if workspace.rename_interviewer(person.name, name) { on.close() }
+  }
+
+  <FormDialog title="Rename {person.name}" has_entries={@typed.is_changed} on.close={on.close()}>
+    <p class="muted">"Their name changes in every job that lists them."</p>
+    <form on.submit={save()}>
+      <label>
+        "Name"
+        <input autofocus autocomplete="off" value={@typed.value} on.input={@typed.set(value)}/>
+      </label>
+      if @objection is some(why) { <p class="alert danger" role="alert">{why}</p> }
+      <footer>
+        <button type="button" on.click={on.close()}>"Cancel"</button>
+        <button class="primary" disabled={@entered is none or @objection is not none}>
+          "Save"
+        </button>
+      </footer>
+    </form>
+  </FormDialog>
 }

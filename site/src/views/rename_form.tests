@@ -1,0 +1,206 @@
+import test_tabs { BrowserTab, css, open_tab }
+import ./booking_steps {
+  book, booked, click_all, felix_time, refusal, times, tuesday, with_felix_booked,
+}
+import ./reading { on_card }
+
+with test_tabs
+
+const engineer = "Senior Product Engineer"
+const support = "Support Team Lead"
+
+fn at_setup() -> BrowserTab {
+  tab = open_tab("/")
+  tab.click("Setup")
+  tab
+}
+
+fn go_to_setup(tab: BrowserTab, job: Str) { click_all(tab, ["Jobs", job, "Setup"]) }
+
+fn add(tab: BrowserTab, name: Str) {
+  tab.type("New interviewer", name)
+  tab.click("Add interviewer")
+}
+
+fn begin_rename(tab: BrowserTab, was: Str, name: Str) {
+  tab.click("Rename {was}")
+  tab.type("Name", name)
+}
+
+fn rename(tab: BrowserTab, was: Str, name: Str) {
+  begin_rename(tab, was, name)
+  tab.click("Save")
+}
+
+fn panel(tab: BrowserTab) -> List<Text> { tab.texts(css(".interviewer strong")) }
+fn workloads(tab: BrowserTab) -> List<Text> { tab.texts(css(".workload")) }
+fn is_form_open(tab: BrowserTab) -> Bool { tab.count(css("[data-form]")) > 0 }
+
+fn expect_hana_in_both(tab: BrowserTab, name: Str) {
+  go_to_setup(tab, support)
+  expect panel(tab) == [name, "Priya Raman"]
+  go_to_setup(tab, engineer)
+  expect panel(tab) == ["Maya Okafor", "Jonas Weber", "Priya Raman", "Luis Ortega", name]
+}
+
+test "a rename reaches both of her jobs, is one step to undo, and outlasts a reload" {
+  set_time_limit(120s)
+  tab = at_setup()
+  tab.click("Rename Hana Sato")
+  expect tab.value("Name") == "Hana Sato" and tab.is_focused("Name")
+  tab.type("Name", "  Hana Lindqvist ")
+  tab.click("Save")
+  expect tab.is_visible("Hana Sato was renamed to Hana Lindqvist in 2 jobs.")
+  expect panel(tab)[4] == "Hana Lindqvist" and workloads(tab)[4] == "9 scorecards"
+  click_all(tab, ["Board", "Noor Haddad"])
+  expect tab.texts(css("[data-skill=Communication] .finding")) == ["4.0"]
+  expect tab.has_text(css("[data-skill=Communication] .opinion"), "Hana Lindqvist:")
+  expect tab.has_text(css(".scorecard summary"), "Hana Lindqvist")
+
+  click_all(tab, ["Close", "Jobs", support])
+  expect on_card(tab, "Callum Reid", ".up-next") == "Next: Hana Lindqvist on Customer empathy"
+  tab.click("Setup")
+  expect panel(tab)[0] == "Hana Lindqvist" and workloads(tab)[0] == "1 scorecard"
+
+  tab.click("Undo the last change")
+  expect tab.is_disabled("Undo the last change")
+  expect_hana_in_both(tab, "Hana Sato")
+  tab.click("Redo")
+  tab.reload()
+  expect_hana_in_both(tab, "Hana Lindqvist")
+}
+
+test "someone who's booked and away keeps their booking, its flag and their side of a dispute" {
+  set_time_limit(120s)
+  people = "Jonas Weber-Roth with Felix Brandt"
+  tab = with_felix_booked()
+  click_all(tab, ["Close", "Setup", "Away: Jonas Weber"])
+  rename(tab, "Jonas Weber", "Jonas Weber-Roth")
+  expect tab.is_visible("Jonas Weber was renamed to Jonas Weber-Roth in 1 job.")
+  tab.click("Schedule")
+  expect booked(tab) == [people] and times(tab) == [felix_time]
+  expect tab.texts(css(".flag")) == ["Jonas Weber-Roth is away"]
+  tab.click("Copy brief: {people}")
+  expect tab.copied() is some(brief) and brief.starts_with("{people}, 30 min\n{felix_time}\n")
+
+  tab.click("Board")
+  expect on_card(tab, "Felix Brandt", ".earliest") == "Jonas Weber-Roth, {felix_time}"
+  expect on_card(tab, "Felix Brandt", ".flag") == "Jonas Weber-Roth is away"
+  expect on_card(tab, "Amara Diallo", ".finding").starts_with("Disputed ")
+  tab.click("Offer: Amara Diallo")
+  expect tab.is_disabled("Make the offer")
+}
+
+test "a name that's taken or blank can't be saved, and only a new spelling is a step to undo" {
+  set_time_limit(120s)
+  tab = open_tab("/")
+  go_to_setup(tab, support)
+  begin_rename(tab, "Hana Sato", "maya okafor")
+  tab.press("enter")
+  expect refusal(tab) == "Someone else in {engineer} already has that name."
+  expect tab.value("Name") == "maya okafor" and tab.is_disabled("Save")
+  tab.type("Name", "   ")
+  tab.press("enter")
+  expect tab.is_disabled("Save")
+  tab.type("Name", "Hana Sato")
+  tab.click("Save")
+  expect not is_form_open(tab) and tab.count(css(".toast")) == 0
+  expect tab.is_disabled("Undo the last change")
+  expect_hana_in_both(tab, "Hana Sato")
+
+  rename(tab, "Hana Sato", "HANA SATO")
+  expect tab.is_visible("Hana Sato was renamed to HANA SATO in 2 jobs.")
+  expect_hana_in_both(tab, "HANA SATO")
+}
+
+test "a rename finds them under other capitals, and frees the old name for someone new" {
+  set_time_limit(120s)
+  tab = open_tab("/")
+  go_to_setup(tab, support)
+  add(tab, "LUIS ORTEGA")
+  go_to_setup(tab, engineer)
+  rename(tab, "Luis Ortega", "Luis Vega")
+  add(tab, "Luis Ortega")
+  expect panel(tab)[3..] == ["Luis Vega", "Hana Sato", "Luis Ortega"]
+  expect workloads(tab)[3..] == ["2 scorecards", "9 scorecards", "0 scorecards"]
+  tab.click("Delete Luis Ortega")
+  expect panel(tab)[3..] == ["Luis Vega", "Hana Sato"] and workloads(tab)[3] == "2 scorecards"
+  go_to_setup(tab, support)
+  expect panel(tab) == ["Hana Sato", "Priya Raman", "Luis Vega"]
+}
+
+test "saving the name as it is here is a rename if another job spells it differently" {
+  set_time_limit(120s)
+  tab = open_tab("/")
+  go_to_setup(tab, support)
+  add(tab, "LUIS ORTEGA")
+  go_to_setup(tab, engineer)
+  click_all(tab, ["Rename Luis Ortega", "Save"])
+  expect tab.is_visible("Luis Ortega was renamed to Luis Ortega in 2 jobs.")
+  go_to_setup(tab, support)
+  expect panel(tab)[2] == "Luis Ortega"
+}
+
+test "someone who has the new name in another job keeps their spelling, and is the same person" {
+  set_time_limit(120s)
+  tab = open_tab("/")
+  go_to_setup(tab, support)
+  add(tab, "Jonas Webber")
+  rename(tab, "Jonas Webber", "jonas weber")
+  expect tab.is_visible("Jonas Webber was renamed to jonas weber in 1 job.")
+  go_to_setup(tab, engineer)
+  expect panel(tab)[1] == "Jonas Weber"
+
+  (job, was) = each((engineer, "Jonas Weber"), (support, "jonas weber"))
+  go_to_setup(tab, job)
+  rename(tab, was, "Jonas Roth")
+  expect tab.is_visible("{was} was renamed to Jonas Roth in 2 jobs.")
+  go_to_setup(tab, support)
+  expect panel(tab)[2] == "Jonas Roth"
+  go_to_setup(tab, engineer)
+  expect panel(tab)[1] == "Jonas Roth"
+}
+
+test "two people whose bookings overlap can't be made one, until a booking is out of the way" {
+  set_time_limit(120s)
+  tab = with_felix_booked()
+  tab.click("Close")
+  go_to_setup(tab, support)
+  add(tab, "Jonas Webber")
+  click_all(tab, ["Board", "Callum Reid"])
+  book(tab, "Jonas Webber", tuesday, "10:15")
+  click_all(tab, ["Close", "Setup"])
+  begin_rename(tab, "Jonas Webber", "jonas weber")
+  tab.press("enter")
+  expect refusal(tab)
+    == "That name would make one person of two whose bookings overlap: "
+      + "Jonas Weber with Felix Brandt for {engineer}, on {felix_time}, and "
+      + "Jonas Webber with Callum Reid for {support}, on Tuesday 2 March 2027, 10:15 to 11:00. "
+      + "Move or cancel one first."
+  expect tab.value("Name") == "jonas weber" and panel(tab)[2] == "Jonas Webber"
+
+  click_all(open_tab("/"), ["Schedule", "Cancel booking: Jonas Webber with Callum Reid"])
+  tab.click("Save")
+  expect panel(tab)[2] == "jonas weber"
+}
+
+test "an exception stays signed as it was written, and still allows the offer" {
+  set_time_limit(120s)
+  tab = open_tab("/")
+  click_all(tab, ["Offer: Amara Diallo", "Write an exception for Security"])
+  tab.type("Why go ahead without a rating?", "She's certified.")
+  tab.type("Signed by", "Maya Okafor")
+  tab.click("Attach exception")
+  tab.press("escape")
+  tab.click("Setup")
+  rename(tab, "Maya Okafor", "Maya Eze")
+  click_all(tab, ["Board", "Amara Diallo"])
+  expect tab.texts(css("[data-skill='System design'] .opinion b"))[0] == "4"
+  expect tab.texts(css("[data-skill='System design'] .opinion span"))[0].starts_with("Maya Eze:")
+  expect tab.texts(css(".exception small")) == ["Exception signed by Maya Okafor"]
+
+  click_all(tab, ["Close", "Offer: Amara Diallo"])
+  expect tab.has_text(css("[data-form]"), "There's doubt about System design")
+  tab.click("Make the offer")
+  expect tab.is_visible("Amara Diallo has an offer.")
+}
