@@ -39,7 +39,7 @@ These must hold:
 
 ## Renaming an interviewer
 
-- **Rename,** under Setup, changes their name in every job that lists them, however its capitals were typed there. Spaces around it are dropped, and it can't be blank. The message gives both names and the number of jobs, and one Undo takes it all back.
+- **Rename,** under Setup, changes their name in every job that lists them, however its capitals were typed there. Spaces around it are dropped, and it can't be blank. The message gives both names and the number of jobs, and one Undo takes it all back, without leaving the job that's showing if that's one of them.
 - Changing only the capitals is a rename too. If no job's spelling would change, saving closes the form, and leaves nothing to undo.
 - **It's refused if someone else in one of their jobs has the name,** and the refusal names that job. Someone who has it only in other jobs keeps their spelling, and is the same person from then on.
 - **So it's also refused if those two have bookings that overlap,** since nobody can be in two at once. The refusal names both bookings. Move or cancel one, and try again.

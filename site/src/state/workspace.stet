@@ -161,11 +161,18 @@ pub fn redo() {
   if @history.redo(edit all) { restore(all) }
 }
 
-// Goes to the job that's affected, so that nothing is undone out of sight.
+// Goes to the job that's affected, so that nothing is undone out of sight. A rename can affect
+// several, and is already in sight if this is one of them.
 fn restore(all: Jobs) {
   before = copy @jobs
+  is_in_sight = @job is some(shown) and all.any(it => it.id == shown.id and has_rename(shown, it))
   @saved.set(all)
+  if is_in_sight { return }
   if all.first_where(it => not before.has(it)) is some(affected) { show(affected.id) }
+}
+
+fn has_rename(was: Job, now: Job) -> Bool {
+  was.panel.any(person => now.panel.any(it => it.id == person.id and it.name != person.name))
 }
 
 // A tab that the browser has frozen can miss another's changes, and a click on what it still shows

@@ -204,3 +204,20 @@ test "an exception stays signed as it was written, and still allows the offer" {
   tab.click("Make the offer")
   expect tab.is_visible("Amara Diallo has an offer.")
 }
+
+test "undoing or redoing a rename stays on any job that it reached, and otherwise goes to one" {
+  set_time_limit(120s)
+  tab = open_tab("/")
+  go_to_setup(tab, support)
+  rename(tab, "Hana Sato", "Hana Lindqvist")
+  tab.click("Undo")
+  expect tab.texts(css("h1")) == [support] and panel(tab) == ["Hana Sato", "Priya Raman"]
+  tab.click("Redo")
+  expect tab.texts(css("h1")) == [support] and panel(tab) == ["Hana Lindqvist", "Priya Raman"]
+
+  go_to_setup(tab, engineer)
+  rename(tab, "Luis Ortega", "Luis Vega")
+  go_to_setup(tab, support)
+  tab.click("Undo the last change")
+  expect tab.texts(css("h1")) == [engineer]
+}
