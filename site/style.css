@@ -23,6 +23,9 @@ h2 { font-family: var(--font-heading); }
 dialog[data-form] { width: min(var(--form-width, 34rem), 100vw - 1.5rem); max-width: none; }
 dialog[data-form] h2 { font-size: 1.4rem; overflow-wrap: anywhere; }
 
+/* Otherwise a long name pushes Undo off a phone's screen. */
+.toast { overflow-wrap: anywhere; }
+
 .paper {
   --background: var(--card);
   display: grid;

@@ -10,24 +10,32 @@ pub view FormDialog(
   children: view(),
   ...dialog.AlertDialog,
 ) {
+  var is_asking = false
+
   task guard_entries {
     run while has_entries
 
     await router.ask_before_leaving("Discard what you've entered?")
   }
 
-  action leave() {
-    skip if running
+  // A task stops with its view, so the question goes if another tab's change closes the form.
+  task ask_to_discard {
+    run while @is_asking
 
-    if not has_entries
-        or await dialog.confirm(
-          "Discard what you've entered?",
-          accept: "Discard",
-          decline: "Keep editing",
-          is_destructive: true,
-        ) {
+    if await dialog.confirm(
+      "Discard what you've entered?",
+      accept: "Discard",
+      decline: "Keep editing",
+      is_destructive: true,
+    ) {
       await on.close()
     }
+
+    @is_asking = false
+  }
+
+  fn leave() {
+    if has_entries { @is_asking = true } else { on.close() }
   }
 
   <dialog.AlertDialog aria-label={title} data-form="" on.close={leave()} ...>

@@ -59,8 +59,13 @@ view InterviewerRow(job: Job, person: Interviewer) {
         />
         "Away"
       </label>
-      <button class="ghost small" aria-label="Rename {person.name}" on.click={@is_renaming = true}>
-        "Rename"
+      <button
+        class="ghost icon small"
+        aria-label="Rename {person.name}"
+        data-tip="Rename"
+        on.click={@is_renaming = true}
+      >
+        <Icon name={icons.pencil}/>
       </button>
       <button
         class="ghost icon small"

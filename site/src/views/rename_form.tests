@@ -221,3 +221,83 @@ test "undoing or redoing a rename stays on any job that it reached, and otherwis
   tab.click("Undo the last change")
   expect tab.texts(css("h1")) == [engineer]
 }
+
+// The second tab has begun renaming Kit, and hasn't saved.
+fn with_kit_half_renamed() -> (BrowserTab, BrowserTab) {
+  first = at_setup()
+  add(first, "Kit")
+  second = at_setup()
+  begin_rename(second, "Kit", "Kit Doyle")
+  (first, second)
+}
+
+test "if another tab renames them, the form stays, and the later save wins only the name" {
+  set_time_limit(120s)
+  (first, second) = with_kit_half_renamed()
+  rename(first, "Kit", "Kit Lane")
+  first.click("Away: Kit Lane")
+  add(first, "Kit")
+  expect second.value("Name") == "Kit Doyle"
+  second.click("Save")
+  expect second.is_visible("Kit Lane was renamed to Kit Doyle in 1 job.")
+  for tab in [first, second] {
+    expect panel(tab)[5..] == ["Kit Doyle", "Kit"] and tab.is_checked("Away: Kit Doyle")
+  }
+}
+
+test "the form closes if another tab removes them or their job, and Undo doesn't reopen it" {
+  set_time_limit(120s)
+  (first, second) = with_kit_half_renamed()
+  if each(false, true) { second.press("escape") }
+  expect is_form_open(second)
+  click_all(first, each(["Delete Kit"], ["Delete job", "Delete"]))
+  expect second.count(css("dialog")) == 0
+  expect second.stored(:local, "jobs") is some(saved) and not saved.contains(`"Kit`)
+  first.click("Undo")
+  expect second.count(css("dialog")) == 0
+}
+
+test "the form closes with its job, even if they're in the job that's shown next" {
+  set_time_limit(120s)
+  (first, second) = (at_setup(), at_setup())
+  begin_rename(second, "Hana Sato", "Hana Lindqvist")
+  click_all(first, ["Delete job", "Delete"])
+  expect second.texts(css("h1")) == [support] and not is_form_open(second)
+}
+
+test "a tab that's behind can't rename someone who's gone, or take a name that's been given out" {
+  set_time_limit(120s)
+  tab = at_setup()
+  add(tab, "Kit")
+  begin_rename(tab, "Kit", "Kit Doyle")
+  other = open_tab("/", browser: "other")
+  other.store(:local, "jobs", tab.stored(:local, "jobs"))
+  other.click("Setup")
+  is_removed = each(false, true)
+  if is_removed { other.click("Delete Kit") } else { add(other, "KIT DOYLE") }
+  tab.store(:local, "jobs", other.stored(:local, "jobs"), is_heard: false)
+  tab.click("Save")
+  expect tab.stored(:local, "jobs") == other.stored(:local, "jobs")
+  expect is_form_open(tab) == not is_removed
+  if not is_removed {
+    expect refusal(tab) == "Someone else in {engineer} already has that name."
+  }
+}
+
+test "renaming works on a phone, with a long name and a refusal that quotes a long title" {
+  set_time_limit(120s)
+  long = "Wolfeschlegelsteinhausenbergerdorff".repeat(2)
+  tab = open_tab("/")
+  tab.resize(360, 740)
+  click_all(tab, ["Setup", "Edit title and openings"])
+  tab.type("Title", long)
+  tab.click("Save")
+  rename(tab, "Hana Sato", long)
+  expect panel(tab)[4] == long and not tab.overflows_horizontally(css(".setup"))
+  expect not tab.overflows_horizontally(css(".toast"))
+  begin_rename(tab, long, "Maya Okafor")
+  expect refusal(tab).contains(long) and not tab.overflows_horizontally(css("[data-form]"))
+  tab.type("Name", "Hana Eze")
+  tab.click("Save")
+  expect panel(tab)[4] == "Hana Eze"
+}
