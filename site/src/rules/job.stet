@@ -318,9 +318,20 @@ pub fn Job.interviewer_name(self, id: InterviewerId) -> Text {
 // Whether the panel has someone of this name, however it's typed.
 pub fn Job.lists(self, name: Str) -> Bool { @panel.any(person => is_same_name(person.name, name)) }
 
+// Whether this is the job `before`, except that whoever was called `was` is called `name`. They
+// keep their place, id, skills and whether they're away, and everyone else is just as they were.
+pub spec fn Job.is_renaming_of(self, before: Job, was: Str, name: Words) -> Bool {
+  identical(self, Job { ..before, panel: @panel })
+    and @panel.size == before.panel.size
+    and every at, person in before.panel {
+      @panel[at]
+        == if is_same_name(person.name, was) { Interviewer { ..person, name } } else { person }
+    }
+}
+
 // This job, with the interviewer who was called `was` under their new name.
 pub fn Job.renamed(self, was: Str, name: Words) -> Job {
-  claim identical(result, Job { ..self, panel: result.panel })
+  claim result.is_renaming_of(self, was, name)
 
   var changed = self
   changed.panel = @panel.map(person => if is_same_name(person.name, was) {

@@ -121,21 +121,81 @@ fn is_name_taken(job: Job, was: Str, name: Str) -> Bool {
   job.lists(was) and job.lists(name) and not is_same_name(was, name)
 }
 
+spec fn have_a_clash(a: Job, b: Job) -> Bool {
+  any in_a in a.bookings {
+    any in_b in b.bookings { clash(a, in_a, b, in_b) }
+  }
+}
+
+fn first_clash(a: Job, b: Job) -> (Booking, Booking)? {
+  for in_a in a.bookings {
+    for in_b in b.bookings {
+      if clash(a, in_a, b, in_b) { return (in_a, in_b) }
+    }
+  }
+
+  none
+}
+
 // Renames the person who's called `was` in all of their jobs. Anyone in another job who has the new
 // name is the same person from then on, so it's refused if their bookings overlap.
 pub fn rename_interviewer(edit jobs: Jobs, was: Str, name: Words) {
+  // It reaches all of their jobs or none, and changes nothing but their name.
+  claim jobs.size == old jobs.size
+  claim if fails { identical(jobs, old jobs) }
+  claim if succeeds {
+    every at, job in old jobs { jobs[at].is_renaming_of(job, was, name) }
+  }
+
+  // It's refused exactly when someone else in one of their jobs has the name, or for a real clash.
+  spec is_taken = any job in old jobs {
+    job.panel.any(it => is_same_name(it.name, was))
+      and job.panel.any(it => is_same_name(it.name, name) and not is_same_name(it.name, was))
+  }
+
+  spec after = (old jobs).map(job => job.renamed(was, name))
+  spec would_clash = any later in 0..after.size {
+    any earlier in 0..later { have_a_clash(after[earlier], after[later]) }
+  }
+
+  claim fails == (is_taken or would_clash)
+
+  // No rating, exception or booking is altered, and nobody gains or loses the right to an offer.
+  claim every at, job in old jobs {
+    identical((jobs[at].candidates, jobs[at].bookings), (job.candidates, job.bookings))
+      and every candidate in job.candidates {
+        jobs[at].can_offer(candidate) == job.can_offer(candidate)
+      }
+  }
+
+  // Two people in one job never come to share a name, which would mix up whose ratings are whose.
+  claim every at, job in old jobs {
+    every one, a in job.panel {
+      every other, b in job.panel {
+        if is_same_name(jobs[at].panel[one].name, jobs[at].panel[other].name) {
+          is_same_name(a.name, b.name)
+        }
+      }
+    }
+  }
+
   if jobs.first_where(job => is_name_taken(job, was, name)) is some(job) {
     fail Refusal.name_taken_in(job.title)
   }
 
   renamed = jobs.map(job => job.renamed(was, name))
   for later, b in renamed {
-    for earlier, a in renamed[..later] {
-      for in_a in a.bookings {
-        if b.bookings.first_where(it => clash(a, in_a, b, it)) is some(in_b) {
-          fail Refusal.would_double_book(jobs[earlier].named(in_a), jobs[later].named(in_b))
-        }
-      }
+    invariant every done in 0..later {
+      every earlier in 0..done { are_apart(renamed[earlier], renamed[done]) }
+    }
+
+    for earlier in 0..later {
+      invariant every done in 0..earlier { are_apart(renamed[done], b) }
+
+      a = renamed[earlier]
+      if are_apart(a, b) { continue }
+      (in_a, in_b) = first_clash(a, b) else panic("jobs that aren't apart have a clash")
+      fail Refusal.would_double_book(jobs[earlier].named(in_a), jobs[later].named(in_b))
     }
   }
 
