@@ -70,6 +70,9 @@ pub fn rename_interviewer(was: Str, name: Words) -> Bool {
 
 // Says why `rename_interviewer` would refuse this, without making the change.
 pub fn objection_to_rename(was: Str, name: Words) -> Text? {
+  // This runs at each key, so don't compare all the bookings for a name that nobody has.
+  if not @jobs.any(it => it.lists(name)) { return none }
+
   var all: Jobs = copy @jobs
   all_jobs.rename_interviewer(edit all, was, name) catch refusal { return explain(refusal) }
   none
