@@ -86,6 +86,7 @@ pub fn put_job(edit jobs: Jobs, at: Size, changed: Job) {
   for position, other in jobs {
     // The jobs that have been compared, before this one and after it, are apart from it.
     invariant every done in 0..min(position, at) { are_apart(jobs[done], changed) }
+    invariant every done in at + 1..position { are_apart(changed, jobs[done]) }
 
     // Each pair is compared in the order that `Jobs` has it in.
     if (position < at and not are_apart(other, changed))
@@ -184,6 +185,11 @@ pub fn rename_interviewer(edit jobs: Jobs, was: Str, name: Words) {
 
   renamed = jobs.map(job => job.renamed(was, name))
   for later, b in renamed {
+    // The jobs before this one keep the rule of `Jobs`, and each is now compared with this one.
+    invariant every done in 0..later {
+      every earlier in 0..done { are_apart(renamed[earlier], renamed[done]) }
+    }
+
     for earlier in 0..later {
       invariant every done in 0..earlier { are_apart(renamed[done], b) }
 
