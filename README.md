@@ -39,7 +39,7 @@ These must hold:
 
 ## Renaming an interviewer
 
-- **Rename,** under Setup, changes their name in every job that lists them, however its capitals were typed there. Spaces around it are dropped, and it can't be blank. The message gives both names and the number of jobs, and one Undo takes it all back, without leaving the job that's showing if that's one of them.
+- **Rename,** the pencil beside them under Setup, changes their name in every job that lists them, however its capitals were typed there. Spaces around it are dropped, and it can't be blank. The message gives both names and the number of jobs, and one Undo takes it all back, without leaving the job that's showing if that's one of them.
 - Changing only the capitals is a rename too. If no job's spelling would change, saving closes the form, and leaves nothing to undo.
 - **It's refused if someone else in one of their jobs has the name,** and the refusal names that job. Someone who has it only in other jobs keeps their spelling, and is the same person from then on.
 - **So it's also refused if those two have bookings that overlap,** since nobody can be in two at once. The refusal names both bookings. Move or cancel one, and try again.
@@ -48,8 +48,8 @@ These must hold:
 
 These must hold:
 
-- **A rename reaches all of that person's jobs or none of them, and changes nobody else's name.**
-- **A rename alters no rating, no booking's time or skills, and nobody's right to an offer.**
+- **A rename reaches all of that person's jobs or none of them, and changes nobody else's name.** This is proved. *Which names count as the same is only tested, and so is that the form passes on the right two names.*
+- **A rename alters no rating, no booking's time or skills, and nobody's right to an offer.** This is proved.
 
 ## Offers, deletions and old text
 
@@ -81,6 +81,7 @@ These must hold, beside the three rules below:
 | A planned interview covers only skills that are neither established nor booked, and no more than there's room for, beginning with those that hold up an offer. Every other such skill is listed as left for later, or as having nobody to ask. | Turning minutes into room, the order of equally urgent skills, and which questions are proposed. |
 | A proposed interviewer can judge the skill, isn't away, and hasn't rated this candidate on it. Nobody is called in for a skill that someone who was chosen for an earlier one could ask about. Each single choice follows the order of preference below. | That a choice is given the rest of the agenda to weigh, and the grouping into sessions. Nothing says that the whole interview has the fewest people possible. |
 | Within its job, a booking is accepted exactly when its candidate can still be interviewed, it has some of the job's skills and none that's booked, it overlaps nothing of its two people's, and its interviewer has it already or could be proposed for all of it. Another job refuses a change only for a real clash, and never one that just ends or shortens bookings. A booking lasts 15 minutes a skill. | Reading and writing dates and times, that the form passes on the questions that were showing, who it offers, and what a refusal says. |
+| A rename alters nothing but that person's name, so they keep their place, their skills and whether they're away, and exceptions stay as they were signed. It's refused exactly when someone else in one of their jobs has the name, or it would put someone in two bookings at once. It never gives two people in one job the same name. | Trimming the name, what a refusal says, the message and its number of jobs, and where the new name shows. |
 | A scorecard ends exactly those bookings of its interviewer and its candidate that it was entered from, or that have a skill that it rates. Deleting it brings none back. | That the form fixes the interviewer, and says which booking it's from. |
 | The Schedule has each of the job's bookings, or one interviewer's, exactly once and by start time, and those whose end has come are owed. "Needs a booking" has exactly those that it should, in board order. | Reading the device's clock, keeping up with it, the flags, and that no rating shows. |
 | Drop-outs counts everyone exactly once as dropped out, still there, moved back or hired, and as having moved on at each earlier stage. Those who have reached Offer are exactly those who have had one, and only present hires have reached Hired. A stage's rate is the share who left, of those who left or moved on. | The reasons, the leakiest stage, and drawing the tally and the chart. |
@@ -90,7 +91,7 @@ These must hold, beside the three rules below:
 
 **Checked at run time:** saved data is checked whenever it's read, against rules 2 and 3, the range of scores, blank names, repeated candidate ids, and bookings that clash, repeat a skill, or have lost their candidate or skills. If it fails, the page says so, offers the text, and shows the sample. A tab that was already open keeps the jobs that it had.
 
-**Only tested,** besides the above: saving, keeping and downloading unreadable text, Undo, several tabs at once, asking before entries are thrown away, and everything that the page draws. Bookings are also compared with a plain model, over generated steps in two jobs.
+**Only tested,** besides the above: saving, keeping and downloading unreadable text, Undo, several tabs at once, asking before entries are thrown away, and everything that the page draws. Bookings are also compared with a plain model, over generated steps in two jobs, and renames with another, in three.
 
 ## What was decided where the brief is silent
 
@@ -103,11 +104,12 @@ These must hold, beside the three rules below:
 - Whoever has a booking can keep it at another time, even if they're away or can no longer judge its skills. Ratings from one booking also end its interviewer's other bookings with that candidate, if they rate one of their skills.
 - If another tab ends a booking or passes it on while its ratings are being entered, the form stays, says so, and saves as any other scorecard does.
 - A booking's form shows a refusal as soon as the time is entered, and can't be saved until that's mended. Times are shown on a 24-hour clock, and years run to 9999.
+- A rename's form also shows a refusal as soon as the name is typed. Its message counts every job that lists the person, even one that already had the new spelling, and gives the old name as this job had it.
 - A stage's drop-out rate leaves out those who are still there, or were moved back. Someone who skipped a stage counts as having passed it.
 - A hire who backs out is a drop-out at Offer. Anyone who dropped out at Offer is brought back to Interviews, and needs a new offer.
 - Escape or leaving the page asks before it throws away what's typed or rated in a dialog, and Cancel doesn't. Leaving also asks while there's a change that the browser wouldn't store.
 - Two tabs stay in step, and each stays on its own job while that exists. A form changes only the fields that were typed in, and if two tabs edit the same field, the later save wins. A tab that has missed a change, as a frozen one can, refuses its next edit or Undo, says why, and catches up.
-- A half-filled form closes when its subject is gone: if another tab deletes its candidate, skill or job, or for an exception, makes the offer or drops the candidate. A booking's form closes if the booking has gone, or its candidate is hired or drops out.
+- A half-filled form closes when its subject is gone: if another tab deletes its candidate, skill or job, or the interviewer who's being renamed, or for an exception, makes the offer or drops the candidate. A booking's form closes if the booking has gone, or its candidate is hired or drops out. Any question about discarding it goes too.
 - Saving is safe enough as it is. If two tabs save within a few milliseconds, one change can be lost, and a browser that's killed can lose its last minute.
 
 ## The code
