@@ -33,9 +33,9 @@ Undo is in the top bar, or Ctrl+Z outside a dialog. It goes back up to 100 chang
 
 These must hold:
 
-- **No candidate, and no interviewer across all jobs, is ever in two bookings at once.** Within a job, this is proved of every job that the code can make. Across jobs, each change is checked, and it's proved that one which passes leaves no clash. *Which names count as the same is only tested. Within a job, an interviewer is one entry under Setup.*
+- **No candidate, and no interviewer across all jobs, is ever in two bookings at once.** Within a job, this is proved of every job that the code can make. Across jobs, each change is checked, and it's proved that one which passes leaves no clash. *Within a job, an interviewer is one entry under Setup. Across jobs they're matched by name, which is [only tested](#where-the-proofs-stop).*
 - **A booking is never a rating.** Making, changing or cancelling one alters no skill's standing, no average, and nobody's right to an offer. This is proved.
-- **Until a candidate is hired or drops out, each of their untested or disputed skills is exactly one of these:** in one booking, proposed, left for later, or without anyone to ask. This is proved of the plan, for each skill that the job lists once. *Drawing it is only tested.*
+- **Until a candidate is hired or drops out, each of their untested or disputed skills is exactly one of these:** in one booking, proposed, left for later, or without anyone to ask. This is proved of the proposed interview, for each skill that the job lists once.
 
 ## Renaming an interviewer
 
@@ -48,7 +48,7 @@ These must hold:
 
 These must hold:
 
-- **A rename reaches all of that person's jobs or none of them, and changes nobody else's name.** This is proved. *Which names count as the same is only tested, and so is that the form passes on the right two names.*
+- **A rename reaches all of that person's jobs or none of them, and changes nobody else's name.** This is proved. *Finding their jobs means matching names, which is [only tested](#where-the-proofs-stop).*
 - **A rename alters no rating, no booking's time or skills, and nobody's right to an offer.** This is proved.
 
 ## Offers, deletions and old text
@@ -63,31 +63,41 @@ These must hold, beside the three rules below:
 
 - Drop-outs counts each candidate exactly once as dropped out, still there, moved back or hired, and as having moved on at every stage before that one.
 - No move, drop-out or bringing back lowers the number who have reached Offer.
-- Short of Undo and Redo, no candidate or skill is deleted without a yes.
+- No candidate or skill is deleted without a yes, except by Undo or Redo.
 
 ## The three rules, and what's proved
 
-1. **An untested skill is never treated as a low score.** It's proved that "Not asked" on a scorecard makes no rating, and that a skill is untested exactly when no scorecard rates it. It then has no number, reads "Untested", and has a tone of its own. A skill looks weak or disputed, or casts doubt on a card or an offer, only if someone really gave it a 1 or a 2. A candidate's average is what it would be if the untested skills weren't listed, and neither it nor a level is ever under the lowest rating that was given. *The proof stops at the words and tones that the views are given.* Drawing them, and sorting the Compare table, are only tested. Of the colors, a test only reads the style sheet's line that makes untested gray.
+1. **An untested skill is never treated as a low score.** It's proved that "Not asked" on a scorecard makes no rating, and that a skill is untested exactly when no scorecard rates it. It then has no number, reads "Untested", and has a style of its own. A skill looks weak or disputed, or casts doubt on a card or an offer, only if someone really gave it a 1 or a 2. A candidate's average is what it would be if the untested skills weren't listed, and neither it nor a skill's number is ever under the lowest rating that was given. *Sorting the Compare table is only tested. That the style is gray is only checked by reading the style sheet.*
 2. **Nobody reaches the offer column with a required skill unrated, unless a written exception is attached.** This is proved of every job that the code can make, for open and accepted offers. So it still holds after a scorecard is deleted or a skill is added. *In the proof, "written" only means that the reason and the name aren't blank.* A new exception's letters are checked each time that one is written, and it's proved that one with enough is accepted. Trimming what's typed, and counting its letters, are only tested.
 3. **Open and accepted offers together never exceed the openings.** This is proved in the same way, so it also holds when the openings are edited.
 
-| Also proved | Where that stops, and is only tested |
+### Where the proofs stop
+
+These gaps apply to every rule in this file that's called proved. [REVIEWS.md](REVIEWS.md) has the bugs that were found in them.
+
+- **The controls and the drawing are only tested.** The proofs say what a change does. They don't say that a click, a drag or a form asks for the right change, just once and in the right job, or that the page draws the answer and words its messages correctly.
+- **Matching interviewers by name is only tested.** That covers finding the name of a booking's interviewer, and deciding which names are the same. Capitals and the spaces around a name are ignored. But Turkish "Yılmaz" and "YILMAZ" count as two people, and so do names that differ by a doubled space or an invisible mark. They can be booked in two jobs at once, and a rename reaches only one of them.
+
+### What else is proved
+
+| Proved | Only tested |
 |-|-|
 | An offer to someone in Screening or Interviews is refused only if it would break rule 2 or 3. A move to Hired needs an offer, an offer can always be taken back, and anyone can drop out. | Which reason a refusal gives. |
-| A change to a candidate alters just what it's about, and nobody else, or it's refused and alters nothing. Their bookings go if they're hired, drop out or are deleted, and only a scorecard ends any other. So dropping out keeps their scorecards and exceptions. A signed exception can be removed, but no change to a candidate writes over one. Reordering puts a card where it was asked to, and loses or alters nobody. No two candidates share an id. | That a click or a drag asks for the right change, and the number of cancelled bookings in the message. |
-| Requiring a skill late always goes through in full, and gives the exception to exactly the offers that need it. No other change under Setup alters a candidate, short of deleting the job. Saving or deleting a skill or an interviewer keeps the other skills and the openings. Someone whose name is on a scorecard or a booking can't be removed. Deleting a skill shortens its bookings and drops the empty ones, and saving a skill or an interviewer leaves bookings alone. | Refusing a name that's taken, and where a dragged skill lands. |
-| Each interviewer's latest rating is their voice. A skill is disputed exactly when neither side of the bar has two thirds, and its level is otherwise on the majority's side, and never above the highest rating. | That the level is the median. |
+| A change to a candidate alters only what it's about, and nobody else. A refused one alters nothing. So dropping out keeps their scorecards and exceptions, and a signed exception can be removed but never written over. Reordering puts a card where it was asked to, and loses nobody. No two candidates share an id. | |
+| A candidate's bookings go if they're hired, drop out or are deleted. No other change to a candidate ends a booking, except a scorecard. That ends exactly the bookings of its interviewer and candidate that it was entered from, or that have a skill that it rates. Deleting it brings none back. | That the form fixes the interviewer, and says which booking it's from. |
+| Requiring a skill after offers have gone out never stops halfway, and gives the exception to exactly the offers that need it. No other change under Setup alters a candidate, except deleting the job. | |
+| Saving or deleting a skill or an interviewer keeps the other skills and the openings. Deleting a skill shortens its bookings and drops the empty ones, and saving leaves bookings alone. Removing an interviewer is refused exactly when they have a scorecard or a booking. | When saving is refused, as for a name that's taken. That deleting a skill keeps every interviewer and their other skills. Where a dragged skill lands. |
+| Only an interviewer's latest rating of a skill counts. A skill is disputed exactly when neither side of the bar has two thirds of those. Otherwise its number is on the majority's side, and never above the highest rating. | That the number is the median. |
 | The doubts before an offer are exactly the required skills that are disputed or below the bar. A card says "Ready for an offer" only if there are none, and the offer is allowed. | That a doubt opens the offer check, and a card's other wordings. |
-| A planned interview covers only skills that are neither established nor booked, and no more than there's room for, beginning with those that hold up an offer. Every other such skill is listed as left for later, or as having nobody to ask. | Turning minutes into room, the order of equally urgent skills, and which questions are proposed. |
-| A proposed interviewer can judge the skill, isn't away, and hasn't rated this candidate on it. Nobody is called in for a skill that someone who was chosen for an earlier one could ask about. Each single choice follows the order of preference below. | That a choice is given the rest of the agenda to weigh, and the grouping into sessions. Nothing says that the whole interview has the fewest people possible. |
-| Within its job, a booking is accepted exactly when its candidate can still be interviewed, it has some of the job's skills and none that's booked, it overlaps nothing of its two people's, and its interviewer has it already or could be proposed for all of it. Another job refuses a change only for a real clash, and never one that just ends or shortens bookings. A booking lasts 15 minutes a skill. | Reading and writing dates and times, that the form passes on the questions that were showing, who it offers, and what a refusal says. |
-| A rename alters nothing but that person's name, so they keep their place, their skills and whether they're away, and exceptions stay as they were signed. It's refused exactly when someone else in one of their jobs has the name, or it would put someone in two bookings at once. It never gives two people in one job the same name. | Trimming the name, what a refusal says, the message and its number of jobs, and where the new name shows. |
-| A scorecard ends exactly those bookings of its interviewer and its candidate that it was entered from, or that have a skill that it rates. Deleting it brings none back. | That the form fixes the interviewer, and says which booking it's from. |
-| The Schedule has each of the job's bookings, or one interviewer's, exactly once and by start time, and those whose end has come are owed. "Needs a booking" has exactly those that it should, in board order. | Reading the device's clock, keeping up with it, the flags, and that no rating shows. |
-| Drop-outs counts everyone exactly once as dropped out, still there, moved back or hired, and as having moved on at each earlier stage. Those who have reached Offer are exactly those who have had one, and only present hires have reached Hired. A stage's rate is the share who left, of those who left or moved on. | The reasons, the leakiest stage, and drawing the tally and the chart. |
+| A proposed interview covers only skills that are neither established nor booked, and no more than there's room for, beginning with those that hold up an offer. Every other such skill is listed as left for later, or as having nobody to ask. | Turning minutes into a number of skills, the order of equally urgent skills, and which questions are proposed. |
+| A proposed interviewer can judge the skill, isn't away, and hasn't rated this candidate on it. Nobody is called in for a skill that someone who was chosen for an earlier one could ask about. Each choice, taken alone, follows the order of preference below. | That a choice weighs the interview's remaining skills, and grouping the skills by interviewer. The whole interview may not have the fewest people possible. |
+| A booking is accepted only for a candidate who can still be interviewed, on skills of the job that they aren't booked for. Its interviewer has it already, or could be proposed for all of it. It lasts 15 minutes a skill. Another job's bookings never stop a change that only ends or shortens bookings. | That a booking or a rename isn't refused because of other people's bookings. Reading and writing dates and times, which questions a booking keeps, and who its form offers. |
+| A rename alters nothing but that person's name, so they keep their place, their skills and whether they're away, and exceptions stay as they were signed. It's refused if someone else in one of their jobs has the name, or if it would put someone in two bookings at once. It never gives two people in one job the same name. | Trimming the name, and the number of jobs in the message. |
+| The Schedule has each of the job's bookings, or one interviewer's, exactly once and by start time, and those whose end has come are owed. "Needs a booking" has exactly the people described under Bookings, in board order. | Reading the device's clock, keeping up with it, the flags, and that no rating shows. |
+| Drop-outs counts everyone exactly once as dropped out, still there, moved back or hired, and as having moved on at each earlier stage. Those who have reached Offer are exactly those who have had one, and only present hires have reached Hired. A stage's rate is the share who left, of those who left or moved on. | The reasons, and which stage loses the most. |
 | No change to a candidate forgets their offer. No move, drop-out or bringing back lowers the number who have reached Offer, and of those only a move to Offer raises it. Someone who has had an offer drops out at Offer. | That Undo forgets an offer, and that older saves open. |
-| Deleting a candidate, a skill or a job, starting over, and discarding old text each happen only after a yes in a dialog. Discarding writes only to the copies of unreadable text. This and the next rest on Stet's experimental model of a page. | What that dialog asks, and that it's about the thing that's deleted. Undo and Redo don't ask. Nor does the first change after data couldn't be read, which sets the old text aside. |
-| No change to the jobs is saved unless the tab's check for missed changes has passed. | That the check notices them, and that it's made again when a toast's Undo is pressed. |
+| Deleting a candidate, a skill or a job, starting over, and discarding old text each happen only after a yes in a dialog. Discarding touches only the copies of unreadable text. This and the next rest on Stet's experimental model of a page. | What that dialog asks, and that it's about the thing that's deleted. Nothing else asks first, including Undo, Redo, and removing a scorecard, an exception, a booking or an interviewer. |
+| A tab looks for changes that it has missed before it saves the jobs, and saves only if it finds none. | That it finds them, and looks again when a message's Undo is pressed. **It misses them after one of its own saves has failed, and its Undo can then erase another tab's work.** |
 
 **Checked at run time:** saved data is checked whenever it's read, against rules 2 and 3, the range of scores, blank names, repeated candidate ids, and bookings that clash, repeat a skill, or have lost their candidate or skills. If it fails, the page says so, offers the text, and shows the sample. A tab that was already open keeps the jobs that it had.
 
