@@ -38,3 +38,35 @@ I saw each of these. README.md names or allows them, but they could hurt someone
 - **Is it acceptable that a tab on the page from before bookings erases them all?** One move there did, and neither tab said so.
 - **Is it acceptable that two tabs which save at the same instant lose a change?** One was lost in 10 of 10 timed tries, with no warning. One person could hardly do that by hand.
 - **Should unreadable text be discardable when it's too large to set aside?** With 3 MB of it, no change can be saved, and Discard isn't offered.
+
+## 8 January 2027, a second look, of 621f358
+
+The code hasn't changed since the review above, so its four bugs are still open. I drove the built page in Chromium, where that review hadn't looked:
+
+- **Input:** double taps, held keys, Escape pressed many times, Ctrl+Z behind a form and on a Russian keyboard, Japanese input, and drags during which another tab or an Undo changes the board.
+- **The browser:** blocked storage, plain HTTP, coming back by Back after another tab's change, high contrast, and screens of 320 by 568 and 667 by 320. At 360 pixels or less the page scrolls sideways, and at 320 Redo is off the screen. Renaming still works there.
+- **The answers:** in 40 random jobs, the findings on 443 cards, the averages and proposed interviews of those not yet hired, and the Drop-outs counts all matched a model of README.md's rules.
+- **Size:** Compare's last page as it empties, 40 jobs with 1,000 bookings between them, and a job with 40 skills and 60 interviewers. No step that I timed took over 0.2 s.
+
+### Bugs, worst first
+
+I found one new bug, and a second way into bug 4. Each starts from the sample's Senior Product Engineer.
+
+**5. In high contrast, a scorecard doesn't show which rating is picked.**
+- **Input:** Turn on forced colors, as a Windows contrast theme does (I used Chromium's emulation of `forced-colors: active`). Open Felix Brandt, press Add a scorecard, and click 1 for Debugging. Then click 4.
+- **Right answer:** The picked rating is marked, as the current section's tab is in that mode. An interviewer has to be able to see what they're about to save.
+- **It did:** No choice is marked, in the light theme or the dark, and the form looks the same with a 1 as with a 4. So a slip can't be seen until it's saved. The cards' dots vanish too, though their numbers stay.
+
+**4, again. Setup's exception form also drops an exception that's signed second, without a word.**
+- **Input:** Under Setup in tabs A and B, turn on Required for Mentoring, and fill in a different exception for Ingrid Solberg in each. Press Attach exception in A, and then in B.
+- **Right answer:** A's exception stays, as README.md says, and B is told that theirs wasn't attached. The offer check's form refuses a second one, and keeps its text.
+- **It did:** B's form reads "You've already made an offer to with Mentoring unrated." It then closes with no message, as if it had worked, and B's text is saved nowhere.
+
+### For the owner to decide
+
+I saw each of these. Nothing rules them out, but they could hurt someone.
+
+- **Should a rating count when its author can't judge that skill?** Setup doesn't list Security or System design for Hana Sato. One scorecard from her with a 3 on each unlocks Amara Diallo's offer and settles her dispute. The card says "Ready for an offer", and neither the form nor the offer warns. Picking the wrong name in the form is enough.
+- **Should a swapped question last without a booking?** For Felix Brandt, press Another question on System design, copy Jonas Weber's brief, and close the profile. Enter Jonas's ratings later, and the scorecard says "Asked: Design a booking service…", though the brief had "Sketch a system that you built…".
+- **Should a booking warn when its interviewer is away in another job?** Mark Hana Sato away here, and Support Team Lead still proposes her and books her, with no flag. She's one person for clashes and renames, but the ticket keeps Away by job.
+- **Should taking a skill from an interviewer show a message?** In the box of Jonas Weber's skills, type three letters and press Backspace five times. He loses Security and Debugging, which is saved at once, and only the missing chips show it.
