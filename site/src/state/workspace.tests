@@ -1,5 +1,5 @@
-import test_tabs { BrowserTab, css, open_tab }
-import ../views/reading { column, openings }
+import test_tabs { BrowserTab, css, open_tab, wait }
+import ../views/reading { column, on_card, openings }
 
 with test_tabs
 
@@ -120,4 +120,30 @@ test "the browser asks before a change that couldn't be saved is lost, and not o
   tab.click("Interviews: Noor Haddad")
   tab.reload()
   expect tab.browser_messages().has("Leave site?") == is_still_full
+}
+
+const dropped = "Another tab has saved a change, so this tab's unsaved changes were dropped."
+
+test "after a failed save, Undo can't erase another tab's hire" {
+  set_time_limit(120s)
+  (tab, other) = (open_tab("/"), open_tab("/"))
+  tab.click("Interviews: Noor Haddad")
+  tab.set_storage_full(true)
+  for target in ["Felix Brandt", "Add a scorecard", "Debugging: Well above"] { tab.click(target) }
+  tab.type("Interviewer", "Luis Ortega")
+  for target in ["Save scorecard", "Close"] { tab.click(target) }
+  expect tab.is_visible("Your changes couldn't be saved on this device.")
+  tab.set_storage_full(false)
+  other.click("Accepted: Ingrid Solberg")
+  if tab.is_enabled("Undo the last change") { tab.click("Undo the last change") }
+  for it in [tab, other, open_tab("/")] {
+    expect openings(it) == "3 openings: 2 hired, 0 offered, 1 free"
+    expect column(it, "interviews").has("Noor Haddad")
+    expect on_card(it, "Felix Brandt", ".finding") == List.filled(6, "Untested").join(" ")
+  }
+
+  wait(1m)  // They may be a while coming back to this tab.
+  expect tab.is_visible(dropped)
+  tab.click("Offer: Tomás Rivera")
+  expect openings(other) == "3 openings: 2 hired, 1 offered, 0 free"
 }
