@@ -97,11 +97,11 @@ These gaps apply to every rule in this file that's called proved. [REVIEWS.md](R
 | Drop-outs counts everyone exactly once as dropped out, still there, moved back or hired, and as having moved on at each earlier stage. Those who have reached Offer are exactly those who have had one, and only present hires have reached Hired. A stage's rate is the share who left, of those who left or moved on. | The reasons, and which stage loses the most. |
 | No change to a candidate forgets their offer. No move, drop-out or bringing back lowers the number who have reached Offer, and of those only a move to Offer raises it. Someone who has had an offer drops out at Offer. | That Undo forgets an offer, and that older saves open. |
 | Deleting a candidate, a skill or a job, starting over, and discarding old text each happen only after a yes in a dialog. Discarding touches only the copies of unreadable text. This and the next rest on Stet's experimental model of a page. | What that dialog asks, and that it's about the thing that's deleted. Nothing else asks first, including Undo, Redo, and removing a scorecard, an exception, a booking or an interviewer. |
-| A tab looks for changes that it has missed before it saves the jobs, and saves only if it finds none. | That it finds them, and looks again when a message's Undo is pressed. **It misses them after one of its own saves has failed, and its Undo can then erase another tab's work.** |
+| A tab looks for changes that it has missed before it saves the jobs, and saves only if it finds none. | That it finds them, even after one of its own saves has failed, and looks again when a message's Undo is pressed. |
 
 **Checked at run time:** saved data is checked whenever it's read, against rules 2 and 3, the range of scores, blank names, repeated candidate ids, and bookings that clash, repeat a skill, or have lost their candidate or skills. If it fails, the page says so, offers the text, and shows the sample. A tab that was already open keeps the jobs that it had.
 
-**Only tested,** besides the above: saving, keeping and downloading unreadable text, Undo, several tabs at once, asking before entries are thrown away, and everything that the page draws. Bookings are also compared with a plain model, over generated steps in two jobs, and renames with another, in three.
+**Only tested,** besides the above: saving, keeping and downloading unreadable text, Undo, several tabs at once, asking before entries are thrown away, and everything that the page draws. Bookings are also compared with a plain model, over generated steps in two jobs, and renames with another, in three. So is a tab whose storage fills while another tab saves.
 
 ## What was decided where the brief is silent
 
@@ -119,6 +119,7 @@ These gaps apply to every rule in this file that's called proved. [REVIEWS.md](R
 - A hire who backs out is a drop-out at Offer. Anyone who dropped out at Offer is brought back to Interviews, and needs a new offer.
 - Escape or leaving the page asks before it throws away what's typed or rated in a dialog, and Cancel doesn't. Leaving also asks while there's a change that the browser wouldn't store.
 - Two tabs stay in step, and each stays on its own job while that exists. A form changes only the fields that were typed in, and if two tabs edit the same field, the later save wins. A tab that has missed a change, as a frozen one can, refuses its next edit or Undo, says why, and catches up.
+- **A tab never saves over a change that it has missed, even after a failed save.** Changes that couldn't be saved stay in their tab, and are saved with its next edit, Undo or Redo once there's room. If another tab saves first, that wins. This tab then catches up, and says that its own unsaved changes were dropped, in a message that stays until it's dismissed.
 - A half-filled form closes when its subject is gone: if another tab deletes its candidate, skill or job, or the interviewer who's being renamed, or for an exception, makes the offer or drops the candidate. A booking's form closes if the booking has gone, or its candidate is hired or drops out. Any question about discarding it goes too.
 - Saving is safe enough as it is. If two tabs save within a few milliseconds, one change can be lost, and a browser that's killed can lose its last minute.
 

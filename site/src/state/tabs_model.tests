@@ -52,8 +52,8 @@ fn Model.press(edit self, press: Press, is_full: Bool) {
     }
   }
 
-  @has_unsaved = is_full
   if not is_full { @stored = @shown }
+  @has_unsaved = @shown != @stored
 }
 
 fn text_of(board: Board) -> Text {

@@ -1,4 +1,5 @@
 // The jobs, which are saved in the browser, and the one that this tab is showing.
+import json
 import page
 import router
 import storage
@@ -15,19 +16,25 @@ pub const jobs_key = "jobs"
 live saved = storage.slot<Jobs>(jobs_key, sample.jobs(), on.outside_change: forget_history())
 var history = History<Jobs>.new(max_steps: 100)
 
+// From a failed save until one works, the slot keeps this tab's jobs and ignores other tabs. So
+// this tab watches the stored text itself, and what another has saved stands in for the slot's.
+live other_tabs = storage.watch(jobs_key, on.outside_change: _ = adopt_missed_save())
+var last_seen_text: Text? = none
+var adopted: Jobs? = none
+
 // A tab opens on the job that was picked last, and after that doesn't follow other tabs.
 live last_picked = storage.slot<Text>("last-job", "")
 var picked: JobId? = JobId(@last_picked.value)
 
-pub live jobs: Jobs = @saved.value
+pub live jobs: Jobs = @adopted else @saved.value
 pub live job: Job? = @jobs.get(@jobs.find_where(it => it.id == @picked) else 0)
-pub live is_unreadable = @saved.is_unreadable
+pub live is_unreadable = @saved.is_unreadable and @adopted is none
 pub live can_undo = @history.can_undo()
 pub live can_redo = @history.can_redo()
 
 // A change that the browser wouldn't store lasts only as long as this tab.
 task guard_unsaved_changes {
-  run while @saved.has_failed
+  run while @saved.has_failed and @adopted is none
 
   await router.ask_before_leaving("Discard the changes that couldn't be saved?")
 }
@@ -109,11 +116,22 @@ fn change_jobs(news: Str, make_change: pure fn(edit Jobs) fails Refusal) -> igno
 
 // Returns the jobs as they were.
 fn save(make_change: pure fn(edit Jobs) fails Refusal) -> Jobs {
-  @saved.change(all => {
-    was = copy all
+  was = copy @jobs
+  if @saved.has_failed {
+    // The slot would make the change to its own jobs, which may be out of date.
+    var all: Jobs = copy was
     make_change(edit all)
-    was
-  })
+    store(all)
+  } else {
+    @saved.change(all => make_change(edit all))
+  }
+
+  was
+}
+
+fn store(all: Jobs) {
+  @adopted = none
+  @saved.set(all)
 }
 
 table explain(refusal: Refusal) -> Text {
@@ -169,7 +187,7 @@ pub fn redo() {
 fn restore(all: Jobs) {
   before = copy @jobs
   is_in_sight = @job is some(shown) and all.any(it => it.id == shown.id and has_rename(shown, it))
-  @saved.set(all)
+  store(all)
   if is_in_sight { return }
   if all.first_where(it => not before.has(it)) is some(affected) { show(affected.id) }
 }
@@ -183,12 +201,36 @@ fn has_rename(was: Job, now: Job) -> Bool {
 fn catch_up() -> Bool {
   shown = copy @jobs
   @saved.read_again()
-  if @jobs == shown { return false }
+  if not adopt_missed_save() and @jobs == shown { return false }
 
   toasts.show(
     "Another tab has changed things, so that wasn't done. This is the latest.",
     kind: :warning,
   )
+  true
+}
+
+// If this tab's last save failed and another has saved since, this takes that tab's jobs, and
+// returns true.
+fn adopt_missed_save() -> Bool {
+  earlier = replace(edit @last_seen_text, Storage.get(:local, jobs_key))
+  if not @saved.has_failed or @last_seen_text == earlier { return false }
+
+  // Emptied storage has nothing to lose, and the next save sets aside text that can't be read.
+  text = @last_seen_text else return false
+  theirs = json.try_decode<Jobs>(text) else return false
+
+  // This stays until it's dismissed, since they're probably looking at the other tab.
+  if @adopted is none {
+    toasts.show(
+      "Another tab has saved a change, so this tab's unsaved changes were dropped.",
+      kind: :warning,
+      duration: 0s,
+    )
+  }
+
+  @adopted = theirs
+  forget_history()
   true
 }
 

@@ -147,3 +147,58 @@ test "after a failed save, Undo can't erase another tab's hire" {
   tab.click("Offer: Tomás Rivera")
   expect openings(other) == "3 openings: 2 hired, 1 offered, 0 free"
 }
+
+test "a tab whose unsaved changes were dropped has nothing to lose by leaving" {
+  set_time_limit(120s)
+  (tab, other) = (open_tab("/"), open_tab("/"))
+  tab.set_storage_full(true)
+  tab.click("Interviews: Noor Haddad")
+  tab.set_storage_full(false)
+  other.click("Accepted: Ingrid Solberg")
+  expect tab.is_visible(dropped) and other.is_enabled("Undo the last change")
+  tab.reload()
+  expect tab.browser_messages() == []
+}
+
+test "unsaved changes are kept and saved if storage is emptied, or gets text that can't be read" {
+  set_time_limit(120s)
+  text: Text? = each(none, some("[oops"))
+  tab = open_tab("/")
+  tab.click("Accepted: Ingrid Solberg")
+  tab.set_storage_full(true)
+  tab.click("Interviews: Noor Haddad")
+  tab.set_storage_full(false)
+  tab.store(:local, "jobs", text, is_heard: each(true, false))
+  tab.click("Interviews: Felix Brandt")
+  expect tab.stored(:local, "jobs.unread") == text
+  tab.reload()
+  expect column(tab, "screening") == [] and column(tab, "hired").has("Ingrid Solberg")
+}
+
+test "a tab that's behind after a failed save refuses its next step, and says what was dropped" {
+  set_time_limit(120s)
+  tab = open_tab("/")
+  tab.set_storage_full(true)
+  tab.click("Interviews: Noor Haddad")
+  tab.set_storage_full(false)
+  click_unheard(tab, ["Accepted: Ingrid Solberg"])
+  tab.click(each("Undo", "Interviews: Felix Brandt"))
+  expect tab.is_visible(caught_up) and tab.is_visible(dropped)
+  expect openings(tab) == "3 openings: 2 hired, 0 offered, 1 free"
+  expect column(tab, "screening") == ["Noor Haddad", "Felix Brandt"]
+}
+
+test "a tab whose very first save fails keeps its changes, and saves them once there's room" {
+  set_time_limit(120s)
+  tab = open_tab("/")
+  tab.set_storage_full(true)
+  for target in ["Interviews: Noor Haddad", "Interviews: Felix Brandt", "Undo the last change"] {
+    tab.click(target)
+  }
+
+  tab.set_storage_full(false)
+  tab.click("Offer: Tomás Rivera")
+  tab.reload()
+  expect column(tab, "screening") == ["Felix Brandt"]
+  expect column(tab, "interviews").has("Noor Haddad") and column(tab, "offer").has("Tomás Rivera")
+}

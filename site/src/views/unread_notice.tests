@@ -113,3 +113,16 @@ test "a yes discards every text that it was asked about, and not one that was se
   tab.click("Discard")
   expect download(tab) == "[three".bytes
 }
+
+test "if another tab sets the text aside after a failed save, only that text is offered" {
+  set_time_limit(120s)
+  tab = open_with(oops)
+  tab.set_storage_full(true)
+  tab.click("Interviews: Noor Haddad")
+  tab.set_storage_full(false)
+  open_tab("/").click("Interviews: Felix Brandt")
+  expect column(tab, "screening") == ["Noor Haddad"]
+  expect download(tab) == oops.bytes and tab.is_visible("Discard old text")
+  tab.click("Offer: Tomás Rivera")
+  expect download(tab) == oops.bytes
+}
