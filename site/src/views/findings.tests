@@ -1,5 +1,5 @@
 import json
-import test_tabs { css, open_blank_tab }
+import test_tabs { css, open_blank_tab, open_tab, wait }
 import ../rules/candidate { Rating }
 import ../rules/helpers { job_with, person, required }
 import ../rules/interviewer { InterviewerId }
@@ -32,4 +32,25 @@ test "every note and question on every scorecard can be read by the keys" {
     tab.press_in(css(".scorecard:nth-of-type({at + 1}) summary"), "enter")
     expect tab.is_visible("Note {at}") and tab.is_visible("Asked: Question {at}")
   }
+}
+
+test "a double click on a scorecard's bin deletes only that one, and two clicks delete two" {
+  set_time_limit(120s)
+  communication = css("[data-skill=Communication] .finding")
+  tab = open_tab("/")
+  for target in ["Noor Haddad", "Add a scorecard", "Communication: Meets the bar"] {
+    tab.click(target)
+  }
+
+  tab.type("Interviewer", "Hana Sato")
+  tab.click("Save scorecard")
+  tab.double_click("Delete scorecard 1")
+  expect tab.count(css(".scorecard")) == 1 and tab.texts(communication) == ["3.0"]
+  tab.click("Undo")
+  expect tab.count(css(".scorecard")) == 2
+
+  tab.click("Delete scorecard 1")
+  wait(2s)
+  tab.click("Delete scorecard 1")
+  expect tab.count(css(".scorecard")) == 0 and tab.texts(communication) == ["Untested"]
 }
