@@ -1,0 +1,53 @@
+// Tries each kind of button that removes something without asking, in a list of rows that look
+// alike, so that the next row's button slides in under the pointer.
+import json
+import test_tabs { BrowserTab, open_blank_tab }
+import ../rules/candidate { Exception }
+import ../rules/helpers { booking_of, card, job_with, judge, optional, person }
+import ../rules/skill { SkillId }
+
+with test_tabs
+
+fn three_of_everything() -> Text {
+  skills: List<Text> = ["SQL", "Go", "CSS"]
+  twice = card("Ivo", [("SQL", 3)])
+  var ada = person("Ada", [twice, twice, card("Ivo", [("SQL", 4)])])
+  for skill in skills {
+    ada.exceptions[SkillId(skill)] = Exception { reason: "Known to us all", signed_by: "Dana" }
+  }
+
+  guests: List<Text> = ["Bo", "Cy", "Di"]
+  var job = job_with(skills.map(it => optional(it)), [ada] + guests.map(it => person(it)))
+  job.panel = ["Ivo", "Jo", "Kit", "Lou"].map(it => judge(it, []))
+  for at, guest in guests {
+    job.put_booking(booking_of(guest, "Ivo", 600 + 15 * at, ["SQL"]))
+  }
+
+  "[{json.encode(job)}]"
+}
+
+fn open_at(place: Str, browser: Str) -> BrowserTab {
+  tab = open_blank_tab(browser: browser)
+  tab.store(:local, "jobs", three_of_everything())
+  tab.visit("/")
+  tab.click(place)
+  tab
+}
+
+test "a double click removes just what one click does" {
+  set_time_limit(120s)
+  (place, button) = each(
+    ("Ada", "Delete scorecard 1"),
+    ("Ada", "Delete scorecard 2"),
+    ("Ada", "Delete scorecard 3"),
+    ("Ada", "Remove the exception for Go"),
+    ("Schedule", "Cancel booking: Ivo with Bo"),
+    ("Setup", "Delete Jo"),
+  )
+
+  (once, twice) = (open_at(place, "once"), open_at(place, "twice"))
+  once.click(button)
+  twice.double_click(button)
+  expect once.stored(:local, "jobs") != three_of_everything()
+  expect twice.stored(:local, "jobs") == once.stored(:local, "jobs")
+}
