@@ -64,6 +64,7 @@ These must hold, beside the three rules below:
 - Drop-outs counts each candidate exactly once as dropped out, still there, moved back or hired, and as having moved on at every stage before that one.
 - No move, drop-out or bringing back lowers the number who have reached Offer.
 - No candidate or skill is deleted without a yes, except by Undo or Redo.
+- One click or double click on a bin deletes at most one scorecard. *This is only tested.*
 
 ## The three rules, and what's proved
 

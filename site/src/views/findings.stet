@@ -81,10 +81,13 @@ pub view Scorecards(job: Job, candidate: Candidate) {
           </summary>
           <WrittenRatings job={job} card={card}/>
         </details>
+        // The next scorecard takes over this row. The key gives it a new button, on which Stet
+        // drops a second click or tap for half a second. The count catches a slower double click.
         <button
+          key={candidate.scorecards.size}
           class="ghost icon small"
           aria-label="Delete scorecard {position + 1}"
-          on.click={records.remove_scorecard(candidate.id, position)}
+          on.click={if event.click_count < 2 { records.remove_scorecard(candidate.id, position) }}
         >
           <Icon name={icons.trash_2}/>
         </button>

@@ -1,7 +1,7 @@
 // Tries each kind of button that removes something without asking, in a list of rows that look
 // alike, so that the next row's button slides in under the pointer.
 import json
-import test_tabs { BrowserTab, open_blank_tab }
+import test_tabs { BrowserTab, css, open_blank_tab, wait }
 import ../rules/candidate { Exception }
 import ../rules/helpers { booking_of, card, job_with, judge, optional, person }
 import ../rules/skill { SkillId }
@@ -50,4 +50,15 @@ test "a double click removes just what one click does" {
   twice.double_click(button)
   expect once.stored(:local, "jobs") != three_of_everything()
   expect twice.stored(:local, "jobs") == once.stored(:local, "jobs")
+}
+
+test "a double tap deletes one scorecard, and the keys can go on to delete the next" {
+  set_time_limit(120s)
+  tab = open_at("Ada", "phone")
+  for _ in 0..2 { tab.tap("Delete scorecard 1") }
+  expect tab.texts(css(".scorecard small")) == ["SQL 3", "SQL 4"]
+  wait(2s)
+  tab.press_in("Delete scorecard 1", "enter")
+  expect tab.texts(css(".scorecard small")) == ["SQL 4"]
+  expect tab.count(css("dialog :focus")) == 1
 }
