@@ -2,12 +2,10 @@ import test_tabs { BrowserTab, css, open_tab }
 import ./booking_steps {
   book, booked, click_all, felix_time, refusal, times, tuesday, with_felix_booked,
 }
+import ./panel_steps { add, begin_rename, engineer, go_to_setup, panel, rename, support, workloads }
 import ./reading { on_card }
 
 with test_tabs
-
-const engineer = "Senior Product Engineer"
-const support = "Support Team Lead"
 
 fn at_setup() -> BrowserTab {
   tab = open_tab("/")
@@ -15,25 +13,6 @@ fn at_setup() -> BrowserTab {
   tab
 }
 
-fn go_to_setup(tab: BrowserTab, job: Str) { click_all(tab, ["Jobs", job, "Setup"]) }
-
-fn add(tab: BrowserTab, name: Str) {
-  tab.type("New interviewer", name)
-  tab.click("Add interviewer")
-}
-
-fn begin_rename(tab: BrowserTab, was: Str, name: Str) {
-  tab.click("Rename {was}")
-  tab.type("Name", name)
-}
-
-fn rename(tab: BrowserTab, was: Str, name: Str) {
-  begin_rename(tab, was, name)
-  tab.click("Save")
-}
-
-fn panel(tab: BrowserTab) -> List<Text> { tab.texts(css(".interviewer strong")) }
-fn workloads(tab: BrowserTab) -> List<Text> { tab.texts(css(".workload")) }
 fn is_form_open(tab: BrowserTab) -> Bool { tab.count(css("[data-form]")) > 0 }
 
 fn expect_hana_in_both(tab: BrowserTab, name: Str) {
