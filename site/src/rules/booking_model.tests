@@ -9,8 +9,9 @@ import ./pipeline
 import ./schedule
 import ./setup
 import ./skill { SkillId }
+import ./spellings { Style }
 
-// Both jobs have all of these, though the second writes its interviewers' names in capitals.
+// Both jobs have all of these, though each types its interviewers' names in its own way.
 type Desk = north | south
 type Guest = ada | bo
 type Host = ivo | jo
@@ -151,7 +152,7 @@ fn take_step(edit all: Jobs, edit model: Model, id: Int, desk: Desk, step: Step)
   }
 }
 
-fn both_jobs() -> Jobs {
+fn both_jobs(styles: [Style; 2]) -> Jobs {
   var all: Jobs = []
   for desk in Desk.all {
     add_job(edit all, JobId(desk.name), desk.name, 1)
@@ -160,7 +161,7 @@ fn both_jobs() -> Jobs {
       for guest in Guest.all { job.add_candidate(CandidateId(guest.name), guest.name, "") }
       job.panel = Host.all.map(host => Interviewer {
         ..judge(host.name, Topic.all.map(it => "{it.name}")),
-        name: if desk == :south { host.name.upper_ascii() } else { "{host.name}" },
+        name: styles[Int(desk)].typed("{host.name} o'neil"),
       })
     })
   }
@@ -170,9 +171,10 @@ fn both_jobs() -> Jobs {
 
 // Each round begins with a booking, or there would seldom be two to clash.
 test "bookings agree with a plain model" (
+  styles: [Style; 2],
   rounds: List<(Desk, Guest, Host, Slot, Topic, Desk, Step)>,
 ) {
-  var all: Jobs = both_jobs(), model = Model {}
+  var all: Jobs = both_jobs(styles), model = Model {}
   for at, (booked_at, guest, host, slot, topic, desk, step) in rounds {
     take_step(edit all, edit model, 2 * at, booked_at, :book(guest, host, slot, topic, topic))
     take_step(edit all, edit model, 2 * at + 1, desk, step)

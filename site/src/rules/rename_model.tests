@@ -5,19 +5,25 @@ import ./interviewer { Interviewer }
 import ./job { JobId }
 import ./jobs { Jobs, add_job, change_job, rename_interviewer }
 import ./setup
+import ./spellings { Style }
 
 type Desk = north | south | east
-type Name = ivo | jo | kit | lou
 type Slot = Int where 0 <= it <= 3  // Each is ten minutes after the last, and a booking lasts 15.
 
-data Spelling { name: Name, is_capitals: Bool }
+// These are four people, though each is only an accent or a space away from the first.
+table Name | text: Str {
+  plain    | "li na o'riz"
+  acute    | "li\u{301} na o'riz"
+  dotted   | "li na o'riż"
+  joined   | "lina o'riz"
+}
+
+data Spelling { name: Name, style: Style }
 
 // One job's interviewer, who may have one booking. Its id is its place in the model's list.
 data Entry { desk: Desk, spelling: Spelling, slot: Slot? }
 
-fn Spelling.typed(self) -> Text {
-  if @is_capitals { @name.name.upper_ascii() } else { "{@name.name}" }
-}
+fn Spelling.typed(self) -> Text { @style.typed(@name.text) }
 
 // No job lists someone twice, and nobody is in two places.
 fn is_sound(model: [Entry]) -> Bool {
@@ -48,10 +54,15 @@ fn jobs_of(model: [Entry]) -> Jobs {
   all
 }
 
-test "renames agree with a plain model" (rounds: List<(Entry, Spelling, Spelling)>) {
+test "adding and renaming agree with a plain model" (rounds: List<(Entry, Spelling, Spelling)>) {
   var model = List<Entry>()
   for (entry, was, now) in rounds {
-    if is_sound(model + [entry]) { model.push(entry) }
+    if is_sound(model + [entry]) {
+      model.push(entry)
+    } else {
+      expect jobs_of(model + [entry]) fails _
+    }
+
     var all: Jobs = jobs_of(model)
     wanted =
       model.map(it => if it.spelling.name == was.name { Entry { ..it, spelling: now } } else { it })
