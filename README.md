@@ -22,7 +22,7 @@ Undo is in the top bar, or Ctrl+Z outside a dialog. It goes back up to 100 chang
 
 - **Book** one interviewer's part of a proposal for a date and a start time, to the minute. The past is allowed. It can go to anyone who could be proposed for all of its skills. It keeps the skills and questions that were showing, and lasts 15 minutes a skill. You can cancel it, change its time or interviewer, copy its brief, or enter its ratings.
 - **Times are plain clock times, without zones or daylight saving.** 10:00 stays 10:00 wherever the device is, and is compared with the device's own clock.
-- **A booking can't overlap** another of its candidate's, or its interviewer's in any job. Back to back is fine. Interviewers in different jobs are one person if Setup would call their names the same, and candidates in different jobs are always different people. A refusal names the other booking's job, people and time, and keeps what you entered.
+- **A booking can't overlap** another of its candidate's, or its interviewer's in any job. Back to back is fine. Interviewers in different jobs are one person if [their names look alike](#names-that-look-alike), and candidates in different jobs are always different people. A refusal names the other booking's job, people and time, and keeps what you entered.
 - **Proposals leave out booked skills,** and say so when all that's left is booked.
 - **Saving ratings from a booking ends it,** and the scorecard is by its interviewer. Any other scorecard ends each booking that has its interviewer, its candidate and a skill that it rates. An ended booking is gone, and its remaining gaps are proposed again. Deleting the scorecard doesn't bring it back.
 - **A scorecard is owed** once its booking's end has come. The Schedule lists those first, and shows no ratings. A profile lists its bookings, and a card shows its earliest in place of "Next". "Needs a booking" has, in board order, everyone in Screening or Interviews who has no booking and a required skill untested or disputed.
@@ -33,13 +33,13 @@ Undo is in the top bar, or Ctrl+Z outside a dialog. It goes back up to 100 chang
 
 These must hold:
 
-- **No candidate, and no interviewer across all jobs, is ever in two bookings at once.** Within a job, this is proved of every job that the code can make. Across jobs, each change is checked, and it's proved that one which passes leaves no clash. *Within a job, an interviewer is one entry under Setup. Across jobs they're matched by name, which is [only tested](#where-the-proofs-stop).*
+- **No candidate, and no interviewer across all jobs, is ever in two bookings at once.** Within a job, this is proved of every job that the code can make. Across jobs, each change is checked, and it's proved that one which passes makes no new clash. *Within a job, an interviewer is one entry under Setup. Across jobs they're matched by name, which is [only tested](#where-the-proofs-stop). Lookalikes whose overlapping bookings were already saved [stay two people](#names-that-look-alike), and keep them.*
 - **A booking is never a rating.** Making, changing or cancelling one alters no skill's standing, no average, and nobody's right to an offer. This is proved.
 - **Until a candidate is hired or drops out, each of their untested or disputed skills is exactly one of these:** in one booking, proposed, left for later, or without anyone to ask. This is proved of the proposed interview, for each skill that the job lists once.
 
 ## Renaming an interviewer
 
-- **Rename,** the pencil beside them under Setup, changes their name in every job that lists them, however its capitals were typed there. Spaces around it are dropped, and it can't be blank. The message gives both names and the number of jobs, and one Undo takes it all back, without leaving the job that's showing if that's one of them.
+- **Rename,** the pencil beside them under Setup, changes their name in every job that lists them, under any [spelling that looks alike](#names-that-look-alike). Spaces around it are dropped, and it can't be blank. The message gives both names and the number of jobs, and one Undo takes it all back, without leaving the job that's showing if that's one of them.
 - Changing only the capitals is a rename too. If no job's spelling would change, saving closes the form, and leaves nothing to undo.
 - **It's refused if someone else in one of their jobs has the name,** and the refusal names that job. Someone who has it only in other jobs keeps their spelling, and is the same person from then on.
 - **So it's also refused if those two have bookings that overlap,** since nobody can be in two at once. The refusal names both bookings. Move or cancel one, and try again.
@@ -50,6 +50,13 @@ These must hold:
 
 - **A rename reaches all of that person's jobs or none of them, and changes nobody else's name.** This is proved. *Finding their jobs means matching names, which is [only tested](#where-the-proofs-stop).*
 - **A rename alters no rating, no booking's time or skills, and nobody's right to an offer.** This is proved.
+
+## Names that look alike
+
+- **Two interviewers' names are one person's** if they differ only in capitals, the kind or number of spaces between words, invisible characters, or ' and ’. I, İ, ı and i are one letter. Such names are one person for bookings and renames, and can't be listed twice in a job. Each is shown as it was typed.
+- **No rule catches every lookalike.** Other accents count, so René and Rene are two people. So are "Li Na" and "Lina", and names that differ by a hyphen, another kind of apostrophe, or a letter from another alphabet, such as a Cyrillic а. They can be booked at once, and a rename reaches only one of them.
+- **People who were already saved as two stay two,** if one job lists both or their bookings overlap. Those jobs open, lose nothing and can be edited. A rename then reaches only the spelling that it began from, in any capitals. Across jobs, a new or moved booking still can't overlap the other's. Any other lookalikes that were already saved are one person, and so are these once no job lists both and no bookings of theirs overlap. So to keep them apart, rename one first.
+- Skills are compared more simply, ignoring only capitals and the spaces around them.
 
 ## Offers, deletions and old text
 
@@ -77,7 +84,7 @@ These must hold, beside the three rules below:
 These gaps apply to every rule in this file that's called proved. [REVIEWS.md](REVIEWS.md) has the bugs that were found in them.
 
 - **The controls and the drawing are only tested.** The proofs say what a change does. They don't say that a click, a drag or a form asks for the right change, just once and in the right job, or that the page draws the answer and words its messages correctly.
-- **Matching interviewers by name is only tested.** That covers finding the name of a booking's interviewer, and deciding which names are the same. Capitals and the spaces around a name are ignored. But Turkish "Yılmaz" and "YILMAZ" count as two people, and so do names that differ by a doubled space or an invisible mark. They can be booked in two jobs at once, and a rename reaches only one of them.
+- **Matching interviewers by name is only tested.** That covers finding the name of a booking's interviewer, deciding which names look alike, and which people were already saved as two.
 
 ### What else is proved
 
@@ -87,13 +94,13 @@ These gaps apply to every rule in this file that's called proved. [REVIEWS.md](R
 | A change to a candidate alters only what it's about, and nobody else. A refused one alters nothing. So dropping out keeps their scorecards and exceptions, and a signed exception can be removed but never written over. Reordering puts a card where it was asked to, and loses nobody. No two candidates share an id. | |
 | A candidate's bookings go if they're hired, drop out or are deleted. No other change to a candidate ends a booking, except a scorecard. That ends exactly the bookings of its interviewer and candidate that it was entered from, or that have a skill that it rates. Deleting it brings none back. | That the form fixes the interviewer, and says which booking it's from. |
 | Requiring a skill after offers have gone out never stops halfway, and gives the exception to exactly the offers that need it. No other change under Setup alters a candidate, except deleting the job. | |
-| Saving or deleting a skill or an interviewer keeps the other skills and the openings. Deleting a skill shortens its bookings and drops the empty ones, and saving leaves bookings alone. Removing an interviewer is refused exactly when they have a scorecard or a booking. | When saving is refused, as for a name that's taken. That deleting a skill keeps every interviewer and their other skills. Where a dragged skill lands. |
+| Saving or deleting a skill or an interviewer keeps the other skills and the openings. Deleting a skill shortens its bookings and drops the empty ones, and saving leaves bookings alone. Saving an interviewer is refused exactly when it would give them a name that looks like another's in the job. Removing one is refused exactly when they have a scorecard or a booking. | When saving a skill is refused, as for a name that's taken. That deleting a skill keeps every interviewer and their other skills. Where a dragged skill lands. |
 | Only an interviewer's latest rating of a skill counts. A skill is disputed exactly when neither side of the bar has two thirds of those. Otherwise its number is on the majority's side, and never above the highest rating. | That the number is the median. |
 | The doubts before an offer are exactly the required skills that are disputed or below the bar. A card says "Ready for an offer" only if there are none, and the offer is allowed. | That a doubt opens the offer check, and a card's other wordings. |
 | A proposed interview covers only skills that are neither established nor booked, and no more than there's room for, beginning with those that hold up an offer. Every other such skill is listed as left for later, or as having nobody to ask. | Turning minutes into a number of skills, the order of equally urgent skills, and which questions are proposed. |
 | A proposed interviewer can judge the skill, isn't away, and hasn't rated this candidate on it. Nobody is called in for a skill that someone who was chosen for an earlier one could ask about. Each choice, taken alone, follows the order of preference below. | That a choice weighs the interview's remaining skills, and grouping the skills by interviewer. The whole interview may not have the fewest people possible. |
 | A booking is accepted only for a candidate who can still be interviewed, on skills of the job that they aren't booked for. Its interviewer has it already, or could be proposed for all of it. It lasts 15 minutes a skill. Another job's bookings never stop a change that only ends or shortens bookings. | That a booking or a rename isn't refused because of other people's bookings. Reading and writing dates and times, which questions a booking keeps, and who its form offers. |
-| A rename alters nothing but that person's name, so they keep their place, their skills and whether they're away, and exceptions stay as they were signed. It's refused if someone else in one of their jobs has the name, or if it would put someone in two bookings at once. It never gives two people in one job the same name. | Trimming the name, and the number of jobs in the message. |
+| A rename alters nothing but that person's name, so they keep their place, their skills and whether they're away, and exceptions stay as they were signed. It's refused if someone else in one of their jobs has the name, or if it would put someone in two bookings at once. It never makes two people's names in one job the same, or makes them look alike. | Trimming the name, and the number of jobs in the message. |
 | The Schedule has each of the job's bookings, or one interviewer's, exactly once and by start time, and those whose end has come are owed. "Needs a booking" has exactly the people described under Bookings, in board order. | Reading the device's clock, keeping up with it, the flags, and that no rating shows. |
 | Drop-outs counts everyone exactly once as dropped out, still there, moved back or hired, and as having moved on at each earlier stage. Those who have reached Offer are exactly those who have had one, and only present hires have reached Hired. A stage's rate is the share who left, of those who left or moved on. | The reasons, and which stage loses the most. |
 | No change to a candidate forgets their offer. No move, drop-out or bringing back lowers the number who have reached Offer, and of those only a move to Offer raises it. Someone who has had an offer drops out at Offer. | That Undo forgets an offer, and that older saves open. |

@@ -3,9 +3,9 @@
 import json { Json }
 import ./booking { Booking, BookingId }
 import ./candidate { Candidate, CandidateId, Scorecard, Stage }
-import ./interviewer { Interviewer, InterviewerId }
+import ./interviewer { Identity, Interviewer, InterviewerId }
 import ./skill { Skill, SkillId }
-import ./words { Words, is_same_name }
+import ./words { Words }
 
 pub type JobId = distinct Text
 
@@ -315,26 +315,24 @@ pub fn Job.interviewer_name(self, id: InterviewerId) -> Text {
   @panel.first_where(person => person.id == id)?.name else "A former interviewer"
 }
 
-// Whether the panel has someone of this name, however it's typed.
-pub fn Job.lists(self, name: Str) -> Bool { @panel.any(person => is_same_name(person.name, name)) }
+pub fn Job.lists(self, who: Identity) -> Bool { @panel.any(person => who.is_called(person.name)) }
 
-// Whether this is the job `before`, except that whoever was called `was` is called `name`. They
-// keep their place, id, skills and whether they're away, and everyone else is just as they were.
-pub spec fn Job.is_renaming_of(self, before: Job, was: Str, name: Words) -> Bool {
+// Whether this is the job `before`, except that `who` is called `name`. They keep their place, id,
+// skills and whether they're away, and everyone else is just as they were.
+pub spec fn Job.is_renaming_of(self, before: Job, who: Identity, name: Words) -> Bool {
   identical(self, Job { ..before, panel: @panel })
     and @panel.size == before.panel.size
     and every at, person in before.panel {
-      @panel[at]
-        == if is_same_name(person.name, was) { Interviewer { ..person, name } } else { person }
+      @panel[at] == if who.is_called(person.name) { Interviewer { ..person, name } } else { person }
     }
 }
 
-// This job, with the interviewer who was called `was` under their new name.
-pub fn Job.renamed(self, was: Str, name: Words) -> Job {
-  claim result.is_renaming_of(self, was, name)
+// This job, with one interviewer under their new name.
+pub fn Job.renamed(self, who: Identity, name: Words) -> Job {
+  claim result.is_renaming_of(self, who, name)
 
   var changed = self
-  changed.panel = @panel.map(person => if is_same_name(person.name, was) {
+  changed.panel = @panel.map(person => if who.is_called(person.name) {
     Interviewer { ..person, name }
   } else {
     person

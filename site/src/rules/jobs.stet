@@ -2,9 +2,12 @@
 must only panic explicitly
 
 import ./booking { Booking }
+import ./interviewer { Identity }
 import ./job { Job, JobId, Openings, Refusal }
-import ./words { Words, is_same_name }
+import ./words { Words, is_same_name, look_alike }
 
+// Older saves can have a `near_clash`, and must still open. So the type rules out only a `clash`,
+// and each change below claims that it makes no new near one.
 pub type Jobs = List<Job>
   where every later in 0..it.size {
     every earlier in 0..later { are_apart(it[earlier], it[later]) }
@@ -14,6 +17,12 @@ pub type Jobs = List<Job>
 fn clash(a: Job, in_a: Booking, b: Job, in_b: Booking) -> Bool {
   in_a.overlaps(in_b)
     and is_same_name(a.interviewer_name(in_a.interviewer), b.interviewer_name(in_b.interviewer))
+}
+
+// The same, for names that look alike. Every clash is a near one too.
+fn near_clash(a: Job, in_a: Booking, b: Job, in_b: Booking) -> Bool {
+  in_a.overlaps(in_b)
+    and look_alike(a.interviewer_name(in_a.interviewer), b.interviewer_name(in_b.interviewer))
 }
 
 fn are_apart(a: Job, b: Job) -> Bool {
@@ -60,10 +69,42 @@ spec fn takes_no_new_time(now: Job, was: Job) -> Bool {
   }
 }
 
-proof fn stays_apart(other: Job, theirs: Booking, now: Job, was: Job) {
-  require other.bookings.has(theirs) and takes_no_new_time(now, was)
-  require every earlier in was.bookings { not clash(other, theirs, was, earlier) }
-  claim every ours in now.bookings { not clash(other, theirs, now, ours) }
+// Whether this booking of `now` takes time that its interviewer didn't have in `was`.
+fn takes_new_time(ours: Booking, now: Job, was: Job) -> Bool {
+  name = now.interviewer_name(ours.interviewer)
+  not was.bookings.any(
+    it => it.start <= ours.start
+      and ours.end() <= it.end()
+      and was.interviewer_name(it.interviewer) == name
+  )
+}
+
+// Whether each of `other`'s bookings that nearly clashes with one of `now` already did in `was`.
+spec fn has_only_old_clashes(other: Job, now: Job, was: Job) -> Bool {
+  every theirs in other.bookings {
+    every ours in now.bookings {
+      if near_clash(other, theirs, now, ours) {
+        any earlier in was.bookings { near_clash(other, theirs, was, earlier) }
+      }
+    }
+  }
+}
+
+// The first of `other`'s bookings that stops the job `was` from becoming `now`.
+fn first_in_the_way(other: Job, now: Job, was: Job) -> Booking? {
+  claim if result is some(theirs) {
+    other.bookings.has(theirs)
+      and (any ours in now.bookings { near_clash(other, theirs, now, ours) })
+      and not takes_no_new_time(now, was)
+  }
+
+  claim if result is none { has_only_old_clashes(other, now, was) }
+
+  other.bookings.first_where(
+    theirs => now.bookings.any(
+      ours => near_clash(other, theirs, now, ours) and takes_new_time(ours, now, was)
+    )
+  )
 }
 
 // Every change to a single job comes through here. It's refused only if it clashes with another.
@@ -72,13 +113,19 @@ pub fn put_job(edit jobs: Jobs, at: Size, changed: Job) {
   claim if fails {
     any position, other in old jobs {
       position != at and any theirs in other.bookings {
-        any ours in changed.bookings { clash(other, theirs, changed, ours) }
+        any ours in changed.bookings { near_clash(other, theirs, changed, ours) }
       }
     }
   }
 
+  // Nobody comes to be in two bookings at once, however their name is typed in each job.
+  spec was = (old jobs)[at]
+  claim every position, other in old jobs {
+    if succeeds and position != at { has_only_old_clashes(other, changed, was) }
+  }
+
   // So a change that only ends or shortens bookings, such as a drop-out, is never refused.
-  claim if takes_no_new_time(changed, (old jobs)[at]) { succeeds }
+  claim if takes_no_new_time(changed, was) { succeeds }
   claim if fails { identical(jobs, old jobs) } else { identical(jobs[at], changed) }
   claim jobs.size == old jobs.size
   claim every position, other in old jobs { position == at or identical(jobs[position], other) }
@@ -87,22 +134,18 @@ pub fn put_job(edit jobs: Jobs, at: Size, changed: Job) {
     // The jobs that have been compared, before this one and after it, are apart from it.
     invariant every done in 0..min(position, at) { are_apart(jobs[done], changed) }
     invariant every done in at + 1..position { are_apart(changed, jobs[done]) }
+    invariant every done in 0..position {
+      done == at or has_only_old_clashes(jobs[done], changed, was)
+    }
 
-    // Each pair is compared in the order that `Jobs` has it in.
-    if (position < at and not are_apart(other, changed))
-        or (position > at and not are_apart(changed, other)) {
-      theirs = other.bookings.first_where(
-        it => changed.bookings.any(ours => clash(other, it, changed, ours))
-      ) else panic("a clash is the same both ways")
-      proof {
-        if takes_no_new_time(changed, jobs[at]) {
-          prove if position < at { are_apart(other, jobs[at]) } else { are_apart(jobs[at], other) }
-          stays_apart(other, theirs, changed, jobs[at])
-        }
-      }
-
+    if position == at { continue }
+    if first_in_the_way(other, changed, jobs[at]) is some(theirs) {
       fail Refusal.clash(other.named(theirs))
     }
+
+    // The proof needs to see the type's own check return, in the order that `Jobs` has each pair.
+    is_apart = if position < at { are_apart(other, changed) } else { are_apart(changed, other) }
+    if not is_apart { panic("a clash is a near one, and takes new time") }
   }
 
   // allow(slow-guard): As above.
@@ -116,46 +159,93 @@ pub fn change_job(edit jobs: Jobs, id: JobId, make_change: pure fn(edit Job) fai
   put_job(edit jobs, at, changed)
 }
 
-// Whether this job lists the person who's called `was`, and someone else who's called `name`.
-fn is_name_taken(job: Job, was: Str, name: Str) -> Bool {
-  job.lists(was) and job.lists(name) and not is_same_name(was, name)
+// The person who's called `name`. Lookalikes are that person too, unless an older save has two of
+// them in one job, or in bookings that overlap.
+pub fn identify(jobs: Jobs, name: Str) -> Identity {
+  // So a rename never reaches two people in one job.
+  claim result.name == name
+  claim every job in jobs {
+    every a in job.panel {
+      every b in job.panel {
+        if result.is_called(a.name) and result.is_called(b.name) { is_same_name(a.name, b.name) }
+      }
+    }
+  }
+
+  is_listed_twice = jobs.any(job => {
+    alike = job.panel.filter(it => look_alike(it.name, name))
+    alike.any(a => alike.any(b => not is_same_name(a.name, b.name)))
+  })
+
+  booked = jobs.flat_map(
+    job => job.bookings.filter(it => look_alike(job.interviewer_name(it.interviewer), name))
+  )
+  var is_booked_twice = false
+  for at, later in booked {
+    if booked[..at].any(it => it.overlaps(later)) { is_booked_twice = true }
+  }
+
+  Identity { name, has_double: is_listed_twice or is_booked_twice }
 }
 
-spec fn have_a_clash(a: Job, b: Job) -> Bool {
+// Whether this job lists `who`, and someone else whose name looks like `name`. Two who were saved
+// that way can still change their capitals.
+fn is_name_taken(job: Job, who: Identity, name: Str) -> Bool {
+  job.lists(who)
+    and job.panel.any(it => look_alike(it.name, name) and not who.is_called(it.name))
+    and not is_same_name(who.name, name)
+}
+
+// Whether a rename that turns `was_a` and `was_b` into `a` and `b` puts someone in both at once.
+spec fn gain_a_clash(was_a: Job, a: Job, was_b: Job, b: Job) -> Bool {
   any in_a in a.bookings {
-    any in_b in b.bookings { clash(a, in_a, b, in_b) }
+    any in_b in b.bookings {
+      clash(a, in_a, b, in_b)
+        or (near_clash(a, in_a, b, in_b) and not near_clash(was_a, in_a, was_b, in_b))
+    }
   }
 }
 
-fn first_clash(a: Job, b: Job) -> (Booking, Booking)? {
+fn first_new_clash(was_a: Job, a: Job, was_b: Job, b: Job) -> (Booking, Booking)? {
+  claim (result is not none) == gain_a_clash(was_a, a, was_b, b)
+
   for in_a in a.bookings {
     for in_b in b.bookings {
-      if clash(a, in_a, b, in_b) { return (in_a, in_b) }
+      if near_clash(a, in_a, b, in_b)
+          and (clash(a, in_a, b, in_b) or not near_clash(was_a, in_a, was_b, in_b)) {
+        return (in_a, in_b)
+      }
     }
   }
 
   none
 }
 
-// Renames the person who's called `was` in all of their jobs. Anyone in another job who has the new
-// name is the same person from then on, so it's refused if their bookings overlap.
+// Renames the person who's called `was` in all of their jobs. Anyone in another job whose name
+// looks like the new one is the same person from then on, so it's refused if their bookings
+// overlap.
 pub fn rename_interviewer(edit jobs: Jobs, was: Str, name: Words) {
+  spec person = identify(old jobs, was)
+
   // It reaches all of their jobs or none, and changes nothing but their name.
   claim jobs.size == old jobs.size
   claim if fails { identical(jobs, old jobs) }
   claim if succeeds {
-    every at, job in old jobs { jobs[at].is_renaming_of(job, was, name) }
+    every at, job in old jobs { jobs[at].is_renaming_of(job, person, name) }
   }
 
   // It's refused exactly when someone else in one of their jobs has the name, or for a real clash.
-  spec is_taken = any job in old jobs {
-    job.panel.any(it => is_same_name(it.name, was))
-      and job.panel.any(it => is_same_name(it.name, name) and not is_same_name(it.name, was))
+  spec is_taken = not is_same_name(was, name) and any job in old jobs {
+    job.panel.any(it => person.is_called(it.name))
+      and job.panel.any(it => look_alike(it.name, name) and not person.is_called(it.name))
   }
 
-  spec after = (old jobs).map(job => job.renamed(was, name))
+  spec before = old jobs
+  spec after = before.map(job => job.renamed(person, name))
   spec would_clash = any later in 0..after.size {
-    any earlier in 0..later { have_a_clash(after[earlier], after[later]) }
+    any earlier in 0..later {
+      gain_a_clash(before[earlier], after[earlier], before[later], after[later])
+    }
   }
 
   claim fails == (is_taken or would_clash)
@@ -179,24 +269,48 @@ pub fn rename_interviewer(edit jobs: Jobs, was: Str, name: Words) {
     }
   }
 
-  if jobs.first_where(job => is_name_taken(job, was, name)) is some(job) {
+  // Nor do their names come to look alike.
+  claim every at, job in old jobs {
+    every one, a in job.panel {
+      every other, b in job.panel {
+        if look_alike(jobs[at].panel[one].name, jobs[at].panel[other].name) {
+          look_alike(a.name, b.name)
+        }
+      }
+    }
+  }
+
+  who = identify(jobs, was)
+  if jobs.first_where(job => is_name_taken(job, who, name)) is some(job) {
     fail Refusal.name_taken_in(job.title)
   }
 
-  renamed = jobs.map(job => job.renamed(was, name))
+  renamed = jobs.map(job => job.renamed(who, name))
   for later, b in renamed {
     // The jobs before this one keep the rule of `Jobs`, and each is now compared with this one.
     invariant every done in 0..later {
       every earlier in 0..done { are_apart(renamed[earlier], renamed[done]) }
     }
 
+    invariant every done in 0..later {
+      every earlier in 0..done {
+        not gain_a_clash(jobs[earlier], renamed[earlier], jobs[done], renamed[done])
+      }
+    }
+
     for earlier in 0..later {
       invariant every done in 0..earlier { are_apart(renamed[done], b) }
+      invariant every done in 0..earlier {
+        not gain_a_clash(jobs[done], renamed[done], jobs[later], b)
+      }
 
       a = renamed[earlier]
-      if are_apart(a, b) { continue }
-      (in_a, in_b) = first_clash(a, b) else panic("jobs that aren't apart have a clash")
-      fail Refusal.would_double_book(jobs[earlier].named(in_a), jobs[later].named(in_b))
+      if first_new_clash(jobs[earlier], a, jobs[later], b) is some((in_a, in_b)) {
+        fail Refusal.would_double_book(jobs[earlier].named(in_a), jobs[later].named(in_b))
+      }
+
+      // As in `put_job`, the proof needs to see this return.
+      if not are_apart(a, b) { panic("any clash would have been a new one") }
     }
   }
 

@@ -90,3 +90,43 @@ test "a rename makes one person of two in different jobs, unless their bookings 
   expect names(jobs).join(" | ") == merged
   expect book_in_second(edit jobs, booking_of("Ada", "Jo", 600, ["SQL"])) fails :clash(_)
 }
+
+// As an older page could save them: the second job has "Émile" with a zero-width space, and has him
+// booked at minute 615.
+fn booked_as_two() -> Jobs {
+  var jobs: Jobs = two_jobs("Jo")
+  book_in_second(edit jobs, booking_of("Ada", "Jo", 615, ["SQL"]))
+  saved = json.encode(jobs).replace(`"name":"Jo"`, "\"name\":\"Émile\u{200b}\"")
+  json.try_decode<Jobs>(saved) else panic("an older save opens")
+}
+
+test "lookalikes who were saved in bookings that overlap keep them, but can't take new time" {
+  var jobs: Jobs = booked_as_two()
+  change_job(edit jobs, second, job => job.panel[0].is_away = true)
+  book_in_second(edit jobs, booking_of("Ada", "Jo", 615, ["SQL"]))
+  expect book_in_second(edit jobs, booking_of("Ada", "Jo", each(614, 616), ["SQL"])) fails :clash(_)
+  change_job(edit jobs, JobId("job"), job => job.remove_skill(optional("Go").id))
+  expect jobs.map(job => job.bookings[0].minutes()) == [15, 15]
+}
+
+test "they're two people for a rename, until their bookings no longer overlap" {
+  var jobs: Jobs = booked_as_two()
+  expect rename_interviewer(edit jobs, "Émile\u{200b}", "Émile") fails :would_double_book(_, _)
+  rename_interviewer(edit jobs, "Émile", "ÉMILE")
+  expect names(jobs) == ["ÉMILE", "Émile\u{200b}"]
+  book_in_second(edit jobs, booking_of("Ada", "Jo", 630, ["SQL"]))
+  rename_interviewer(edit jobs, "ÉMILE", "Milo")
+  expect names(jobs) == ["Milo", "Milo"]
+}
+
+test "lookalikes who were saved in one job can change their capitals, but not take a third spelling" {
+  var jobs: Jobs = two_jobs("Ann  Lee")
+  change_job(edit jobs, second, job => job.panel.push(judge("Ann Lee", [])))
+  expect rename_interviewer(
+    edit jobs,
+    "Ann  Lee",
+    each("Ann Lee", "Ann   Lee"),
+  ) fails :name_taken_in(_)
+  rename_interviewer(edit jobs, "Ann  Lee", "ANN  LEE")
+  expect names(jobs) == ["Émile", "ANN  LEE, Ann Lee"]
+}

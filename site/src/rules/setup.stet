@@ -3,7 +3,7 @@ import ./interviewer { Interviewer, InterviewerId }
 import ./job { Job, Refusal }
 import ./plan { booking_count, workload }
 import ./skill { Skill, SkillId }
-import ./words { is_same_name }
+import ./words { is_same_name, look_alike }
 
 pub fn save_skill(edit job: Job, skill: Skill) {
   claim if fails { identical(job, old job) } else { job.skills.has(skill) }
@@ -40,7 +40,17 @@ pub fn save_interviewer(edit job: Job, person: Interviewer) {
   claim (job.skills, job.openings) == old (job.skills, job.openings)
   claim identical(job.bookings, old job.bookings)
 
-  if job.panel.any(other => other.id != person.id and is_same_name(other.name, person.name)) {
+  // It's refused exactly when it would give someone a name that looks like another's. So two who
+  // were saved with such names can still be edited.
+  claim fails
+    == ((every was in old job.panel { was.id != person.id or was.name != person.name })
+      and any other in old job.panel {
+        other.id != person.id and look_alike(other.name, person.name)
+      })
+
+  keeps_name = job.panel.any(it => it.id == person.id and it.name == person.name)
+  if not keeps_name
+      and job.panel.any(it => it.id != person.id and look_alike(it.name, person.name)) {
     fail Refusal.name_taken
   }
 

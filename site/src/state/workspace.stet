@@ -8,7 +8,7 @@ import widgets/toasts
 import ../content/sample
 import ../rules/job { Job, JobId, NamedBooking, Openings, Refusal }
 import ../rules/jobs as all_jobs { Jobs }
-import ../rules/words { Words }
+import ../rules/words { Words, is_same_name, look_alike }
 
 pub const jobs_key = "jobs"
 
@@ -68,7 +68,8 @@ pub fn start_over() {
 }
 
 pub fn rename_interviewer(was: Str, name: Words) -> Bool {
-  count = @jobs.count(it => it.lists(was))
+  who = all_jobs.identify(@jobs, was)
+  count = @jobs.count(it => it.lists(who))
   change_jobs(
     "{was} was renamed to {name} in {count.with_noun("job", "jobs")}.",
     all => all_jobs.rename_interviewer(edit all, was, name),
@@ -77,8 +78,11 @@ pub fn rename_interviewer(was: Str, name: Words) -> Bool {
 
 // Says why `rename_interviewer` would refuse this, without making the change.
 pub fn objection_to_rename(was: Str, name: Words) -> Text? {
-  // This runs at each key, so don't compare all the bookings for a name that nobody has.
-  if not @jobs.any(it => it.lists(name)) { return none }
+  // This runs at each key, so don't compare all the bookings for a name that nobody else has.
+  is_anothers = @jobs.any(
+    job => job.panel.any(it => look_alike(it.name, name) and not is_same_name(it.name, was))
+  )
+  if not is_anothers { return none }
 
   var all: Jobs = copy @jobs
   all_jobs.rename_interviewer(edit all, was, name) catch refusal { return explain(refusal) }
