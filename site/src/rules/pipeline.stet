@@ -241,6 +241,9 @@ spec fn is_excepted_if_needed(
 
 // Requires a skill after offers have gone out, with the same exception for each that needs one.
 pub fn require_late(edit job: Job, skill: Skill, exception: NewException) {
+  // What's signed is either on someone's record, or refused.
+  claim if succeeds { job.candidates.any(it => it.exceptions.get(skill.id) == exception) }
+
   // It makes several changes, but none of them can be refused, so it never stops halfway.
   claim succeeds and job.skills.has(skill)
   claim every at, other in old job.skills { other.id == skill.id or job.skills.get(at) == other }

@@ -1,5 +1,12 @@
 // Setup's exception form, while another tab changes who needs it.
-import test_tabs { BrowserTab, css, open_tab }
+import json
+import test_tabs { BrowserTab, css, open_blank_tab, open_tab }
+import ../rules/candidate { Candidate, CandidateId, Exception }
+import ../rules/helpers { card, job_with, optional, person, required }
+import ../rules/job { Job }
+import ../rules/jobs { Jobs }
+import ../rules/pipeline
+import ../rules/skill { SkillId }
 import ./booking_steps { click_all }
 
 with test_tabs
@@ -55,4 +62,75 @@ test "an exception that's signed second is refused with a reason, and keeps its 
   expect is_saved(tab, theirs) and not is_saved(tab, mine)
   tab.click("Cancel")
   expect tab.is_checked("Required: Mentoring")
+}
+
+type Holder = ada | bo
+type Event = ends_need(Holder, Way) | signs
+
+// Ada and Bo have offers, and no rating of SQL. So has Cy, whose exception is an old one.
+fn three_offers() -> Job {
+  old_exception = Exception { reason: "From when it was required.", signed_by: "Mo" }
+  var cy = person("cy")
+  cy.exceptions[SkillId("SQL")] = old_exception
+  holders = Holder.all.map(it => person(it.name)) + [cy]
+  job_with([optional("SQL")], holders.map(it => Candidate { ..it, stage: :offer }), openings: 3)
+}
+
+fn apply(edit job: Job, event: Event) {
+  match event {
+    :ends_need(holder, way) => {
+      id = CandidateId(holder.name)
+      match way {
+        :drop_out => pipeline.drop_out(edit job, id, :pay)
+        :rate => pipeline.add_scorecard(edit job, id, card("Ivo", [("SQL", 3)]))
+        :take_back => pipeline.move(edit job, id, :interviews)
+      }
+    }
+    :signs => pipeline.require_late(edit job, required("SQL"), Exception {
+      reason: theirs,
+      signed_by: "Mo",
+    })
+  }
+}
+
+test "whatever another tab does, what I sign is saved, or refused with a reason" (
+  events: [Event?; 3],
+) {
+  set_time_limit(120s)
+  var job = three_offers(), needing = List<Holder>(), is_signed = false
+  needing.extend(Holder.all)
+  tab = open_blank_tab()
+  tab.store(:local, "jobs", "[{json.encode(job)}]")
+  tab.visit("/")
+  click_all(tab, ["Setup", "Required: SQL"])
+  tab.paste(why, mine)
+  tab.paste("Signed by", "Dana")
+  for drawn in events {
+    event = drawn else continue
+    match event {
+      :signs if is_signed => continue
+      :signs => is_signed = true
+      :ends_need(holder, _) if not needing.has(holder) => continue
+      :ends_need(holder, _) => needing.retain(it => it != holder)
+    }
+
+    apply(edit job, event)
+    tab.store(:local, "jobs", "[{json.encode(job)}]")
+  }
+
+  if needing.is_empty() {
+    expect tab.count(css("dialog")) == 0 and not tab.is_checked("Required: SQL")
+  } else if is_signed {
+    expect not tab.has_text(css("dialog"), "an offer to")
+    tab.click("Attach exception")
+    expect tab.is_visible(refusal) and tab.value(why) == mine
+    expect tab.stored(:local, "jobs") == "[{json.encode(job)}]"
+  } else {
+    names = needing.map(it => "{it.name}")
+    expect tab.has_text(css("dialog"), "an offer to {names.join(" and ")} with SQL unrated")
+    tab.click("Attach exception")
+    saved = json.decode<Jobs>(tab.stored(:local, "jobs") else "")[0]
+    excepted = saved.candidates.filter(it => it.exceptions.get(SkillId("SQL"))?.reason == mine)
+    expect excepted.map(it => "{it.name}") == names and tab.is_checked("Required: SQL")
+  }
 }
