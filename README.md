@@ -71,6 +71,7 @@ These must hold, beside the three rules below:
 - Drop-outs counts each candidate exactly once as dropped out, still there, moved back or hired, and as having moved on at every stage before that one.
 - No move, drop-out or bringing back lowers the number who have reached Offer.
 - No candidate or skill is deleted without a yes, except by Undo or Redo.
+- An exception that's signed is either saved, or refused with a reason. It's proved that one which isn't refused is on a candidate's record. *Giving the reason, and storing the record, are only tested.*
 - One click or double click on a bin deletes at most one scorecard. *This is only tested.*
 
 ## The three rules, and what's proved
@@ -93,7 +94,7 @@ These gaps apply to every rule in this file that's called proved. [REVIEWS.md](R
 | An offer to someone in Screening or Interviews is refused only if it would break rule 2 or 3. A move to Hired needs an offer, an offer can always be taken back, and anyone can drop out. | Which reason a refusal gives. |
 | A change to a candidate alters only what it's about, and nobody else. A refused one alters nothing. So dropping out keeps their scorecards and exceptions, and a signed exception can be removed but never written over. Reordering puts a card where it was asked to, and loses nobody. No two candidates share an id. | |
 | A candidate's bookings go if they're hired, drop out or are deleted. No other change to a candidate ends a booking, except a scorecard. That ends exactly the bookings of its interviewer and candidate that it was entered from, or that have a skill that it rates. Deleting it brings none back. | That the form fixes the interviewer, and says which booking it's from. |
-| Requiring a skill after offers have gone out never stops halfway, and gives the exception to exactly the offers that need it. No other change under Setup alters a candidate, except deleting the job. | |
+| Requiring a skill after offers have gone out never stops halfway, gives the exception to exactly the offers that need it, and is refused if none does. No other change under Setup alters a candidate, except deleting the job. | |
 | Saving or deleting a skill or an interviewer keeps the other skills and the openings. Deleting a skill shortens its bookings and drops the empty ones, and saving leaves bookings alone. Saving an interviewer is refused exactly when it would give them a name that looks like another's in the job. Removing one is refused exactly when they have a scorecard or a booking. | When saving a skill is refused, as for a name that's taken. That deleting a skill keeps every interviewer and their other skills. Where a dragged skill lands. |
 | Only an interviewer's latest rating of a skill counts. A skill is disputed exactly when neither side of the bar has two thirds of those. Otherwise its number is on the majority's side, and never above the highest rating. | That the number is the median. |
 | The doubts before an offer are exactly the required skills that are disputed or below the bar. A card says "Ready for an offer" only if there are none, and the offer is allowed. | That a doubt opens the offer check, and a card's other wordings. |
@@ -117,7 +118,7 @@ These gaps apply to every rule in this file that's called proved. [REVIEWS.md](R
 - A skill is **established**, at the median, when at least two thirds of the voices are on one side of the bar. So one rating is enough. Otherwise it's **disputed**, and is left out of the average.
 - A required skill that's disputed or weak has been rated, so it brings a warning before an offer, and doesn't stop one. A bonus skill never brings a warning, though it counts in the average. Moving from Screening to Interviews needs no scorecard.
 - An exception covers one skill of one candidate, and needs a reason and a name. If two are written at once, the first to be signed stays. There are no accounts, so nothing checks who signed it.
-- To require a skill after offers have gone out, you write an exception for those who weren't rated on it. Until then it's a bonus skill.
+- To require a skill after offers have gone out, you write an exception for those who weren't rated on it. Until then it's a bonus skill. The form names only those who still need it. If another tab signs for them first, theirs stays, and yours is refused with a reason, and keeps its text. If nobody needs it for any other reason, or those who were signed for no longer would, the form closes, and leaves the skill as it is.
 - An interview gives each skill 15 minutes, beginning with those that hold up an offer. It prefers someone who's already in the interview, then whoever can cover most of the rest, and then the least busy, who has the fewest bookings in this job, and then the fewest scorecards. A dispute goes to someone who hasn't rated that skill, and questions that a candidate has had aren't repeated while there are others. Interviewers are chosen a skill at a time, and an interview needn't have the fewest people possible.
 - Whoever has a booking can keep it at another time, even if they're away or can no longer judge its skills. Ratings from one booking also end its interviewer's other bookings with that candidate, if they rate one of their skills.
 - If another tab ends a booking or passes it on while its ratings are being entered, the form stays, says so, and saves as any other scorecard does.

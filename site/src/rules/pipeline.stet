@@ -242,10 +242,13 @@ spec fn is_excepted_if_needed(
 // Requires a skill after offers have gone out, with the same exception for each that needs one.
 pub fn require_late(edit job: Job, skill: Skill, exception: NewException) {
   // What's signed is either on someone's record, or refused.
-  claim if succeeds { job.candidates.any(it => it.exceptions.get(skill.id) == exception) }
+  claim if succeeds {
+    job.candidates.any(it => it.exceptions.get(skill.id) == exception)
+  }
 
-  // It makes several changes, but none of them can be refused, so it never stops halfway.
-  claim succeeds and job.skills.has(skill)
+  // It's refused only if nobody needs it, and never stops halfway.
+  claim succeeds == any it in old job.candidates { it.holds_offer() and it.is_held_up_by(skill) }
+  claim if fails { identical(job, old job) } else { job.skills.has(skill) }
   claim every at, other in old job.skills { other.id == skill.id or job.skills.get(at) == other }
   claim (job.title, job.openings, job.panel) == old (job.title, job.openings, job.panel)
   claim identical(job.bookings, old job.bookings)
@@ -253,6 +256,9 @@ pub fn require_late(edit job: Job, skill: Skill, exception: NewException) {
   claim every at, was in old job.candidates {
     is_excepted_if_needed(was, job.candidates[at], skill, exception)
   }
+
+  // The form for this stays open with nobody to name only if someone else has signed first.
+  if caught_out_by(job, skill).is_empty() { fail Refusal.already_excepted }
 
   before = copy job.candidates
   for done, candidate in before {

@@ -108,7 +108,10 @@ test "whatever another tab does, what I sign is saved, or refused with a reason"
   for drawn in events {
     event = drawn else continue
     match event {
-      :signs if is_signed => continue
+      :signs if is_signed or needing.is_empty() => {
+        expect apply(edit job, event) fails :already_excepted
+        continue
+      }
       :signs => is_signed = true
       :ends_need(holder, _) if not needing.has(holder) => continue
       :ends_need(holder, _) => needing.retain(it => it != holder)
@@ -119,7 +122,7 @@ test "whatever another tab does, what I sign is saved, or refused with a reason"
   }
 
   if needing.is_empty() {
-    expect tab.count(css("dialog")) == 0 and not tab.is_checked("Required: SQL")
+    expect tab.count(css("dialog")) == 0 and tab.is_checked("Required: SQL") == is_signed
   } else if is_signed {
     expect not tab.has_text(css("dialog"), "an offer to")
     tab.click("Attach exception")
@@ -133,4 +136,23 @@ test "whatever another tab does, what I sign is saved, or refused with a reason"
     excepted = saved.candidates.filter(it => it.exceptions.get(SkillId("SQL"))?.reason == mine)
     expect excepted.map(it => "{it.name}") == names and tab.is_checked("Required: SQL")
   }
+}
+
+test "a tab that's behind refuses the exception with a reason, and keeps it if another was signed" {
+  set_time_limit(120s)
+  (tab, other) = (open_tab("/"), open_tab("/", browser: "other"))
+  write_exception(tab, mine)
+  is_signed = each(true, false)
+  if is_signed {
+    write_exception(other, theirs)
+    other.click("Attach exception")
+  } else {
+    end_the_need(other, "Ingrid Solberg", :drop_out)
+  }
+
+  tab.store(:local, "jobs", other.stored(:local, "jobs"), is_heard: false)
+  tab.click("Attach exception")
+  expect tab.is_visible("Another tab has changed things, so that wasn't done. This is the latest.")
+  expect tab.stored(:local, "jobs") == other.stored(:local, "jobs")
+  expect if is_signed { tab.value(why) == mine } else { tab.count(css("dialog")) == 0 }
 }

@@ -5,6 +5,7 @@ import extra/sortable { Sortable }
 import widgets/combobox { Combobox }
 import widgets/dialog
 import ../content/library
+import ../rules/candidate { CandidateId }
 import ../rules/job { Job }
 import ../rules/pipeline { caught_out_by }
 import ../rules/skill { Skill, SkillId }
@@ -48,6 +49,7 @@ pub view SkillSetup(job: Job) {
   </section>
   if @late is some(id) and job.skill(id) is some(skill) {
     <LateRequirement
+      key={id}
       job={job}
       skill={Skill { ..skill, is_required: true }}
       on.close={@late = none}
@@ -92,15 +94,37 @@ view SkillAdder(job: Job, on.add: Skill) {
 }
 
 view LateRequirement(job: Job, skill: Skill, on.close) {
-  names = listed(caught_out_by(job, skill).map(it => "{it.name}"))
+  live needing = caught_out_by(job, skill)
+
+  // Those who last needed it. If they no longer do, but one still has an offer and no rating, then
+  // another tab has signed first, and the form stays so that its text isn't lost.
+  var named: List<CandidateId> = @needing.map(it => it.id)
+  live has_unrated_offer = job.candidates.any(
+    it => @named.has(it.id) and it.holds_offer() and not it.is_rated_on(skill.id)
+  )
+
+  task follow_other_tabs {
+    restart on @needing, @has_unrated_offer
+
+    if not @needing.is_empty() {
+      @named = @needing.map(it => it.id)
+    } else if not @has_unrated_offer {
+      on.close()
+    }
+  }
 
   <ExceptionDialog
     skill_name={skill.name}
     on.sign={if settings.require_late(skill, value) { on.close() }}
     on.close={on.close()}
   >
-    "You've already made an offer to {names} with {skill.name} unrated. "
-    "To require it now, write an exception for them. Otherwise it stays a bonus skill."
+    if @needing.is_empty() {
+      "Someone else has signed first, so their exception stays, and yours can't be attached."
+    } else {
+      names = listed(@needing.map(it => "{it.name}"))
+      "You've already made an offer to {names} with {skill.name} unrated. "
+      "To require it now, write an exception for them. Otherwise it stays a bonus skill."
+    }
   </ExceptionDialog>
 }
 
