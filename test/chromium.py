@@ -45,6 +45,10 @@ class Tab:
         assert "exceptionDetails" not in reply, reply
         return reply["result"].get("value")
 
+    def set_media(self, **media):
+        features = [{"name": name.replace("_", "-"), "value": it} for name, it in media.items()]
+        self.call("Emulation.setEmulatedMedia", features=features)
+
     def count(self, selector):
         return self.run(f"document.querySelectorAll({json.dumps(selector)}).length")
 
@@ -100,8 +104,7 @@ def open_tab(**media):
             tab = Tab(process)
             tab.call("Emulation.setDeviceMetricsOverride",
                      width=1280, height=1600, deviceScaleFactor=1, mobile=False)
-            features = [{"name": name.replace("_", "-"), "value": it} for name, it in media.items()]
-            tab.call("Emulation.setEmulatedMedia", features=features)
+            tab.set_media(**media)
             tab.call("Page.navigate", url=f"http://127.0.0.1:{server.server_port}/")
             yield tab
         finally:
