@@ -2,8 +2,8 @@
 
 A hiring board that shows what you know about each candidate, and what nobody has asked yet. Each card marks the job's skills as established, disputed or untested, and the next interview is built from the gaps. It has no server, and saves in your browser. It's written in Stet, whose pages are experimental, and has been tried only in Chromium.
 
-    stet run --watch    # serves the page, and needs Node 22.15 or later
-    stet test           # the page tests need Chromium
+    stet run --watch     # serves the page, and needs Node 22.15 or later
+    stet test --scripts  # the page tests need Chromium, and the scripts in test/ Python 3.10 too
     stet prove
 
 ## Using it
@@ -15,6 +15,8 @@ It opens with two made-up jobs. Try giving Amara Diallo an offer, and follow wha
 - **Compare** puts everyone who's still in play side by side.
 - **Drop-outs** shows at which stage people leave, and why.
 - **Setup** has the job's skills, questions, interviewers and openings. The **Jobs** menu adds a job, or switches to another.
+
+In high contrast (forced colors), the picked rating, the dots, the openings' bar and the Drop-outs key all show.
 
 Undo is in the top bar, or Ctrl+Z outside a dialog. It goes back up to 100 changes, until you reload or another tab changes something.
 

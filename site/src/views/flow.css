@@ -23,3 +23,8 @@ figcaption span::before {
   border-radius: 0.15rem;
   background: var(--band);
 }
+
+/* Forced colors leave an SVG's fills alone, so the key keeps its colors too. */
+@media (forced-colors: active) {
+  figcaption span::before { forced-color-adjust: none; outline: 1px solid CanvasText; }
+}

@@ -12,3 +12,7 @@ h1 { flex: 1 1 20rem; margin: 0; font-size: clamp(1.6rem, 4vw, 2.2rem); letter-s
   background: repeating-linear-gradient(-45deg, var(--chart-1) 0 2px, transparent 2px 5px);
 }
 .free { border: 1px dashed var(--input); }
+
+@media (forced-colors: active) {
+  .seats { --chart-1: CanvasText; --input: CanvasText; forced-color-adjust: none; }
+}

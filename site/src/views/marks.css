@@ -35,6 +35,12 @@
 }
 .step i + i { margin-inline-start: -0.15rem; }
 
+/* Forced colors would take away these backgrounds. */
+@media (forced-colors: active) {
+  .scale { --input: CanvasText; --line: CanvasText; forced-color-adjust: none; }
+  .step i { background: CanvasText; box-shadow: 0 0 0 1.5px Canvas; }
+}
+
 .legend {
   display: flex;
   flex-wrap: wrap;

@@ -26,4 +26,14 @@
 .choices label:has(:focus-visible) { outline: 2px solid var(--ring); outline-offset: 1px; }
 .choices input { position: absolute; inset: 0; width: 100%; height: 100%; margin: 0; opacity: 0; cursor: pointer; }
 
+@media (forced-colors: active) {
+  .choices label:has(:checked) {
+    forced-color-adjust: none;
+    border-color: Highlight;
+    outline-color: CanvasText;
+    background: Highlight;
+    color: HighlightText;
+  }
+}
+
 .needed { flex: 1; align-self: center; color: var(--muted-foreground); font-size: 0.85rem; }
