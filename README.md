@@ -112,16 +112,18 @@ These gaps apply to every rule in this file that's called proved. [REVIEWS.md](R
 
 **Checked at run time:** saved data is checked whenever it's read, against rules 2 and 3, the range of scores, blank names, repeated candidate ids, and bookings that clash, repeat a skill, or have lost their candidate or skills. If it fails, the page says so, offers the text, and shows the sample. A tab that was already open keeps the jobs that it had.
 
-**Only tested,** besides the above: saving, keeping and downloading unreadable text, Undo, several tabs at once, asking before entries are thrown away, and everything that the page draws. Bookings are also compared with a plain model, over generated steps in two jobs, and renames with another, in three. So is a tab whose storage fills while another tab saves.
+**Only tested,** besides the above: saving, keeping and downloading unreadable text, Undo, several tabs at once, asking before entries are thrown away, and everything that the page draws. High contrast has been tried only in Chromium's emulation of it. Bookings are also compared with a plain model, over generated steps in two jobs, and renames with another, in three. So is a tab whose storage fills while another tab saves.
 
 ## What was decided where the brief is silent
 
-- Ratings run from 1 to 4, and 3 is the bar. Each interviewer has one voice on a skill, which is their latest rating.
+- Ratings run from 1 to 4, and 3 is the bar. Each interviewer has one voice on a skill, which is their latest rating. A rating counts even if Setup doesn't list that skill for its author.
 - A skill is **established**, at the median, when at least two thirds of the voices are on one side of the bar. So one rating is enough. Otherwise it's **disputed**, and is left out of the average.
 - A required skill that's disputed or weak has been rated, so it brings a warning before an offer, and doesn't stop one. A bonus skill never brings a warning, though it counts in the average. Moving from Screening to Interviews needs no scorecard.
 - An exception covers one skill of one candidate, and needs a reason and a name. If two are written at once, the first to be signed stays. There are no accounts, so nothing checks who signed it.
 - To require a skill after offers have gone out, you write an exception for those who weren't rated on it. Until then it's a bonus skill. The form names only those who still need it. If another tab signs for them first, theirs stays, and yours is refused with a reason, and keeps its text. If nobody needs it for any other reason, or those who were signed for no longer would, the form closes, and leaves the skill as it is.
 - An interview gives each skill 15 minutes, beginning with those that hold up an offer. It prefers someone who's already in the interview, then whoever can cover most of the rest, and then the least busy, who has the fewest bookings in this job, and then the fewest scorecards. A dispute goes to someone who hasn't rated that skill, and questions that a candidate has had aren't repeated while there are others. Interviewers are chosen a skill at a time, and an interview needn't have the fewest people possible.
+- Away is by job. Someone who's away in one can still be proposed and booked in another.
+- A question that's swapped with Another question isn't kept, unless it's booked or rated before the profile closes.
 - Whoever has a booking can keep it at another time, even if they're away or can no longer judge its skills. Ratings from one booking also end its interviewer's other bookings with that candidate, if they rate one of their skills.
 - If another tab ends a booking or passes it on while its ratings are being entered, the form stays, says so, and saves as any other scorecard does.
 - A booking's form shows a refusal as soon as the time is entered, and can't be saved until that's mended. Times are shown on a 24-hour clock, and years run to 9999.

@@ -1,5 +1,7 @@
 # Reviews
 
+Bugs 1 to 5 below have since been fixed. README.md says what holds today.
+
 ## 8 January 2027, of 33c81dc
 
 I drove the built page in Chromium, in one tab and in two, at widths from 390 to 1920 pixels. I tried double clicks, full storage, a save that was cut short, starting over and undoing it, odd text and names, huge openings, typed dates, midnight, the year 9999, another time zone, and sorting Compare. Through 845 random changes in two tabs, the saved jobs always kept both offer rules and had no clash of bookings. With 3,000 candidates, 200 of them in play, no step took over 1.5 s. With 1,000 in play, the board takes 5 s to draw.
