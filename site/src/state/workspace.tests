@@ -202,3 +202,19 @@ test "a tab whose very first save fails keeps its changes, and saves them once t
   expect column(tab, "screening") == ["Felix Brandt"]
   expect column(tab, "interviews").has("Noor Haddad") and column(tab, "offer").has("Tomás Rivera")
 }
+
+test "after catching up, a tab saves even the very jobs that it had saved, or had failed to" {
+  set_time_limit(120s)
+  (tab, other) = (open_tab("/"), open_tab("/"))
+  for it in [tab, other] { it.click("Setup") }
+  tab.click("Away: Maya Okafor")
+  tab.set_storage_full(true)
+  tab.click("Away: Hana Sato")
+  tab.set_storage_full(false)
+  other.click("Away: Luis Ortega")
+  is_redone = each(false, true)
+  if is_redone { other.click("Away: Hana Sato") }
+  tab.click("Away: Luis Ortega")
+  expect not other.is_checked("Away: Luis Ortega")
+    and other.is_checked("Away: Hana Sato") == is_redone
+}
