@@ -131,8 +131,10 @@ pub fn put_job(edit jobs: Jobs, at: Size, changed: Job) {
   claim every position, other in old jobs { position == at or identical(jobs[position], other) }
 
   for position, other in jobs {
-    // The jobs that have been compared, before this one and after it, are apart from it.
+    // The earlier jobs that have been compared are apart from this one.
     invariant every done in 0..min(position, at) { are_apart(jobs[done], changed) }
+
+    // So are the later ones.
     invariant every done in at + 1..position { are_apart(changed, jobs[done]) }
     invariant every done in 0..position {
       done == at or has_only_old_clashes(jobs[done], changed, was)
@@ -162,8 +164,9 @@ pub fn change_job(edit jobs: Jobs, id: JobId, make_change: pure fn(edit Job) fai
 // The person who's called `name`. Lookalikes are that person too, unless an older save has two of
 // them in one job, or in bookings that overlap.
 pub fn identify(jobs: Jobs, name: Str) -> Identity {
-  // So a rename never reaches two people in one job.
   claim result.name == name
+
+  // A rename never reaches two people in one job.
   claim every job in jobs {
     every a in job.panel {
       every b in job.panel {
@@ -299,6 +302,7 @@ pub fn rename_interviewer(edit jobs: Jobs, was: Str, name: Words) {
     }
 
     for earlier in 0..later {
+      // So far, this job is apart from each, and has gained no clash with any.
       invariant every done in 0..earlier { are_apart(renamed[done], b) }
       invariant every done in 0..earlier {
         not gain_a_clash(jobs[done], renamed[done], jobs[later], b)
