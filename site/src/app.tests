@@ -1,5 +1,5 @@
 import test_tabs { css, open_tab }
-import ./views/reading { column, openings }
+import ./testing/reading { column, openings }
 
 with test_tabs
 

@@ -1,5 +1,5 @@
 import test_tabs { css, open_tab, wait }
-import ./reading { column, on_card, openings }
+import ../testing/reading { column, on_card, openings }
 
 with test_tabs
 

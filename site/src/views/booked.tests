@@ -1,8 +1,9 @@
 import test_tabs { BrowserTab, css, open_blank_tab, open_tab, wait }
-import ./booking_steps {
-  book, booked, choices, click_all, felix_with_jonas, monday, times, tuesday, with_felix_booked,
+import ../testing/booking_steps {
+  book, booked, choices, felix_with_jonas, monday, times, tuesday, with_felix_booked,
 }
-import ./reading { on_card }
+import ../testing/reading { on_card }
+import ../testing/steps { click_all }
 
 with test_tabs
 

@@ -1,10 +1,11 @@
 import test_tabs { css, open_tab }
 import ../content/library
-import ./booking_steps {
-  book, booked, choices, click_all, enter_time, felix_time, felix_with_jonas, refusal,
-  start_noor_with_jonas, times, tuesday, with_felix_booked,
+import ../testing/booking_steps {
+  book, booked, choices, enter_time, felix_time, felix_with_jonas, refusal, start_noor_with_jonas,
+  times, tuesday, with_felix_booked,
 }
-import ./reading { on_card }
+import ../testing/reading { on_card }
+import ../testing/steps { click_all }
 
 with test_tabs
 

@@ -1,5 +1,5 @@
 import test_tabs { css, open_tab }
-import ./reading { column, on_card, openings, reached }
+import ../testing/reading { column, on_card, openings, reached }
 
 with test_tabs
 

@@ -1,5 +1,6 @@
 import test_tabs { BrowserTab, css, open_tab }
-import ./reading { column, old_sample, openings, reached }
+import ../testing/older_saves { saved_before_remembered_offers }
+import ../testing/reading { column, openings, reached }
 
 with test_tabs
 
@@ -34,7 +35,7 @@ test "each stage's losses are counted, explained and drawn" {
 test "someone who declined an offer in an older save comes back to Interviews, and is no loss" {
   set_time_limit(120s)
   tab = open_tab("/")
-  tab.store(:local, "jobs", old_sample)
+  tab.store(:local, "jobs", saved_before_remembered_offers)
   tab.reload()
   expect tab.count(css(".alert")) == 0
   tab.click("Drop-outs")

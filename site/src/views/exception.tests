@@ -1,5 +1,6 @@
 import test_tabs { css, open_tab }
-import ./reading { column, old_sample }
+import ../testing/older_saves { saved_before_remembered_offers }
+import ../testing/reading { column }
 
 with test_tabs
 
@@ -33,7 +34,11 @@ test "an exception that's already saved stays valid, however short" {
   set_time_limit(120s)
   reason = "She ran our security audit in the spring, and we've read her report."
   tab = open_tab("/")
-  tab.store(:local, "jobs", old_sample.replace(reason, ".").replace("Dana Whitfield", "."))
+  tab.store(
+    :local,
+    "jobs",
+    saved_before_remembered_offers.replace(reason, ".").replace("Dana Whitfield", "."),
+  )
   tab.reload()
   expect column(tab, "offer") == ["Ingrid Solberg"]
   tab.click("Accepted: Ingrid Solberg")

@@ -1,5 +1,5 @@
 import test_tabs { BrowserTab, css, open_tab, role }
-import ./reading { column, openings }
+import ../testing/reading { column, openings }
 
 with test_tabs
 

@@ -7,7 +7,7 @@ import ../rules/job { Job }
 import ../rules/jobs { Jobs }
 import ../rules/pipeline
 import ../rules/skill { SkillId }
-import ./booking_steps { click_all }
+import ../testing/steps { click_all }
 
 with test_tabs
 

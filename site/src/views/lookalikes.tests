@@ -1,8 +1,12 @@
 // Interviewers whose names look alike are one person.
 import test_tabs { BrowserTab, css, open_tab }
-import ./booking_steps { booked, click_all, enter_time, refusal, tuesday }
-import ./panel_steps { add, begin_rename, engineer, go_to_setup, panel, rename, support, workloads }
-import ./reading { column }
+import ../testing/booking_steps { booked, enter_time, refusal, tuesday }
+import ../testing/older_saves { saved_before_lookalikes }
+import ../testing/panel_steps {
+  add, begin_rename, engineer, go_to_setup, panel, rename, support, workloads,
+}
+import ../testing/reading { column }
+import ../testing/steps { click_all }
 
 with test_tabs
 
@@ -70,13 +74,9 @@ test "nobody is listed twice in a job, by being added or renamed" {
   expect tab.is_disabled("Save")
 }
 
-// The page saved this before it matched such names. Hana Sato was renamed to Maya Okafor with two
-// spaces. Ann Lee is booked at 10:00 in each job, and has two spaces in the second.
-const lookalike_sample: Str = embed "lookalike_sample.json"
-
 fn open_old_save() -> BrowserTab {
   tab = open_tab("/")
-  tab.store(:local, "jobs", lookalike_sample)
+  tab.store(:local, "jobs", saved_before_lookalikes)
   tab.reload()
   tab
 }

@@ -1,5 +1,5 @@
 import test_tabs { css, open_tab }
-import ./reading { column }
+import ../testing/reading { column }
 
 with test_tabs
 

@@ -1,5 +1,5 @@
 import test_tabs { BrowserTab, css, open_tab }
-import ./reading { column, on_card, openings }
+import ../testing/reading { column, on_card, openings }
 
 with test_tabs
 

@@ -1,6 +1,6 @@
 import test_tabs { css, open_tab }
 import ../content/library
-import ./reading { column, openings }
+import ../testing/reading { column, openings }
 
 with test_tabs
 

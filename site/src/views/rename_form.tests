@@ -1,9 +1,12 @@
 import test_tabs { BrowserTab, css, open_tab }
-import ./booking_steps {
-  book, booked, click_all, felix_time, refusal, times, tuesday, with_felix_booked,
+import ../testing/booking_steps {
+  book, booked, felix_time, refusal, times, tuesday, with_felix_booked,
 }
-import ./panel_steps { add, begin_rename, engineer, go_to_setup, panel, rename, support, workloads }
-import ./reading { on_card }
+import ../testing/panel_steps {
+  add, begin_rename, engineer, go_to_setup, panel, rename, support, workloads,
+}
+import ../testing/reading { on_card }
+import ../testing/steps { click_all }
 
 with test_tabs
 

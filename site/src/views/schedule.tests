@@ -1,8 +1,10 @@
 import test_tabs { BrowserTab, css, open_tab, wait }
-import ./booking_steps {
-  book, booked, click_all, enter_time, felix_with_jonas, monday, tuesday, with_felix_booked,
+import ../testing/booking_steps {
+  book, booked, enter_time, felix_with_jonas, monday, tuesday, with_felix_booked,
 }
-import ./reading { on_card, unbooked_sample }
+import ../testing/older_saves { saved_before_bookings }
+import ../testing/reading { on_card }
+import ../testing/steps { click_all }
 
 with test_tabs
 
@@ -87,7 +89,7 @@ test "each job's Schedule lists just its own bookings" {
 test "jobs that were saved before open with no bookings, and everyone who needs one is listed" {
   set_time_limit(120s)
   tab = open_tab("/")
-  tab.store(:local, "jobs", unbooked_sample.replace("Wen Zhao", "Wen Li"))
+  tab.store(:local, "jobs", saved_before_bookings.replace("Wen Zhao", "Wen Li"))
   tab.reload()
   tab.click("Schedule")
   expect tab.is_visible("Nothing is booked. Open a candidate to book their proposed interview.")
@@ -103,7 +105,7 @@ test "bookings fit a phone, even with a long name" {
   tab.store(
     :local,
     "jobs",
-    unbooked_sample.replace("Jonas Weber", name).replace("Noor Haddad", "N{name}"),
+    saved_before_bookings.replace("Jonas Weber", name).replace("Noor Haddad", "N{name}"),
   )
   tab.resize(360, 740)
   tab.click("Felix Brandt")

@@ -1,5 +1,5 @@
 import test_tabs { css, open_tab }
-import ./reading { on_card }
+import ../testing/reading { on_card }
 
 with test_tabs
 

@@ -1,5 +1,5 @@
-import test_tabs { BrowserTab, css, open_tab }
-import ./reading { column }
+import test_tabs { BrowserTab, open_tab }
+import ../testing/reading { column }
 
 with test_tabs
 

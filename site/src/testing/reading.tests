@@ -1,12 +1,6 @@
 // Ways for the page tests to read the board.
 import test_tabs { BrowserTab, css }
 
-// The sample, exactly as the page saved it before offers were remembered.
-pub const old_sample: Str = embed "old_sample.json"
-
-// The same, as the page saved it just before there were bookings.
-pub const unbooked_sample: Str = embed "unbooked_sample.json"
-
 // The chart's number for each stage, under Drop-outs.
 pub fn reached(tab: BrowserTab) -> List<Text> { tab.texts(css(".river strong")) }
 

@@ -1,15 +1,12 @@
 // Ways for the page tests to make and read bookings. Their clock starts at 09:00 on `monday`.
 import test_tabs { BrowserTab, css, open_tab }
+import ./steps { click_all }
 
 pub const monday = "2027-03-01"
 pub const tuesday = "2027-03-02"
 
 pub const felix_with_jonas = "Jonas Weber with Felix Brandt"
 pub const felix_time = "Tuesday 2 March 2027, 10:00 to 10:30"
-
-pub fn click_all(tab: BrowserTab, targets: List<Text>) {
-  for target in targets { tab.click(target) }
-}
 
 pub fn enter_time(tab: BrowserTab, date: Str, time: Str) {
   tab.type("Date", date)

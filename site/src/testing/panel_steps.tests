@@ -1,6 +1,6 @@
 // Ways for the page tests to change and read the interviewers under Setup.
 import test_tabs { BrowserTab, css }
-import ./booking_steps { click_all }
+import ./steps { click_all }
 
 pub const engineer = "Senior Product Engineer"
 pub const support = "Support Team Lead"
