@@ -1,5 +1,6 @@
 import test_tabs { BrowserTab, css, open_tab, wait }
 import ../testing/reading { column, on_card, openings }
+import ../testing/steps { click_all }
 
 with test_tabs
 
@@ -9,7 +10,7 @@ const caught_up = "Another tab has changed things, so that wasn't done. This is 
 fn click_unheard(tab: BrowserTab, targets: List<Text>) {
   other = open_tab("/", browser: "other")
   other.store(:local, "jobs", tab.stored(:local, "jobs"))
-  for target in targets { other.click(target) }
+  click_all(other, targets)
   tab.store(:local, "jobs", other.stored(:local, "jobs"), is_heard: false)
 }
 
@@ -65,7 +66,7 @@ test "when storage is full, the page says so, goes on working, and saves it all 
 test "Undo goes back 100 changes, and no further" {
   set_time_limit(120s)
   tab = open_tab("/")
-  for target in ["Jobs", "Support Team Lead", "Setup"] { tab.click(target) }
+  click_all(tab, ["Jobs", "Support Team Lead", "Setup"])
   tab.focus("Away: Hana Sato")
   for _ in 0..101 { tab.press("space") }
   for _ in 0..99 { tab.press("ctrl+z") }
@@ -77,7 +78,7 @@ test "Undo goes back 100 changes, and no further" {
 test "the keys undo and redo, but not behind a dialog, and a refusal isn't a step" {
   set_time_limit(120s)
   tab = open_tab("/")
-  for target in ["Noor Haddad", "Move to Interviews", "Move to Hired"] { tab.click(target) }
+  click_all(tab, ["Noor Haddad", "Move to Interviews", "Move to Hired"])
   tab.press("ctrl+z")
   tab.click("Close")
   expect column(tab, "screening") == ["Felix Brandt"]
@@ -89,11 +90,11 @@ test "the keys undo and redo, but not behind a dialog, and a refusal isn't a ste
 
 test "a tab that's behind can't throw away a job with work in it that it hasn't seen" {
   set_time_limit(120s)
-  steps =
+  steps: List<Text> =
     each(["Setup", "Delete job", "Delete"], ["Jobs", "Start over with the sample", "Start over"])
   tab = open_tab("/")
   click_unheard(tab, ["Accepted: Ingrid Solberg"])
-  for target in steps { tab.click(target) }
+  click_all(tab, steps)
   expect openings(tab) == "3 openings: 2 hired, 0 offered, 1 free"
   expect tab.is_visible(caught_up)
 }
@@ -101,7 +102,7 @@ test "a tab that's behind can't throw away a job with work in it that it hasn't 
 test "a new job that's refused in a tab that's behind stays in its form, to be saved again" {
   set_time_limit(120s)
   tab = open_tab("/")
-  for target in ["Jobs", "New job"] { tab.click(target) }
+  click_all(tab, ["Jobs", "New job"])
   tab.type("Title", "Buyer")
   click_unheard(tab, ["Accepted: Ingrid Solberg"])
   tab.click("Save")
@@ -129,9 +130,9 @@ test "after a failed save, Undo can't erase another tab's hire" {
   (tab, other) = (open_tab("/"), open_tab("/"))
   tab.click("Interviews: Noor Haddad")
   tab.set_storage_full(true)
-  for target in ["Felix Brandt", "Add a scorecard", "Debugging: Well above"] { tab.click(target) }
+  click_all(tab, ["Felix Brandt", "Add a scorecard", "Debugging: Well above"])
   tab.type("Interviewer", "Luis Ortega")
-  for target in ["Save scorecard", "Close"] { tab.click(target) }
+  click_all(tab, ["Save scorecard", "Close"])
   expect tab.is_visible("Your changes couldn't be saved on this device.")
   tab.set_storage_full(false)
   other.click("Accepted: Ingrid Solberg")
@@ -192,10 +193,7 @@ test "a tab whose very first save fails keeps its changes, and saves them once t
   set_time_limit(120s)
   tab = open_tab("/")
   tab.set_storage_full(true)
-  for target in ["Interviews: Noor Haddad", "Interviews: Felix Brandt", "Undo the last change"] {
-    tab.click(target)
-  }
-
+  click_all(tab, ["Interviews: Noor Haddad", "Interviews: Felix Brandt", "Undo the last change"])
   tab.set_storage_full(false)
   tab.click("Offer: Tomás Rivera")
   tab.reload()

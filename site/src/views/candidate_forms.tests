@@ -1,5 +1,6 @@
 import test_tabs { css, open_tab }
 import ../testing/reading { column, on_card, openings, reached }
+import ../testing/steps { click_all }
 
 with test_tabs
 
@@ -56,7 +57,7 @@ test "a deletion can be undone, and the profile stays closed" {
 test "deleting a candidate asks first, and takes them out of the Drop-outs counts" {
   set_time_limit(120s)
   tab = open_tab("/")
-  for target in ["Drop-outs", "Dmitri Volkov", "More", "Delete candidate"] { tab.click(target) }
+  click_all(tab, ["Drop-outs", "Dmitri Volkov", "More", "Delete candidate"])
   expect tab.is_visible("Delete Dmitri Volkov?")
   expect tab.is_visible(
     "Their record goes, with its 3 scorecards. They'll leave the Drop-outs counts too."
@@ -64,7 +65,7 @@ test "deleting a candidate asks first, and takes them out of the Drop-outs count
   if each(true, false) { tab.press("escape") } else { tab.click("Cancel") }
   expect reached(tab) == ["14", "10", "3", "1"] and tab.stored(:local, "jobs") is none
 
-  for target in ["More", "Delete candidate", "Delete"] { tab.click(target) }
+  click_all(tab, ["More", "Delete candidate", "Delete"])
   expect reached(tab) == ["13", "9", "2", "1"]
   tab.click("Undo")
   expect reached(tab) == ["14", "10", "3", "1"]
@@ -74,10 +75,10 @@ test "deleting a candidate asks first, and takes them out of the Drop-outs count
 test "the question follows another tab's changes, and goes if that deletes its candidate" {
   set_time_limit(120s)
   (tab, other) = (open_tab("/"), open_tab("/"))
-  for target in ["Wen Zhao", "More", "Delete candidate"] { tab.click(target) }
+  click_all(tab, ["Wen Zhao", "More", "Delete candidate"])
   expect tab.is_visible("Delete Wen Zhao?")
-  for target in ["Wen Zhao", "Delete scorecard 1"] { other.click(target) }
+  click_all(other, ["Wen Zhao", "Delete scorecard 1"])
   expect tab.has_text(css("body"), "with its 1 scorecard.")
-  for target in ["More", "Delete candidate", "Delete"] { other.click(target) }
+  click_all(other, ["More", "Delete candidate", "Delete"])
   expect tab.count(css("dialog")) == 0
 }

@@ -1,6 +1,7 @@
 import test_tabs { BrowserTab, css, open_tab }
 import ../testing/older_saves { saved_before_remembered_offers }
 import ../testing/reading { column, openings, reached }
+import ../testing/steps { click_all }
 
 with test_tabs
 
@@ -50,7 +51,7 @@ test "someone who declined an offer in an older save comes back to Interviews, a
   tab.click("Board")
   expect column(tab, "interviews").has("Dmitri Volkov")
 
-  for target in ["Dmitri Volkov", "Drop out", "Lost interest", "Drop-outs"] { tab.click(target) }
+  click_all(tab, ["Dmitri Volkov", "Drop out", "Lost interest", "Drop-outs"])
   expect figures(tab, "offer") == "50% drop out: 1 dropped out, 1 moved on, 1 still there"
   expect tab.texts(css("[data-losses=offer] b")) == ["1 × Lost interest"]
 }
@@ -58,7 +59,7 @@ test "someone who declined an offer in an older save comes back to Interviews, a
 test "someone who's moved back and then drops out is a loss at Offer" {
   set_time_limit(120s)
   tab = open_tab("/")
-  for target in ["Ingrid Solberg", "Move to Interviews"] { tab.click(target) }
+  click_all(tab, ["Ingrid Solberg", "Move to Interviews"])
   tab.reload()
   tab.click("Drop-outs")
   expect openings(tab) == "3 openings: 1 hired, 0 offered, 2 free"
@@ -66,10 +67,7 @@ test "someone who's moved back and then drops out is a loss at Offer" {
   expect figures(tab, "offer")
     == "50% drop out: 1 dropped out, 1 moved on, 0 still there, 1 moved back"
 
-  for target in ["Board", "Ingrid Solberg", "Drop out", "Pay or terms", "Drop-outs"] {
-    tab.click(target)
-  }
-
+  click_all(tab, ["Board", "Ingrid Solberg", "Drop out", "Pay or terms", "Drop-outs"])
   expect reached(tab) == ["14", "10", "3", "1"] and figures(tab, "interviews") == sample_interviews
   expect figures(tab, "offer") == "67% drop out: 2 dropped out, 1 moved on, 0 still there"
   expect tab.texts(css("[data-losses=offer] b")) == ["2 × Pay or terms"]
@@ -82,18 +80,15 @@ test "someone who's moved back and then drops out is a loss at Offer" {
 test "Undo forgets an offer, moving back doesn't, and a second offer isn't counted again" {
   set_time_limit(120s)
   tab = open_tab("/")
-  for target in ["Offer: Tomás Rivera", "Undo", "Drop-outs"] { tab.click(target) }
+  click_all(tab, ["Offer: Tomás Rivera", "Undo", "Drop-outs"])
   expect reached(tab) == ["14", "10", "3", "1"]
 
-  for target in ["Board", "Tomás Rivera", "Move to Offer", "Move to Interviews", "Close"] {
-    tab.click(target)
-  }
-
+  click_all(tab, ["Board", "Tomás Rivera", "Move to Offer", "Move to Interviews", "Close"])
   tab.click("Drop-outs")
   expect reached(tab) == ["14", "10", "4", "1"]
   expect figures(tab, "interviews") == "50% drop out: 4 dropped out, 4 moved on, 2 still there"
 
-  for target in ["Board", "Offer: Tomás Rivera", "Drop-outs"] { tab.click(target) }
+  click_all(tab, ["Board", "Offer: Tomás Rivera", "Drop-outs"])
   expect reached(tab) == ["14", "10", "4", "1"]
   expect figures(tab, "offer") == "50% drop out: 1 dropped out, 1 moved on, 2 still there"
 }
@@ -101,13 +96,11 @@ test "Undo forgets an offer, moving back doesn't, and a second offer isn't count
 test "back in Screening, a hire has still reached Offer, and someone with no offer starts again" {
   set_time_limit(120s)
   tab = open_tab("/")
-  for name in ["Wen Zhao", "Kofi Mensah"] {
-    for target in [name, "Move to Screening", "Close"] { tab.click(target) }
-  }
+  for name in ["Wen Zhao", "Kofi Mensah"] { click_all(tab, [name, "Move to Screening", "Close"]) }
 
   if each(false, true) {
-    for target in ["Kofi Mensah", "Drop out", "Lost interest", "Drop-outs"] { tab.click(target) }
-    for target in ["Kofi Mensah", "Bring back", "Close", "Board"] { tab.click(target) }
+    click_all(tab, ["Kofi Mensah", "Drop out", "Lost interest", "Drop-outs"])
+    click_all(tab, ["Kofi Mensah", "Bring back", "Close", "Board"])
     expect column(tab, "interviews").has("Kofi Mensah")
   }
 

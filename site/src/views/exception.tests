@@ -1,17 +1,18 @@
 import test_tabs { css, open_tab }
 import ../testing/older_saves { saved_before_remembered_offers }
 import ../testing/reading { column }
+import ../testing/steps { click_all }
 
 with test_tabs
 
 test "wherever an exception is written, it needs ten letters and a name" {
   set_time_limit(120s)
   tab = open_tab("/")
-  clicks = each(
+  clicks: List<Text> = each(
     ["Offer: Amara Diallo", "Write an exception for Security"],
     ["Setup", "Required: Mentoring"],
   )
-  for target in clicks { tab.click(target) }
+  click_all(tab, clicks)
   expect tab.has_text(css("dialog form"), "at least 10 letters, and the name at least one")
   before = tab.stored(:local, "jobs")
   tab.type("Signed by", "Dana")

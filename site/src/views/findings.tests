@@ -4,6 +4,7 @@ import ../rules/candidate { Rating }
 import ../rules/helpers { job_with, person, required }
 import ../rules/interviewer { InterviewerId }
 import ../rules/skill { SkillId }
+import ../testing/steps { click_all }
 
 with test_tabs
 
@@ -38,10 +39,7 @@ test "a double click on a scorecard's bin deletes only that one, and two clicks 
   set_time_limit(120s)
   communication = css("[data-skill=Communication] .finding")
   tab = open_tab("/")
-  for target in ["Noor Haddad", "Add a scorecard", "Communication: Meets the bar"] {
-    tab.click(target)
-  }
-
+  click_all(tab, ["Noor Haddad", "Add a scorecard", "Communication: Meets the bar"])
   tab.type("Interviewer", "Hana Sato")
   tab.click("Save scorecard")
   tab.double_click("Delete scorecard 1")

@@ -1,5 +1,6 @@
 // What every form on the page has to do.
 import test_tabs { BrowserTab, open_tab }
+import ../testing/steps { click_all }
 
 with test_tabs
 
@@ -14,7 +15,7 @@ const edit_forms: List<Form> = [
 
 fn open_form(form: Form, browser: Str = "tab") -> BrowserTab {
   tab = open_tab("/", browser: browser)
-  for target in form.clicks { tab.click(target) }
+  click_all(tab, form.clicks)
   tab
 }
 

@@ -1,5 +1,6 @@
 import test_tabs { BrowserTab, css, open_tab, role }
 import ../testing/reading { column, openings }
+import ../testing/steps { click_all }
 
 with test_tabs
 
@@ -109,9 +110,9 @@ test "a job gets the title and the openings that were typed, and the others keep
 test "a job that another tab brings back doesn't take the place of this tab's scorecard" {
   set_time_limit(120s)
   other = open_tab("/")
-  for target in ["Setup", "Delete job", "Delete"] { other.click(target) }
+  click_all(other, ["Setup", "Delete job", "Delete"])
   tab = open_tab("/")
-  for target in ["Zoe Adler", "Add a scorecard", "Mentoring: Well above"] { tab.click(target) }
+  click_all(tab, ["Zoe Adler", "Add a scorecard", "Mentoring: Well above"])
   other.click("Undo the last change")
   expect title(tab) == "Support Team Lead"
   expect tab.is_checked("Mentoring: Well above")
@@ -126,7 +127,7 @@ test "whatever another tab does to the jobs, this tab stays on its own for as lo
   for _ in 0..2 {
     shown = title(tab)
     match each(JobChange.all) {
-      :delete => for target in ["Setup", "Delete job", "Delete"] { other.click(target) }
+      :delete => click_all(other, ["Setup", "Delete job", "Delete"])
       :undo => other.press("ctrl+z")
       :start_over => {
         pick(other, "Start over with the sample")

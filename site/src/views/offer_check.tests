@@ -1,5 +1,6 @@
 import test_tabs { BrowserTab, css, open_tab }
 import ../testing/reading { column, on_card, openings }
+import ../testing/steps { click_all }
 
 with test_tabs
 
@@ -69,10 +70,13 @@ test "the check closes if another tab makes the offer, so it can't reopen an acc
   second = open_tab("/")
   first.click("Offer: Amara Diallo")
   expect first.is_visible("Make the offer")
-  for target in ["Setup", "Required: Security", "Board", "Offer: Amara Diallo", "Make the offer"] {
-    second.click(target)
-  }
-
+  click_all(second, [
+    "Setup",
+    "Required: Security",
+    "Board",
+    "Offer: Amara Diallo",
+    "Make the offer",
+  ])
   expect not first.is_visible("Make the offer")
 }
 
@@ -126,7 +130,7 @@ test "an exception that's made of invisible characters isn't a written one" {
 test "a card that goes through the offer check lands where it was dropped" {
   set_time_limit(120s)
   tab = open_tab("/")
-  for target in ["Setup", "Required: Security", "Board"] { tab.click(target) }
+  click_all(tab, ["Setup", "Required: Security", "Board"])
   tab.focus(css("[data-stage=interviews] .cards > li:first-child > button"))
   for key in ["space", "right", "space"] { tab.press(key) }
   tab.click("Make the offer")

@@ -1,6 +1,7 @@
 import test_tabs { css, open_tab }
 import ../content/library
 import ../testing/reading { column, openings }
+import ../testing/steps { click_all }
 
 with test_tabs
 
@@ -40,7 +41,7 @@ test "what an offer rests on can be removed only after the offer is taken back" 
 test "a scorecard's note and question can be read by the keys, even after a later rating" {
   set_time_limit(120s)
   tab = open_tab("/")
-  for target in ["Wen Zhao", "Add a scorecard", "Debugging: Well above"] { tab.click(target) }
+  click_all(tab, ["Wen Zhao", "Add a scorecard", "Debugging: Well above"])
   tab.type("Interviewer", "Jonas Weber")
   tab.click("Save scorecard")
   tab.press_in(css(".scorecard summary", showing: "Debugging 2"), "enter")

@@ -1,5 +1,6 @@
 import test_tabs { css, open_tab }
 import ../testing/reading { on_card }
+import ../testing/steps { click_all }
 
 with test_tabs
 
@@ -91,11 +92,7 @@ test "renaming a skill keeps the questions that another tab saved while the form
   set_time_limit(120s)
   tab = open_tab("/")
   other = open_tab("/")
-  for target in ["Setup", "Edit Security"] {
-    tab.click(target)
-    other.click(target)
-  }
-
+  for it in [tab, other] { click_all(it, ["Setup", "Edit Security"]) }
   other.type("Questions, one on each line", "What's a nonce?")
   other.click("Save")
   tab.type("Name", "Safety")
@@ -107,7 +104,7 @@ test "renaming a skill keeps the questions that another tab saved while the form
 test "deleting a skill asks first, and Undo brings back its ratings" {
   set_time_limit(120s)
   tab = open_tab("/")
-  for target in ["Setup", "Delete Debugging"] { tab.click(target) }
+  click_all(tab, ["Setup", "Delete Debugging"])
   expect tab.is_visible("Delete Debugging?")
   expect tab.is_visible(
     "7 candidates have been rated on it. Adding the skill again won't bring their ratings back."
@@ -117,7 +114,7 @@ test "deleting a skill asks first, and Undo brings back its ratings" {
   findings = "Untested 2.0 4.0 3.0 Untested Untested"
   expect on_card(tab, "Wen Zhao", ".finding") == findings
 
-  for target in ["Setup", "Delete Debugging", "Delete", "Board"] { tab.click(target) }
+  click_all(tab, ["Setup", "Delete Debugging", "Delete", "Board"])
   expect not tab.has_text(css(".board"), "Debugging")
   tab.click("Undo")
   expect tab.has_text(css(".board"), "Debugging")
@@ -127,16 +124,10 @@ test "deleting a skill asks first, and Undo brings back its ratings" {
 test "the question warns about ratings only once there are some, even if another tab adds them" {
   set_time_limit(120s)
   tab = open_tab("/")
-  for target in ["Jobs", "Support Team Lead", "Setup", "Delete Prioritization"] {
-    tab.click(target)
-  }
-
+  click_all(tab, ["Jobs", "Support Team Lead", "Setup", "Delete Prioritization"])
   expect tab.is_visible("0 candidates have been rated on it.")
   other = open_tab("/")
-  for target in ["Zoe Adler", "Add a scorecard", "Prioritization: Well above"] {
-    other.click(target)
-  }
-
+  click_all(other, ["Zoe Adler", "Add a scorecard", "Prioritization: Well above"])
   other.type("Interviewer", "Priya Raman")
   other.click("Save scorecard")
   expect tab.is_visible(
@@ -150,8 +141,8 @@ test "the question warns about ratings only once there are some, even if another
 test "a yes can't delete the skill from another job, if another tab has deleted this one" {
   set_time_limit(120s)
   (tab, other) = (open_tab("/"), open_tab("/"))
-  for target in ["Setup", "Delete Mentoring"] { tab.click(target) }
+  click_all(tab, ["Setup", "Delete Mentoring"])
   expect tab.is_visible("Delete Mentoring?")
-  for target in ["Setup", "Delete job", "Delete"] { other.click(target) }
+  click_all(other, ["Setup", "Delete job", "Delete"])
   expect tab.texts(css("h1")) == ["Support Team Lead"] and tab.count(css("dialog")) == 0
 }

@@ -1,5 +1,6 @@
 import test_tabs { BrowserTab, open_tab }
 import ../testing/reading { column }
+import ../testing/steps { click_all }
 
 with test_tabs
 
@@ -22,7 +23,7 @@ fn download(tab: BrowserTab, button: Str = "Download old text") -> List<u8> {
 }
 
 fn start_over(tab: BrowserTab) {
-  for target in ["Jobs", "Start over with the sample", "Start over"] { tab.click(target) }
+  click_all(tab, ["Jobs", "Start over with the sample", "Start over"])
 }
 
 test "unreadable text is offered back through changes, reloads and Start over" {
@@ -81,7 +82,7 @@ test "once a change is saved in its place, the text can be discarded, after a ye
   tab.press("escape")
   expect download(tab) == oops.bytes and other.is_visible("Discard old text")
 
-  for target in ["Discard old text", "Discard"] { tab.click(target) }
+  click_all(tab, ["Discard old text", "Discard"])
   expect not tab.is_visible(notice) and not other.is_visible(notice)
   tab.reload()
   expect not tab.is_visible(notice) and column(tab, "interviews").has("Noor Haddad")
