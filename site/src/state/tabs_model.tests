@@ -1,10 +1,10 @@
 // Compares a tab with a plain model that's written from README.md, while storage fills and empties,
 // and another tab saves.
-import json
-import test_tabs { css, open_blank_tab }
+import test_tabs { css }
 import ../rules/helpers { job_with, judge }
 import ../rules/interviewer { Interviewer }
 import ../rules/job { Job }
+import ../testing/steps { as_saved, open_saved }
 
 with test_tabs
 
@@ -61,7 +61,7 @@ fn text_of(board: Board) -> Text {
   job.title = "Job {board.title}"
   job.panel =
     Person.all.map(it => Interviewer { ..judge(it.name, []), is_away: board.away[Int(it)] })
-  "[{json.encode(job)}]"
+  as_saved(job)
 }
 
 test "a tab never saves over another's change, and otherwise keeps its own" (
@@ -69,9 +69,7 @@ test "a tab never saves over another's change, and otherwise keeps its own" (
 ) {
   set_time_limit(120s)
   var model = Model {}
-  tab = open_blank_tab()
-  tab.store(:local, "jobs", text_of(model.stored))
-  tab.visit("/")
+  tab = open_saved(text_of(model.stored))
   for (elsewhere, press, is_full) in rounds {
     if elsewhere != :nothing {
       model.stored.title += 1

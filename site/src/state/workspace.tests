@@ -1,18 +1,10 @@
-import test_tabs { BrowserTab, css, open_tab, wait }
+import test_tabs { css, open_tab, wait }
 import ../testing/reading { column, on_card, openings }
-import ../testing/steps { click_all }
+import ../testing/steps { click_all, click_unheard }
 
 with test_tabs
 
 const caught_up = "Another tab has changed things, so that wasn't done. This is the latest."
-
-// Makes these clicks in another tab, while `tab` hears nothing, as when the browser has frozen it.
-fn click_unheard(tab: BrowserTab, targets: List<Text>) {
-  other = open_tab("/", browser: "other")
-  other.store(:local, "jobs", tab.stored(:local, "jobs"))
-  click_all(other, targets)
-  tab.store(:local, "jobs", other.stored(:local, "jobs"), is_heard: false)
-}
 
 test "in a tab that's behind, Undo and Redo can't erase a hire" {
   set_time_limit(120s)

@@ -5,7 +5,7 @@ import ../testing/booking_steps {
   times, tuesday, with_felix_booked,
 }
 import ../testing/reading { on_card }
-import ../testing/steps { click_all }
+import ../testing/steps { click_all, do_unheard }
 
 with test_tabs
 
@@ -131,11 +131,14 @@ test "nor can it book the same skills twice" {
 
 test "a tab that's behind catches up before it books, and then sees the clash" {
   set_time_limit(120s)
-  saved = with_felix_booked().stored(:local, "jobs")
-  tab = open_tab("/", browser: "frozen")
+  tab = open_tab("/")
   click_all(tab, ["Noor Haddad", "Book Jonas Weber"])
   enter_time(tab, tuesday, "10:00")
-  tab.store(:local, "jobs", saved, is_heard: false)
+  saved = do_unheard(tab, other => {
+    other.click("Felix Brandt")
+    book(other, "Jonas Weber", tuesday, "10:00")
+  })
+
   tab.click("Save booking")
   expect refusal(tab) == felix_in_the_way and tab.stored(:local, "jobs") == saved
 }

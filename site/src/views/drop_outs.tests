@@ -1,7 +1,7 @@
 import test_tabs { BrowserTab, css, open_tab }
 import ../testing/older_saves { saved_before_remembered_offers }
 import ../testing/reading { column, openings, reached }
-import ../testing/steps { click_all }
+import ../testing/steps { click_all, open_saved }
 
 with test_tabs
 
@@ -35,9 +35,7 @@ test "each stage's losses are counted, explained and drawn" {
 
 test "someone who declined an offer in an older save comes back to Interviews, and is no loss" {
   set_time_limit(120s)
-  tab = open_tab("/")
-  tab.store(:local, "jobs", saved_before_remembered_offers)
-  tab.reload()
+  tab = open_saved(saved_before_remembered_offers)
   expect tab.count(css(".alert")) == 0
   tab.click("Drop-outs")
   tab.click("Dmitri Volkov")

@@ -1,7 +1,7 @@
 import test_tabs { css, open_tab }
 import ../testing/older_saves { saved_before_remembered_offers }
 import ../testing/reading { column }
-import ../testing/steps { click_all }
+import ../testing/steps { click_all, open_saved }
 
 with test_tabs
 
@@ -34,13 +34,9 @@ test "wherever an exception is written, it needs ten letters and a name" {
 test "an exception that's already saved stays valid, however short" {
   set_time_limit(120s)
   reason = "She ran our security audit in the spring, and we've read her report."
-  tab = open_tab("/")
-  tab.store(
-    :local,
-    "jobs",
-    saved_before_remembered_offers.replace(reason, ".").replace("Dana Whitfield", "."),
+  tab = open_saved(
+    saved_before_remembered_offers.replace(reason, ".").replace("Dana Whitfield", ".")
   )
-  tab.reload()
   expect column(tab, "offer") == ["Ingrid Solberg"]
   tab.click("Accepted: Ingrid Solberg")
   tab.reload()

@@ -1,10 +1,9 @@
-import json
-import test_tabs { css, open_blank_tab, open_tab, wait }
+import test_tabs { css, open_tab, wait }
 import ../rules/candidate { Rating }
 import ../rules/helpers { job_with, person, required }
 import ../rules/interviewer { InterviewerId }
 import ../rules/skill { SkillId }
-import ../testing/steps { click_all }
+import ../testing/steps { as_saved, click_all, open_saved }
 
 with test_tabs
 
@@ -25,9 +24,7 @@ test "every note and question on every scorecard can be read by the keys" {
   })
 
   job = job_with(Subject.all.map(it => required(it.name)), [person("Ada", cards)])
-  tab = open_blank_tab()
-  tab.store(:local, "jobs", "[{json.encode(job)}]")
-  tab.visit("/")
+  tab = open_saved(as_saved(job))
   tab.press_in("Ada", "enter")
   for at in 0..cards.size {
     tab.press_in(css(".scorecard:nth-of-type({at + 1}) summary"), "enter")

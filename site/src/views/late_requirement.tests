@@ -1,13 +1,13 @@
 // Setup's exception form, while another tab changes who needs it.
 import json
-import test_tabs { BrowserTab, css, open_blank_tab, open_tab }
+import test_tabs { BrowserTab, css, open_tab }
 import ../rules/candidate { Candidate, CandidateId, Exception }
 import ../rules/helpers { card, job_with, optional, person, required }
 import ../rules/job { Job }
 import ../rules/jobs { Jobs }
 import ../rules/pipeline
 import ../rules/skill { SkillId }
-import ../testing/steps { click_all }
+import ../testing/steps { as_saved, click_all, do_unheard, open_saved }
 
 with test_tabs
 
@@ -99,9 +99,7 @@ test "whatever another tab does, what I sign is saved, or refused with a reason"
   set_time_limit(120s)
   var job = three_offers(), needing = List<Holder>(), is_signed = false
   needing.extend(Holder.all)
-  tab = open_blank_tab()
-  tab.store(:local, "jobs", "[{json.encode(job)}]")
-  tab.visit("/")
+  tab = open_saved(as_saved(job))
   click_all(tab, ["Setup", "Required: SQL"])
   tab.paste(why, mine)
   tab.paste("Signed by", "Dana")
@@ -118,7 +116,7 @@ test "whatever another tab does, what I sign is saved, or refused with a reason"
     }
 
     apply(edit job, event)
-    tab.store(:local, "jobs", "[{json.encode(job)}]")
+    tab.store(:local, "jobs", as_saved(job))
   }
 
   if needing.is_empty() {
@@ -127,7 +125,7 @@ test "whatever another tab does, what I sign is saved, or refused with a reason"
     expect not tab.has_text(css("dialog"), "an offer to")
     tab.click("Attach exception")
     expect tab.is_visible(refusal) and tab.value(why) == mine
-    expect tab.stored(:local, "jobs") == "[{json.encode(job)}]"
+    expect tab.stored(:local, "jobs") == as_saved(job)
   } else {
     names = needing.map(it => "{it.name}")
     expect tab.has_text(css("dialog"), "an offer to {names.join(" and ")} with SQL unrated")
@@ -140,19 +138,20 @@ test "whatever another tab does, what I sign is saved, or refused with a reason"
 
 test "a tab that's behind refuses the exception with a reason, and keeps it if another was signed" {
   set_time_limit(120s)
-  (tab, other) = (open_tab("/"), open_tab("/", browser: "other"))
+  tab = open_tab("/")
   write_exception(tab, mine)
   is_signed = each(true, false)
-  if is_signed {
-    write_exception(other, theirs)
-    other.click("Attach exception")
-  } else {
-    end_the_need(other, "Ingrid Solberg", :drop_out)
-  }
+  saved = do_unheard(tab, other => {
+    if is_signed {
+      write_exception(other, theirs)
+      other.click("Attach exception")
+    } else {
+      end_the_need(other, "Ingrid Solberg", :drop_out)
+    }
+  })
 
-  tab.store(:local, "jobs", other.stored(:local, "jobs"), is_heard: false)
   tab.click("Attach exception")
   expect tab.is_visible("Another tab has changed things, so that wasn't done. This is the latest.")
-  expect tab.stored(:local, "jobs") == other.stored(:local, "jobs")
+  expect tab.stored(:local, "jobs") == saved
   expect if is_signed { tab.value(why) == mine } else { tab.count(css("dialog")) == 0 }
 }

@@ -6,7 +6,7 @@ import ../testing/panel_steps {
   add, begin_rename, engineer, go_to_setup, panel, rename, support, workloads,
 }
 import ../testing/reading { column }
-import ../testing/steps { click_all }
+import ../testing/steps { click_all, open_saved }
 
 with test_tabs
 
@@ -74,18 +74,11 @@ test "nobody is listed twice in a job, by being added or renamed" {
   expect tab.is_disabled("Save")
 }
 
-fn open_old_save() -> BrowserTab {
-  tab = open_tab("/")
-  tab.store(:local, "jobs", saved_before_lookalikes)
-  tab.reload()
-  tab
-}
-
 fn in_row_of(name: Str, control: Str) -> Text { css("[data-interviewer='{name}'] {control}") }
 
 test "jobs that were saved with lookalikes open, lose nothing, and can be edited" {
   set_time_limit(120s)
-  tab = open_old_save()
+  tab = open_saved(saved_before_lookalikes)
   expect tab.count(css(".unread")) == 0
   click_all(tab, ["Interviews: Noor Haddad", "Setup"])
   expect workloads(tab) == [5, 4, 5, 2, 9, 0].map(count => "{count} scorecards")
@@ -112,7 +105,7 @@ test "two people who were saved as lookalikes are renamed one at a time" {
     ("Ann Lee", "Maya Okafor, Maya Okafor, Hana Sato", "Maya Okafor, Ann Lee"),
   )
 
-  tab = open_old_save()
+  tab = open_saved(saved_before_lookalikes)
   click_all(tab, ["Setup", in_row_of(was, "[data-tip=Rename]")])
   tab.type("Name", "Hana Sato")
   tab.click("Save")

@@ -1,10 +1,10 @@
 // Tries each kind of button that removes something without asking, in a list of rows that look
 // alike, so that the next row's button slides in under the pointer.
-import json
-import test_tabs { BrowserTab, css, open_blank_tab, wait }
+import test_tabs { css, wait }
 import ../rules/candidate { Exception }
 import ../rules/helpers { booking_of, card, job_with, judge, optional, person }
 import ../rules/skill { SkillId }
+import ../testing/steps { as_saved, open_saved }
 
 with test_tabs
 
@@ -23,15 +23,7 @@ fn three_of_everything() -> Text {
     job.put_booking(booking_of(guest, "Ivo", 600 + 15 * at, ["SQL"]))
   }
 
-  "[{json.encode(job)}]"
-}
-
-fn open_at(place: Str, browser: Str) -> BrowserTab {
-  tab = open_blank_tab(browser: browser)
-  tab.store(:local, "jobs", three_of_everything())
-  tab.visit("/")
-  tab.click(place)
-  tab
+  as_saved(job)
 }
 
 test "a double click removes just what one click does" {
@@ -45,16 +37,19 @@ test "a double click removes just what one click does" {
     ("Setup", "Delete Jo"),
   )
 
-  (once, twice) = (open_at(place, "once"), open_at(place, "twice"))
+  saved = three_of_everything()
+  (once, twice) = (open_saved(saved, browser: "once"), open_saved(saved, browser: "twice"))
+  for tab in [once, twice] { tab.click(place) }
   once.click(button)
   twice.double_click(button)
-  expect once.stored(:local, "jobs") != three_of_everything()
+  expect once.stored(:local, "jobs") != saved
   expect twice.stored(:local, "jobs") == once.stored(:local, "jobs")
 }
 
 test "a double tap deletes one scorecard, and the keys can go on to delete the next" {
   set_time_limit(120s)
-  tab = open_at("Ada", "phone")
+  tab = open_saved(three_of_everything(), browser: "phone")
+  tab.click("Ada")
   for _ in 0..2 { tab.tap("Delete scorecard 1") }
   expect tab.texts(css(".scorecard small")) == ["SQL 3", "SQL 4"]
   wait(2s)

@@ -6,7 +6,7 @@ import ../testing/panel_steps {
   add, begin_rename, engineer, go_to_setup, panel, rename, support, workloads,
 }
 import ../testing/reading { on_card }
-import ../testing/steps { click_all }
+import ../testing/steps { click_all, do_unheard }
 
 with test_tabs
 
@@ -252,14 +252,14 @@ test "a tab that's behind can't rename someone who's gone, or take a name that's
   tab = at_setup()
   add(tab, "Kit")
   begin_rename(tab, "Kit", "Kit Doyle")
-  other = open_tab("/", browser: "other")
-  other.store(:local, "jobs", tab.stored(:local, "jobs"))
-  other.click("Setup")
   is_removed = each(false, true)
-  if is_removed { other.click("Delete Kit") } else { add(other, "KIT DOYLE") }
-  tab.store(:local, "jobs", other.stored(:local, "jobs"), is_heard: false)
+  saved = do_unheard(tab, other => {
+    other.click("Setup")
+    if is_removed { other.click("Delete Kit") } else { add(other, "KIT DOYLE") }
+  })
+
   tab.click("Save")
-  expect tab.stored(:local, "jobs") == other.stored(:local, "jobs")
+  expect tab.stored(:local, "jobs") == saved
   expect is_form_open(tab) == not is_removed
   if not is_removed {
     expect refusal(tab) == "Someone else in {engineer} already has that name."

@@ -4,7 +4,7 @@ import ../testing/booking_steps {
 }
 import ../testing/older_saves { saved_before_bookings }
 import ../testing/reading { on_card }
-import ../testing/steps { click_all }
+import ../testing/steps { click_all, open_saved }
 
 with test_tabs
 
@@ -88,9 +88,7 @@ test "each job's Schedule lists just its own bookings" {
 
 test "jobs that were saved before open with no bookings, and everyone who needs one is listed" {
   set_time_limit(120s)
-  tab = open_tab("/")
-  tab.store(:local, "jobs", saved_before_bookings.replace("Wen Zhao", "Wen Li"))
-  tab.reload()
+  tab = open_saved(saved_before_bookings.replace("Wen Zhao", "Wen Li"))
   tab.click("Schedule")
   expect tab.is_visible("Nothing is booked. Open a candidate to book their proposed interview.")
   expect waiting(tab) == ["Noor Haddad", "Felix Brandt", "Amara Diallo", "Wen Li"]

@@ -1,6 +1,6 @@
 import test_tabs { BrowserTab, open_tab }
 import ../testing/reading { column }
-import ../testing/steps { click_all }
+import ../testing/steps { click_all, open_saved }
 
 with test_tabs
 
@@ -8,13 +8,6 @@ const notice =
   "What was saved in this browser couldn't be read, so it wasn't loaded. Its text has been kept."
 
 const oops = "[oops é"
-
-fn open_with(saved: Str) -> BrowserTab {
-  tab = open_tab("/")
-  tab.store(:local, "jobs", saved)
-  tab.reload()
-  tab
-}
 
 fn download(tab: BrowserTab, button: Str = "Download old text") -> List<u8> {
   earlier = tab.downloads().size
@@ -28,7 +21,7 @@ fn start_over(tab: BrowserTab) {
 
 test "unreadable text is offered back through changes, reloads and Start over" {
   set_time_limit(120s)
-  tab = open_with(oops)
+  tab = open_saved(oops)
   expect column(tab, "screening") == ["Noor Haddad", "Felix Brandt"]
   expect tab.is_visible(notice) and download(tab) == oops.bytes
   start_over(tab)
@@ -44,7 +37,7 @@ test "unreadable text is offered back through changes, reloads and Start over" {
 test "the download is exact, even if the text is empty or has odd characters" {
   set_time_limit(120s)
   saved = each("", "null", "\u{feff} \"a\"\r\n\u{0}😀\n")
-  tab = open_with(saved)
+  tab = open_saved(saved)
   expect download(tab) == saved.bytes
   tab.click("Interviews: Noor Haddad")
   expect download(tab) == saved.bytes
@@ -62,7 +55,7 @@ test "text that goes bad under an open tab is offered, even if the tab saves bef
 
 test "if it happens twice, both texts are offered" {
   set_time_limit(120s)
-  tab = open_with(oops)
+  tab = open_saved(oops)
   tab.click("Interviews: Noor Haddad")
   tab.store(:local, "jobs", "[again")
   if each(false, true) { tab.click("Interviews: Felix Brandt") }
@@ -72,7 +65,7 @@ test "if it happens twice, both texts are offered" {
 
 test "once a change is saved in its place, the text can be discarded, after a yes" {
   set_time_limit(120s)
-  tab = open_with(oops)
+  tab = open_saved(oops)
   other = open_tab("/")
   expect not tab.is_visible("Discard old text")
   tab.click("Interviews: Noor Haddad")
@@ -91,7 +84,7 @@ test "once a change is saved in its place, the text can be discarded, after a ye
 
 test "a change that storage wouldn't take leaves the text in place, with no way to discard it" {
   set_time_limit(120s)
-  tab = open_with(oops)
+  tab = open_saved(oops)
   tab.set_storage_full(true)
   tab.click("Interviews: Noor Haddad")
   expect download(tab) == oops.bytes and not tab.is_visible("Discard old text")
@@ -117,7 +110,7 @@ test "a yes discards every text that it was asked about, and not one that was se
 
 test "if another tab sets the text aside after a failed save, only that text is offered" {
   set_time_limit(120s)
-  tab = open_with(oops)
+  tab = open_saved(oops)
   tab.set_storage_full(true)
   tab.click("Interviews: Noor Haddad")
   tab.set_storage_full(false)
