@@ -1,4 +1,5 @@
 import test_tabs { css, open_tab, wait }
+import ../testing/candidate_steps { add_scorecard }
 import ../testing/reading { column, on_card, openings }
 import ../testing/steps { click_all, click_unheard }
 
@@ -122,9 +123,9 @@ test "after a failed save, Undo can't erase another tab's hire" {
   (tab, other) = (open_tab("/"), open_tab("/"))
   tab.click("Interviews: Noor Haddad")
   tab.set_storage_full(true)
-  click_all(tab, ["Felix Brandt", "Add a scorecard", "Debugging: Well above"])
-  tab.type("Interviewer", "Luis Ortega")
-  click_all(tab, ["Save scorecard", "Close"])
+  tab.click("Felix Brandt")
+  add_scorecard(tab, "Luis Ortega", ["Debugging: Well above"])
+  tab.click("Close")
   expect tab.is_visible("Your changes couldn't be saved on this device.")
   tab.set_storage_full(false)
   other.click("Accepted: Ingrid Solberg")

@@ -7,7 +7,7 @@ pub const support = "Support Team Lead"
 
 pub fn go_to_setup(tab: BrowserTab, job: Str) { click_all(tab, ["Jobs", job, "Setup"]) }
 
-pub fn add(tab: BrowserTab, name: Str) {
+pub fn add_interviewer(tab: BrowserTab, name: Str) {
   tab.type("New interviewer", name)
   tab.click("Add interviewer")
 }

@@ -1,17 +1,13 @@
-import test_tabs { BrowserTab, css, open_blank_tab, open_tab, wait }
+import test_tabs { css, open_blank_tab, open_tab, wait }
 import ../testing/booking_steps {
   book, booked, choices, felix_with_jonas, monday, times, tuesday, with_felix_booked,
 }
+import ../testing/candidate_steps { add_scorecard }
+import ../testing/panel_steps { add_interviewer }
 import ../testing/reading { on_card }
 import ../testing/steps { click_all }
 
 with test_tabs
-
-fn add_scorecard(tab: BrowserTab, interviewer: Str, skill: Str) {
-  tab.click("Add a scorecard")
-  tab.type("Interviewer", interviewer)
-  click_all(tab, ["{skill}: Meets the bar", "Save scorecard"])
-}
 
 test "ratings from a booking are its interviewer's, and end it even if they're on other skills" {
   set_time_limit(120s)
@@ -30,11 +26,11 @@ test "any other scorecard ends a booking only if it has its interviewer and one 
   tab = open_tab("/")
   tab.click("Wen Zhao")
   book(tab, "Luis Ortega", monday, "08:40")
-  add_scorecard(tab, "Maya Okafor", "System design")
-  add_scorecard(tab, "Luis Ortega", "Communication")
+  add_scorecard(tab, "Maya Okafor", ["System design: Meets the bar"])
+  add_scorecard(tab, "Luis Ortega", ["Communication: Meets the bar"])
   expect tab.texts(css(".asked strong")) == ["System design", "Security"]
   expect times(tab) == ["Monday 1 March 2027, 08:40 to 09:10"]
-  add_scorecard(tab, "Luis Ortega", "Security")
+  add_scorecard(tab, "Luis Ortega", ["Security: Meets the bar"])
   expect booked(tab) == []
 }
 
@@ -80,8 +76,8 @@ test "a booking outlasts a deleted skill and an interviewer who's away, and hold
   expect choices(tab) == ["Maya Okafor", "Jonas Weber (away)", "Luis Ortega"]
 
   click_all(tab, ["Cancel", "Close", "Setup"])
-  tab.type("New interviewer", "Kit")
-  click_all(tab, ["Add interviewer", "Board", "Felix Brandt", "Change: {felix_with_jonas}"])
+  add_interviewer(tab, "Kit")
+  click_all(tab, ["Board", "Felix Brandt", "Change: {felix_with_jonas}"])
   tab.type("Interviewer", "Kit")
   tab.click("Save booking")
   expect booked(tab) == ["Kit with Felix Brandt"] and tab.count(css(".flag")) == 0

@@ -4,6 +4,7 @@ import ../testing/booking_steps {
   book, booked, choices, enter_time, felix_time, felix_with_jonas, refusal, start_noor_with_jonas,
   times, tuesday, with_felix_booked,
 }
+import ../testing/panel_steps { add_interviewer }
 import ../testing/reading { on_card }
 import ../testing/steps { click_all, do_unheard }
 
@@ -96,8 +97,8 @@ test "an interviewer of the same name in another job is the same person" {
   set_time_limit(120s)
   tab = with_felix_booked()
   click_all(tab, ["Close", "Jobs", "Support Team Lead", "Setup"])
-  tab.type("New interviewer", "JONAS WEBER")
-  click_all(tab, ["Add interviewer", "Board", "Callum Reid", "Book JONAS WEBER"])
+  add_interviewer(tab, "JONAS WEBER")
+  click_all(tab, ["Board", "Callum Reid", "Book JONAS WEBER"])
   enter_time(tab, tuesday, "09:30")
   expect refusal(tab) == felix_in_the_way
   tab.type("Start time", "09:15")

@@ -1,4 +1,5 @@
 import test_tabs { css, open_tab }
+import ../testing/candidate_steps { reason_field, write_exception }
 import ../testing/older_saves { saved_before_remembered_offers }
 import ../testing/reading { column }
 import ../testing/steps { click_all, open_saved }
@@ -17,13 +18,12 @@ test "wherever an exception is written, it needs ten letters and a name" {
   before = tab.stored(:local, "jobs")
   tab.type("Signed by", "Dana")
   for too_short in [".", "1234567890", "Known to us"] {
-    tab.type("Why go ahead without a rating?", too_short)
+    tab.type(reason_field, too_short)
     expect tab.is_disabled("Attach exception")
   }
 
   (reason, name) = each(("Known to all", "Dana"), ("她去年负责了我们的安全审计", "李"))
-  tab.type("Why go ahead without a rating?", reason)
-  tab.type("Signed by", ".")
+  write_exception(tab, reason, ".")
   tab.press("enter")
   expect tab.is_disabled("Attach exception") and tab.stored(:local, "jobs") == before
   tab.type("Signed by", name)

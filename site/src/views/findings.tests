@@ -3,7 +3,8 @@ import ../rules/candidate { Rating }
 import ../rules/helpers { job_with, person, required }
 import ../rules/interviewer { InterviewerId }
 import ../rules/skill { SkillId }
-import ../testing/steps { as_saved, click_all, open_saved }
+import ../testing/candidate_steps { add_scorecard }
+import ../testing/steps { as_saved, open_saved }
 
 with test_tabs
 
@@ -36,9 +37,8 @@ test "a double click on a scorecard's bin deletes only that one, and two clicks 
   set_time_limit(120s)
   communication = css("[data-skill=Communication] .finding")
   tab = open_tab("/")
-  click_all(tab, ["Noor Haddad", "Add a scorecard", "Communication: Meets the bar"])
-  tab.type("Interviewer", "Hana Sato")
-  tab.click("Save scorecard")
+  tab.click("Noor Haddad")
+  add_scorecard(tab, "Hana Sato", ["Communication: Meets the bar"])
   tab.double_click("Delete scorecard 1")
   expect tab.count(css(".scorecard")) == 1 and tab.texts(communication) == ["3.0"]
   tab.click("Undo")

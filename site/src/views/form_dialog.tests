@@ -1,5 +1,6 @@
 // What every form on the page has to do.
 import test_tabs { BrowserTab, open_tab }
+import ../testing/candidate_steps { reason_field }
 import ../testing/steps { click_all }
 
 with test_tabs
@@ -40,7 +41,7 @@ const blank_forms: List<Form> = [
   Form { clicks: ["Amara Diallo", "Enter ratings from Luis Ortega"], fields: ["Note on Security"] },
   Form {
     clicks: ["Offer: Wen Zhao", "Write an exception for Security"],
-    fields: ["Why go ahead without a rating?", "Signed by"],
+    fields: [reason_field, "Signed by"],
   },
 ]
 

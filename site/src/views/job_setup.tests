@@ -1,4 +1,5 @@
 import test_tabs { BrowserTab, css, open_tab, role }
+import ../testing/panel_steps { add_interviewer }
 import ../testing/reading { column, openings }
 import ../testing/steps { click_all }
 
@@ -27,8 +28,7 @@ test "a new job goes from nothing to a hire" {
   tab.click("Setup")
   tab.type("New skill", "nego")
   tab.click(role(:option, "Negotiation"))
-  tab.type("New interviewer", "Kit")
-  tab.click("Add interviewer")
+  add_interviewer(tab, "Kit")
   expect tab.is_visible("2 questions, 1 interviewer")
   tab.click("Add a candidate")
   tab.type("Name", "Ada")

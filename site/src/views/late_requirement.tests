@@ -7,19 +7,18 @@ import ../rules/job { Job }
 import ../rules/jobs { Jobs }
 import ../rules/pipeline
 import ../rules/skill { SkillId }
+import ../testing/candidate_steps { add_scorecard, reason_field, write_exception }
 import ../testing/steps { as_saved, click_all, do_unheard, open_saved }
 
 with test_tabs
 
-const why = "Why go ahead without a rating?"
 const mine = "She mentored our interns."
 const theirs = "Her references vouch for it."
 const refusal = "Someone has already signed an exception for that skill."
 
-fn write_exception(tab: BrowserTab, reason: Str) {
+fn begin_requiring_mentoring(tab: BrowserTab, reason: Str) {
   click_all(tab, ["Setup", "Required: Mentoring"])
-  tab.type(why, reason)
-  tab.type("Signed by", "Dana")
+  write_exception(tab, reason, "Dana")
 }
 
 fn is_saved(tab: BrowserTab, words: Str) -> Bool {
@@ -32,11 +31,7 @@ fn end_the_need(tab: BrowserTab, name: Str, way: Way) {
   click_all(tab, ["Board", name])
   match way {
     :drop_out => click_all(tab, ["Drop out", "Pay or terms"])
-    :rate => {
-      click_all(tab, ["Add a scorecard", "Mentoring: Meets the bar"])
-      tab.type("Interviewer", "Maya Okafor")
-      tab.click("Save scorecard")
-    }
+    :rate => add_scorecard(tab, "Maya Okafor", ["Mentoring: Meets the bar"])
     :take_back => tab.click("Move to Interviews")
   }
 }
@@ -44,7 +39,7 @@ fn end_the_need(tab: BrowserTab, name: Str, way: Way) {
 test "the form closes when nobody needs it, and the skill stays a bonus" {
   set_time_limit(120s)
   (tab, other) = (open_tab("/"), open_tab("/"))
-  write_exception(tab, mine)
+  begin_requiring_mentoring(tab, mine)
   expect tab.has_text(css("dialog"), "an offer to Ingrid Solberg with Mentoring unrated")
   end_the_need(other, "Ingrid Solberg", each(Way.all))
   expect tab.count(css("dialog")) == 0 and not tab.is_checked("Required: Mentoring")
@@ -53,11 +48,11 @@ test "the form closes when nobody needs it, and the skill stays a bonus" {
 test "an exception that's signed second is refused with a reason, and keeps its text" {
   set_time_limit(120s)
   (tab, other) = (open_tab("/"), open_tab("/"))
-  write_exception(tab, mine)
-  write_exception(other, theirs)
+  begin_requiring_mentoring(tab, mine)
+  begin_requiring_mentoring(other, theirs)
   other.click("Attach exception")
   tab.click("Attach exception")
-  expect tab.is_visible(refusal) and tab.value(why) == mine
+  expect tab.is_visible(refusal) and tab.value(reason_field) == mine
   expect not tab.has_text(css("dialog"), "an offer to with")
   expect is_saved(tab, theirs) and not is_saved(tab, mine)
   tab.click("Cancel")
@@ -101,7 +96,7 @@ test "whatever another tab does, what I sign is saved, or refused with a reason"
   needing.extend(Holder.all)
   tab = open_saved(as_saved(job))
   click_all(tab, ["Setup", "Required: SQL"])
-  tab.paste(why, mine)
+  tab.paste(reason_field, mine)
   tab.paste("Signed by", "Dana")
   for drawn in events {
     event = drawn else continue
@@ -124,7 +119,7 @@ test "whatever another tab does, what I sign is saved, or refused with a reason"
   } else if is_signed {
     expect not tab.has_text(css("dialog"), "an offer to")
     tab.click("Attach exception")
-    expect tab.is_visible(refusal) and tab.value(why) == mine
+    expect tab.is_visible(refusal) and tab.value(reason_field) == mine
     expect tab.stored(:local, "jobs") == as_saved(job)
   } else {
     names = needing.map(it => "{it.name}")
@@ -139,11 +134,11 @@ test "whatever another tab does, what I sign is saved, or refused with a reason"
 test "a tab that's behind refuses the exception with a reason, and keeps it if another was signed" {
   set_time_limit(120s)
   tab = open_tab("/")
-  write_exception(tab, mine)
+  begin_requiring_mentoring(tab, mine)
   is_signed = each(true, false)
   saved = do_unheard(tab, other => {
     if is_signed {
-      write_exception(other, theirs)
+      begin_requiring_mentoring(other, theirs)
       other.click("Attach exception")
     } else {
       end_the_need(other, "Ingrid Solberg", :drop_out)
@@ -153,5 +148,5 @@ test "a tab that's behind refuses the exception with a reason, and keeps it if a
   tab.click("Attach exception")
   expect tab.is_visible("Another tab has changed things, so that wasn't done. This is the latest.")
   expect tab.stored(:local, "jobs") == saved
-  expect if is_signed { tab.value(why) == mine } else { tab.count(css("dialog")) == 0 }
+  expect if is_signed { tab.value(reason_field) == mine } else { tab.count(css("dialog")) == 0 }
 }

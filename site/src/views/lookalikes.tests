@@ -3,7 +3,7 @@ import test_tabs { BrowserTab, css, open_tab }
 import ../testing/booking_steps { booked, enter_time, refusal, tuesday }
 import ../testing/older_saves { saved_before_lookalikes }
 import ../testing/panel_steps {
-  add, begin_rename, engineer, go_to_setup, panel, rename, support, workloads,
+  add_interviewer, begin_rename, engineer, go_to_setup, panel, rename, support, workloads,
 }
 import ../testing/reading { column }
 import ../testing/steps { click_all, open_saved }
@@ -19,7 +19,7 @@ fn book_both(first: Str, second: Str) -> BrowserTab {
   ] {
     if job == support { tab.click("Close") }
     go_to_setup(tab, job)
-    add(tab, name)
+    add_interviewer(tab, name)
     click_all(tab, ["Board", candidate, css(".session button[aria-label^=Book]")])
     enter_time(tab, tuesday, "10:00")
     tab.press("enter")
@@ -67,7 +67,7 @@ test "nobody is listed twice in a job, by being added or renamed" {
   set_time_limit(120s)
   tab = open_tab("/")
   tab.click("Setup")
-  add(tab, "Jonas  Weber")
+  add_interviewer(tab, "Jonas  Weber")
   expect tab.is_visible("That name is already on the list.") and panel(tab).size == 5
   begin_rename(tab, "Hana Sato", "Maya\u{a0}Okafor")
   expect refusal(tab) == "Someone else in {engineer} already has that name."

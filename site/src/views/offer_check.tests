@@ -1,4 +1,5 @@
 import test_tabs { BrowserTab, css, open_tab }
+import ../testing/candidate_steps { add_scorecard, reason_field, sign_exception, write_exception }
 import ../testing/reading { column, on_card, openings }
 import ../testing/steps { click_all }
 
@@ -16,10 +17,9 @@ test "an unrated skill stops an offer until a signed exception is attached" {
   expect tab.is_disabled("Make the offer")
 
   tab.click("Write an exception for Security")
-  tab.type("Why go ahead without a rating?", "   ")
-  tab.type("Signed by", "Mo")
+  write_exception(tab, "   ", "Mo")
   expect tab.is_disabled("Attach exception")
-  tab.type("Why go ahead without a rating?", "She's certified.")
+  tab.type(reason_field, "She's certified.")
   tab.click("Attach exception")
   tab.click("Make the offer")
   expect column(tab, "offer") == ["Ingrid Solberg", "Amara Diallo"]
@@ -37,10 +37,10 @@ test "Escape asks before it throws away a half-written exception" {
   expect alerts(tab)
     == ["Nobody has rated System design and Security", "There's doubt about Debugging"]
   tab.click("Write an exception for Security")
-  tab.type("Why go ahead without a rating?", "Because")
+  tab.type(reason_field, "Because")
   tab.press("escape")
   tab.click("Keep editing")
-  expect tab.value("Why go ahead without a rating?") == "Because"
+  expect tab.value(reason_field) == "Because"
   tab.press("escape")
   tab.click("Discard")
   expect tab.is_visible("Write an exception for Security") and tab.is_disabled("Make the offer")
@@ -52,9 +52,7 @@ test "two tabs can't both give away the last opening" {
   second = open_tab("/")
   first.click("Offer: Amara Diallo")
   first.click("Write an exception for Security")
-  first.type("Why go ahead without a rating?", "She's certified.")
-  first.type("Signed by", "Mo")
-  first.click("Attach exception")
+  sign_exception(first, "She's certified.", "Mo")
   expect first.is_enabled("Make the offer")
 
   second.click("Offer: Tomás Rivera")
@@ -85,10 +83,7 @@ test "a weak skill casts doubt on an offer only if it's required" {
   tab = open_tab("/")
   skill = each("Mentoring", "Debugging")
   tab.click("Tomás Rivera")
-  tab.click("Add a scorecard")
-  tab.type("Interviewer", "Maya Okafor")
-  tab.click("{skill}: Well below")
-  tab.click("Save scorecard")
+  add_scorecard(tab, "Maya Okafor", ["{skill}: Well below"])
   tab.click("Move to Offer")
   if skill == "Debugging" {
     expect alerts(tab) == ["There's doubt about Debugging"]
@@ -106,15 +101,14 @@ test "an exception that's signed second doesn't replace the first, and stays in 
   for (tab, name) in [(first, "Mo"), (second, "Kit")] {
     tab.click("Offer: Amara Diallo")
     tab.click("Write an exception for Security")
-    tab.type("Why go ahead without a rating?", "{name} vouches for her.")
-    tab.type("Signed by", name)
+    write_exception(tab, "{name} vouches for her.", name)
   }
 
   first.click("Attach exception")
   second.click("Attach exception")
   expect first.texts(css(".exception small")) == ["Exception signed by Mo"]
   expect second.is_visible("Someone has already signed an exception for that skill.")
-  expect second.value("Why go ahead without a rating?") == "Kit vouches for her."
+  expect second.value(reason_field) == "Kit vouches for her."
 }
 
 test "an exception that's made of invisible characters isn't a written one" {
@@ -122,8 +116,7 @@ test "an exception that's made of invisible characters isn't a written one" {
   (reason, name) = each(("\u{200e}", "Mo"), ("She's certified.", "\u{3164}"))
   tab.click("Offer: Amara Diallo")
   tab.click("Write an exception for Security")
-  tab.type("Why go ahead without a rating?", reason)
-  tab.type("Signed by", name)
+  write_exception(tab, reason, name)
   expect tab.is_disabled("Attach exception")
 }
 

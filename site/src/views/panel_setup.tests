@@ -1,4 +1,5 @@
 import test_tabs { BrowserTab, css, open_tab, role }
+import ../testing/panel_steps { add_interviewer }
 
 with test_tabs
 
@@ -15,8 +16,7 @@ test "a new interviewer stands in for one who's away" {
   expect proposed_for_amara(tab) == ["Jonas Weber", "Maya Okafor"]
   tab.click("Close")
   tab.click("Setup")
-  tab.type("New interviewer", "Kit Marlowe")
-  tab.click("Add interviewer")
+  add_interviewer(tab, "Kit Marlowe")
   expect proposed_for_amara(tab) == ["Kit Marlowe"]
 }
 
@@ -31,8 +31,7 @@ test "someone who's given another skill is proposed for it" {
 test "only an interviewer who has written no scorecard can be deleted" {
   tab = open_tab("/")
   tab.click("Setup")
-  tab.type("New interviewer", "Kit Marlowe")
-  tab.click("Add interviewer")
+  add_interviewer(tab, "Kit Marlowe")
   tab.click("Delete Kit Marlowe")
   tab.click("Delete Maya Okafor")
   expect tab.is_visible("Their name is on scorecards, so mark them as away instead.")

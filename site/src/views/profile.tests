@@ -1,7 +1,7 @@
 import test_tabs { css, open_tab }
 import ../content/library
+import ../testing/candidate_steps { add_scorecard }
 import ../testing/reading { column, openings }
-import ../testing/steps { click_all }
 
 with test_tabs
 
@@ -41,9 +41,8 @@ test "what an offer rests on can be removed only after the offer is taken back" 
 test "a scorecard's note and question can be read by the keys, even after a later rating" {
   set_time_limit(120s)
   tab = open_tab("/")
-  click_all(tab, ["Wen Zhao", "Add a scorecard", "Debugging: Well above"])
-  tab.type("Interviewer", "Jonas Weber")
-  tab.click("Save scorecard")
+  tab.click("Wen Zhao")
+  add_scorecard(tab, "Jonas Weber", ["Debugging: Well above"])
   tab.press_in(css(".scorecard summary", showing: "Debugging 2"), "enter")
   expect tab.is_visible("Guessed, and didn't measure.")
   expect tab.is_visible("Asked: {library.questions_for("Debugging")[0]}")

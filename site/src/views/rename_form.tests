@@ -2,8 +2,9 @@ import test_tabs { BrowserTab, css, open_tab }
 import ../testing/booking_steps {
   book, booked, felix_time, refusal, times, tuesday, with_felix_booked,
 }
+import ../testing/candidate_steps { sign_exception }
 import ../testing/panel_steps {
-  add, begin_rename, engineer, go_to_setup, panel, rename, support, workloads,
+  add_interviewer, begin_rename, engineer, go_to_setup, panel, rename, support, workloads,
 }
 import ../testing/reading { on_card }
 import ../testing/steps { click_all, do_unheard }
@@ -99,10 +100,10 @@ test "a rename finds them under other capitals, and frees the old name for someo
   set_time_limit(120s)
   tab = open_tab("/")
   go_to_setup(tab, support)
-  add(tab, "LUIS ORTEGA")
+  add_interviewer(tab, "LUIS ORTEGA")
   go_to_setup(tab, engineer)
   rename(tab, "Luis Ortega", "Luis Vega")
-  add(tab, "Luis Ortega")
+  add_interviewer(tab, "Luis Ortega")
   expect panel(tab)[3..] == ["Luis Vega", "Hana Sato", "Luis Ortega"]
   expect workloads(tab)[3..] == ["2 scorecards", "9 scorecards", "0 scorecards"]
   tab.click("Delete Luis Ortega")
@@ -115,7 +116,7 @@ test "saving the name as it is here is a rename if another job spells it differe
   set_time_limit(120s)
   tab = open_tab("/")
   go_to_setup(tab, support)
-  add(tab, "LUIS ORTEGA")
+  add_interviewer(tab, "LUIS ORTEGA")
   go_to_setup(tab, engineer)
   click_all(tab, ["Rename Luis Ortega", "Save"])
   expect tab.is_visible("Luis Ortega was renamed to Luis Ortega in 2 jobs.")
@@ -127,7 +128,7 @@ test "someone who has the new name in another job keeps their spelling, and is t
   set_time_limit(120s)
   tab = open_tab("/")
   go_to_setup(tab, support)
-  add(tab, "Jonas Webber")
+  add_interviewer(tab, "Jonas Webber")
   rename(tab, "Jonas Webber", "jonas weber")
   expect tab.is_visible("Jonas Webber was renamed to jonas weber in 1 job.")
   go_to_setup(tab, engineer)
@@ -148,7 +149,7 @@ test "two people whose bookings overlap can't be made one, until a booking is ou
   tab = with_felix_booked()
   tab.click("Close")
   go_to_setup(tab, support)
-  add(tab, "Jonas Webber")
+  add_interviewer(tab, "Jonas Webber")
   click_all(tab, ["Board", "Callum Reid"])
   book(tab, "Jonas Webber", tuesday, "10:15")
   click_all(tab, ["Close", "Setup"])
@@ -170,9 +171,7 @@ test "an exception stays signed as it was written, and still allows the offer" {
   set_time_limit(120s)
   tab = open_tab("/")
   click_all(tab, ["Offer: Amara Diallo", "Write an exception for Security"])
-  tab.type("Why go ahead without a rating?", "She's certified.")
-  tab.type("Signed by", "Maya Okafor")
-  tab.click("Attach exception")
+  sign_exception(tab, "She's certified.", "Maya Okafor")
   tab.press("escape")
   tab.click("Setup")
   rename(tab, "Maya Okafor", "Maya Eze")
@@ -207,7 +206,7 @@ test "undoing or redoing a rename stays on any job that it reached, and otherwis
 // The second tab has begun renaming Kit, and hasn't saved.
 fn with_kit_half_renamed() -> (BrowserTab, BrowserTab) {
   first = at_setup()
-  add(first, "Kit")
+  add_interviewer(first, "Kit")
   second = at_setup()
   begin_rename(second, "Kit", "Kit Doyle")
   (first, second)
@@ -218,7 +217,7 @@ test "if another tab renames them, the form stays, and the later save wins only 
   (first, second) = with_kit_half_renamed()
   rename(first, "Kit", "Kit Lane")
   first.click("Away: Kit Lane")
-  add(first, "Kit")
+  add_interviewer(first, "Kit")
   expect second.value("Name") == "Kit Doyle"
   second.click("Save")
   expect second.is_visible("Kit Lane was renamed to Kit Doyle in 1 job.")
@@ -250,12 +249,12 @@ test "the form closes with its job, even if they're in the job that's shown next
 test "a tab that's behind can't rename someone who's gone, or take a name that's been given out" {
   set_time_limit(120s)
   tab = at_setup()
-  add(tab, "Kit")
+  add_interviewer(tab, "Kit")
   begin_rename(tab, "Kit", "Kit Doyle")
   is_removed = each(false, true)
   saved = do_unheard(tab, other => {
     other.click("Setup")
-    if is_removed { other.click("Delete Kit") } else { add(other, "KIT DOYLE") }
+    if is_removed { other.click("Delete Kit") } else { add_interviewer(other, "KIT DOYLE") }
   })
 
   tab.click("Save")

@@ -3,6 +3,7 @@ import ../testing/booking_steps {
   book, booked, enter_time, felix_with_jonas, monday, tuesday, with_felix_booked,
 }
 import ../testing/older_saves { saved_before_bookings }
+import ../testing/panel_steps { add_interviewer }
 import ../testing/reading { on_card }
 import ../testing/steps { click_all, open_saved }
 
@@ -77,8 +78,8 @@ test "each job's Schedule lists just its own bookings" {
   set_time_limit(120s)
   tab = with_felix_booked()
   click_all(tab, ["Close", "Jobs", "Support Team Lead", "Setup"])
-  tab.type("New interviewer", "JONAS WEBER")
-  click_all(tab, ["Add interviewer", "Schedule", "Callum Reid"])
+  add_interviewer(tab, "JONAS WEBER")
+  click_all(tab, ["Schedule", "Callum Reid"])
   book(tab, "JONAS WEBER", tuesday, "09:15")
   tab.click("Close")
   expect booked(tab) == ["JONAS WEBER with Callum Reid"] and waiting(tab) == ["Zoe Adler"]

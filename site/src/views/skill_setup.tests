@@ -1,4 +1,5 @@
 import test_tabs { css, open_tab }
+import ../testing/candidate_steps { add_scorecard, sign_exception }
 import ../testing/reading { on_card }
 import ../testing/steps { click_all }
 
@@ -20,9 +21,7 @@ test "a skill that's added after an offer is a bonus until an exception is writt
   expect not tab.is_checked("Required: Juggling")
 
   tab.click("Required: Juggling")
-  tab.type("Why go ahead without a rating?", "It came up later.")
-  tab.type("Signed by", "Mo")
-  tab.click("Attach exception")
+  sign_exception(tab, "It came up later.", "Mo")
   expect tab.is_checked("Required: Juggling") and tab.is_visible("0 questions, nobody to ask")
   tab.click("Board")
   expect on_card(tab, "Kofi Mensah", ".excepted") == "Exception"
@@ -127,9 +126,8 @@ test "the question warns about ratings only once there are some, even if another
   click_all(tab, ["Jobs", "Support Team Lead", "Setup", "Delete Prioritization"])
   expect tab.is_visible("0 candidates have been rated on it.")
   other = open_tab("/")
-  click_all(other, ["Zoe Adler", "Add a scorecard", "Prioritization: Well above"])
-  other.type("Interviewer", "Priya Raman")
-  other.click("Save scorecard")
+  other.click("Zoe Adler")
+  add_scorecard(other, "Priya Raman", ["Prioritization: Well above"])
   expect tab.is_visible(
     "1 candidate has been rated on it. Adding the skill again won't bring their ratings back."
   )
