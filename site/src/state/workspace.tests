@@ -1,10 +1,15 @@
 import test_tabs { css, open_tab, wait }
+import ../testing/booking_steps {
+  book, booked, enter_time, felix_time, felix_with_jonas, refusal, tuesday,
+}
 import ../testing/candidate_steps { add_scorecard }
-import ../testing/reading { column, on_card, openings }
+import ../testing/panel_steps { engineer, go_to_setup, panel, rename, support }
+import ../testing/reading { column, on_card, openings, title }
 import ../testing/steps { click_all, click_unheard }
 
 with test_tabs
 
+const not_saved = "Your changes couldn't be saved on this device."
 const caught_up = "Another tab has changed things, so that wasn't done. This is the latest."
 
 test "in a tab that's behind, Undo and Redo can't erase a hire" {
@@ -49,7 +54,7 @@ test "when storage is full, the page says so, goes on working, and saves it all 
   tab.click("Interviews: Felix Brandt")
   expect column(tab, "screening") == []
   tab.click("Undo the last change")
-  expect tab.is_visible("Your changes couldn't be saved on this device.")
+  expect tab.is_visible(not_saved)
   tab.set_storage_full(false)
   tab.click("Offer: Tomás Rivera")
   tab.reload()
@@ -126,7 +131,7 @@ test "after a failed save, Undo can't erase another tab's hire" {
   tab.click("Felix Brandt")
   add_scorecard(tab, "Luis Ortega", ["Debugging: Well above"])
   tab.click("Close")
-  expect tab.is_visible("Your changes couldn't be saved on this device.")
+  expect tab.is_visible(not_saved)
   tab.set_storage_full(false)
   other.click("Accepted: Ingrid Solberg")
   if tab.is_enabled("Undo the last change") { tab.click("Undo the last change") }
@@ -208,4 +213,73 @@ test "after catching up, a tab saves even the very jobs that it had saved, or ha
   tab.click("Away: Luis Ortega")
   expect not other.is_checked("Away: Luis Ortega")
     and other.is_checked("Away: Hana Sato") == is_redone
+}
+
+test "Away is by job, and each Undo or Redo goes to the job that it changes" {
+  set_time_limit(120s)
+  tab = open_tab("/")
+  click_all(tab, ["Setup", "Away: Hana Sato", "Jobs", support, "Board", "Callum Reid"])
+  book(tab, "Hana Sato", tuesday, "10:00")
+  tab.click("Close")
+  expect on_card(tab, "Callum Reid", ".up-next")
+    == "Hana Sato, Tuesday 2 March 2027, 10:00 to 10:30"
+  expect on_card(tab, "Callum Reid", ".flag") == ""
+  for (button, job) in [
+    ("Undo the last change", support),
+    ("Undo the last change", engineer),
+    ("Redo", engineer),
+    ("Redo", support),
+  ] {
+    tab.click(button)
+    expect title(tab) == job
+  }
+}
+
+test "undoing Start over goes to the first job that it changed, even from another that it did" {
+  set_time_limit(120s)
+  tab = open_tab("/")
+  click_all(tab, ["Interviews: Noor Haddad", "Jobs", support, "Interviews: Callum Reid"])
+  click_all(tab, ["Jobs", "Start over with the sample", "Start over"])
+  expect title(tab) == support
+  tab.click("Undo the last change")
+  expect title(tab) == engineer
+}
+
+test "a rename that couldn't be saved is undone in sight, and Redo saves it once there's room" {
+  set_time_limit(120s)
+  tab = open_tab("/")
+  go_to_setup(tab, support)
+  tab.set_storage_full(true)
+  rename(tab, "Hana Sato", "Hana Eze")
+  expect tab.is_visible("Hana Sato was renamed to Hana Eze in 2 jobs.")
+  expect tab.is_visible(not_saved)
+  tab.click("Undo the last change")
+  expect title(tab) == support and panel(tab)[0] == "Hana Sato"
+  tab.set_storage_full(false)
+  tab.click("Redo")
+  expect not tab.is_visible(not_saved)
+
+  other = open_tab("/")
+  for job in [engineer, support] {
+    go_to_setup(other, job)
+    expect panel(other).has("Hana Eze") and not panel(other).has("Hana Sato")
+  }
+}
+
+test "a form that outlasts its tab's dropped changes is checked against the other tab's jobs" {
+  set_time_limit(120s)
+  (tab, other) = (open_tab("/"), open_tab("/"))
+  tab.set_storage_full(true)
+  click_all(tab, ["Interviews: Noor Haddad", "Noor Haddad", "Book Jonas Weber"])
+  enter_time(tab, tuesday, "10:00")
+  tab.set_storage_full(false)
+  other.click("Felix Brandt")
+  book(other, "Jonas Weber", tuesday, "10:00")
+  expect tab.is_visible(dropped) and column(tab, "screening").has("Noor Haddad")
+  expect refusal(tab) == "That overlaps {felix_with_jonas} for {engineer}, on {felix_time}."
+  expect tab.is_disabled("Save booking")
+  tab.type("Start time", "10:30")
+  tab.click("Save booking")
+  click_all(other, ["Close", "Schedule"])
+  expect booked(other) == [felix_with_jonas, "Jonas Weber with Noor Haddad"]
 }

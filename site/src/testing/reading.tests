@@ -1,5 +1,7 @@
-// Ways for the page tests to read the board.
+// Ways for the page tests to read what's showing.
 import test_tabs { BrowserTab, css }
+
+pub fn title(tab: BrowserTab) -> Text { tab.texts(css("h1")).join("") }
 
 // The chart's number for each stage, under Drop-outs.
 pub fn reached(tab: BrowserTab) -> List<Text> { tab.texts(css(".river strong")) }

@@ -1,6 +1,6 @@
-import test_tabs { BrowserTab, css, open_tab, role }
+import test_tabs { BrowserTab, open_tab, role }
 import ../testing/panel_steps { add_interviewer }
-import ../testing/reading { column, openings }
+import ../testing/reading { column, openings, title }
 import ../testing/steps { click_all }
 
 with test_tabs
@@ -9,8 +9,6 @@ fn pick(tab: BrowserTab, item: Str) {
   tab.click("Jobs")
   tab.click(item)
 }
-
-fn title(tab: BrowserTab) -> Text { tab.texts(css("h1")).join("") }
 
 test "a new job goes from nothing to a hire" {
   set_time_limit(120s)

@@ -150,3 +150,19 @@ test "a tab that's behind refuses the exception with a reason, and keeps it if a
   expect tab.stored(:local, "jobs") == saved
   expect if is_signed { tab.value(reason_field) == mine } else { tab.count(css("dialog")) == 0 }
 }
+
+test "the form follows its skill's new name, and leaves out a new offer that's rated on it" {
+  set_time_limit(120s)
+  (tab, other) = (open_tab("/"), open_tab("/"))
+  begin_requiring_mentoring(tab, mine)
+  click_all(other, ["Offer: Tomás Rivera", "Setup", "Edit Mentoring"])
+  other.type("Name", "Coaching")
+  other.click("Save")
+  expect tab.has_text(css("dialog"), "an offer to Ingrid Solberg with Coaching unrated")
+  expect tab.value(reason_field) == mine
+  tab.click("Attach exception")
+  expect tab.is_visible("Coaching is now required.") and tab.is_checked("Required: Coaching")
+  saved = json.decode<Jobs>(tab.stored(:local, "jobs") else "")[0]
+  excepted = saved.candidates.filter(it => it.exceptions.any((_, signed) => signed.reason == mine))
+  expect excepted.map(it => "{it.name}") == ["Ingrid Solberg"]
+}

@@ -1,6 +1,6 @@
 // Interviewers whose names look alike are one person.
 import test_tabs { BrowserTab, css, open_tab }
-import ../testing/booking_steps { booked, enter_time, refusal, tuesday }
+import ../testing/booking_steps { booked, enter_time, refusal, times, tuesday }
 import ../testing/older_saves { saved_before_lookalikes }
 import ../testing/panel_steps {
   add_interviewer, begin_rename, engineer, go_to_setup, panel, rename, support, workloads,
@@ -112,4 +112,60 @@ test "two people who were saved as lookalikes are renamed one at a time" {
   expect [0, 4, 5].map(at => panel(tab)[at]).join(", ") == here
   go_to_setup(tab, support)
   expect [0, 2].map(at => panel(tab)[at]).join(", ") == there
+}
+
+test "spacing makes another skill, but not another interviewer" {
+  set_time_limit(120s)
+  tab = open_tab("/")
+  go_to_setup(tab, support)
+  tab.type("New skill", "CUSTOMER EMPATHY")
+  tab.click("Add skill")
+  expect tab.is_visible("That name is already on the list.") and tab.count(css(".skill-name")) == 3
+  tab.click("Dismiss")
+  tab.type("New skill", "Customer  empathy")
+  tab.click("Add skill")
+  expect tab.count(css(".skill-name")) == 4 and tab.count(css(".toast")) == 0
+  add_interviewer(tab, "Hana  Sato")
+  expect tab.is_visible("That name is already on the list.")
+  expect panel(tab) == ["Hana Sato", "Priya Raman"]
+}
+
+fn expect_both_bookings_named(tab: BrowserTab, with_felix: Str, with_callum: Str) {
+  expect refusal(tab).contains("{with_felix} with Felix Brandt for {engineer}")
+  expect refusal(tab).contains("{with_callum} with Callum Reid for {support}")
+  expect tab.is_disabled("Save")
+}
+
+test "a hyphen makes two people, who can't become one while their bookings overlap" {
+  set_time_limit(120s)
+  tab = book_both("Ann-Marie Lee", "Ann Marie Lee")
+  expect booked(tab) == ["Ann Marie Lee with Callum Reid"]
+  click_all(tab, ["Close", "Setup"])
+  begin_rename(tab, "Ann Marie Lee", "ann-marie lee")
+  expect_both_bookings_named(tab, "Ann-Marie Lee", "Ann Marie Lee")
+  tab.type("Name", "Ann Roy")
+  tab.click("Save")
+  expect tab.is_visible("Ann Marie Lee was renamed to Ann Roy in 1 job.")
+  go_to_setup(tab, engineer)
+  expect panel(tab).last() == "Ann-Marie Lee"
+  tab.click("Schedule")
+  expect booked(tab) == ["Ann-Marie Lee with Felix Brandt"]
+}
+
+test "two who were saved in bookings that overlap are one person once a booking has moved" {
+  set_time_limit(120s)
+  tab = open_saved(saved_before_lookalikes)
+  tab.click("Setup")
+  begin_rename(tab, "Ann Lee", "Ann  Lee")
+  expect_both_bookings_named(tab, "Ann Lee", "Ann Lee")
+  click_all(tab, ["Cancel", "Schedule", "Change: Ann Lee with Felix Brandt"])
+  tab.type("Start time", "10:05")
+  expect refusal(tab).starts_with("That overlaps Ann Lee with Callum Reid for {support}")
+  expect tab.is_disabled("Save booking")
+  tab.type("Start time", "12:00")
+  tab.click("Save booking")
+  expect times(tab) == ["Tuesday 2 March 2027, 12:00 to 12:45"]
+  tab.click("Setup")
+  rename(tab, "Ann Lee", "Ann Roy")
+  expect tab.is_visible("Ann Lee was renamed to Ann Roy in 2 jobs.")
 }

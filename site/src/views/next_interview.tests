@@ -1,5 +1,6 @@
 import test_tabs { css, open_tab }
 import ../testing/reading { column }
+import ../testing/steps { click_all }
 
 with test_tabs
 
@@ -49,4 +50,13 @@ test "a short interview says what it leaves out, and a finished candidate needs 
   tab.click("Close")
   tab.click("Tomás Rivera")
   expect tab.is_visible("Every skill is established. There's nothing left to ask.")
+}
+
+test "a swapped question isn't kept once the profile closes" {
+  set_time_limit(120s)
+  tab = open_tab("/")
+  click_all(tab, ["Felix Brandt", "Another question on System design"])
+  expect tab.texts(css(".topic q"))[0].starts_with("Sketch a system that you built")
+  click_all(tab, ["Close", "Felix Brandt"])
+  expect tab.texts(css(".topic q"))[0].starts_with("Design a booking service")
 }

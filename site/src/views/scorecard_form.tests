@@ -1,4 +1,5 @@
 import test_tabs { BrowserTab, css, open_tab }
+import ../testing/candidate_steps { add_scorecard }
 import ../testing/reading { on_card }
 
 with test_tabs
@@ -59,4 +60,13 @@ test "the browser asks before a half-filled scorecard is lost to a reload" {
   tab.type("Note on Debugging", "Superb.")
   tab.reload()
   expect tab.browser_messages() == ["Leave site?"]
+}
+
+test "a rating counts even if Setup doesn't list that skill for its author" {
+  set_time_limit(120s)
+  tab = open_tab("/")
+  tab.click("Amara Diallo")
+  add_scorecard(tab, "Hana Sato", ["Security: Meets the bar", "System design: Meets the bar"])
+  tab.click("Close")
+  expect on_card(tab, "Amara Diallo", ".standing") == "Ready for an offer"
 }
