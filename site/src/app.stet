@@ -4,6 +4,9 @@ import widgets/shortcuts { Command, Listener }
 import widgets/toasts { ToastList }
 import widgets/tooltips { Tooltips }
 import ./rules/job { Job }
+import ./state/history
+import ./state/saved_jobs
+import ./state/shown
 import ./state/unread
 import ./state/workspace
 import ./views/job_page { JobPage }
@@ -18,15 +21,20 @@ claim before workspace.start_over() { dialog.confirm returned true }
 claim before unread.discard(_) { dialog.confirm returned true }
 
 // A tab saves only after it has looked for another tab's changes, and found that it missed none.
-claim before workspace.save(_) { workspace.catch_up returned false }
-claim before workspace.restore(_) { workspace.catch_up returned false }
+claim before saved_jobs.save_change(_) { saved_jobs.catch_up returned false }
+claim before saved_jobs.overwrite(_) { saved_jobs.catch_up returned false }
 
+// Nothing goes around the claims above, by writing to storage, the jobs or their history itself.
 claim never uses Storage.set except [
-  workspace.save,
-  workspace.restore,
-  workspace.show,
+  saved_jobs.save_change,
+  saved_jobs.overwrite,
+  shown.pick,
   unread.discard,
 ]
+
+claim never uses saved_jobs.save_change except [workspace.change_jobs]
+claim never uses saved_jobs.overwrite except [saved_jobs.save_change, history.return_to]
+claim never uses history.record except [workspace.change_jobs]
 
 type Shortcut = undo | redo
 
@@ -40,14 +48,14 @@ view Page() {
 
   <div
     on.keydown={match @listener.press(event, commands) {
-      some(:undo) => workspace.undo()
-      some(:redo) => workspace.redo()
+      some(:undo) => history.undo()
+      some(:redo) => history.redo()
       none => {}
     }}
   >
     <TopBar/>
     <UnreadNotice/>
-    if workspace.job is some(job) {
+    if shown.job is some(job) {
       <JobPage key={job.id} job={job}/>
     } else {
       <main class="flow narrow">

@@ -2,6 +2,7 @@
 import ../rules/booking { Booking, BookingId }
 import ../rules/candidate { CandidateId }
 import ../rules/schedule
+import ./shown
 import ./workspace
 
 // Why `save` would be refused, if it would.
@@ -19,7 +20,7 @@ pub fn cancel(id: BookingId) -> ignorable Bool {
 
 // Adds to the news of a change that's about to cancel all of this candidate's bookings.
 pub fn with_cancellations(news: Str, id: CandidateId) -> Text {
-  count = workspace.job.map(job => job.bookings.count(it => it.candidate == id)) else 0
+  count = shown.job.map(job => job.bookings.count(it => it.candidate == id)) else 0
   if count == 0 { return news }
   "{news} {count.with_noun("booking was", "bookings were")} cancelled."
 }

@@ -1,6 +1,9 @@
 import icons { Icon }
 import widgets/dialog
 import widgets/menus { Menu, MenuItem, RadioItem }
+import ../state/history
+import ../state/saved_jobs
+import ../state/shown
 import ../state/workspace
 import ./job_form { JobForm }
 
@@ -14,8 +17,8 @@ pub view TopBar() {
         class="ghost icon"
         aria-label="Undo the last change"
         data-tip="Undo"
-        disabled={not workspace.can_undo}
-        on.click={workspace.undo()}
+        disabled={not history.can_undo}
+        on.click={history.undo()}
       >
         <Icon name={icons.undo_2}/>
       </button>
@@ -23,8 +26,8 @@ pub view TopBar() {
         class="ghost icon"
         aria-label="Redo"
         data-tip="Redo"
-        disabled={not workspace.can_redo}
-        on.click={workspace.redo()}
+        disabled={not history.can_redo}
+        on.click={history.redo()}
       >
         <Icon name={icons.redo_2}/>
       </button>
@@ -48,8 +51,8 @@ view JobsMenu() {
     view label() {
       <Icon name={icons.briefcase}/>"Jobs"<Icon name={icons.chevron_down}/>
     }
-    for job in workspace.jobs key job.id {
-      <RadioItem checked={job.id == workspace.job?.id} on.click={workspace.show(job.id)}>
+    for job in saved_jobs.jobs key job.id {
+      <RadioItem checked={job.id == shown.job?.id} on.click={shown.pick(job.id)}>
         {job.title}
       </RadioItem>
     }

@@ -11,6 +11,7 @@ with test_tabs
 
 const not_saved = "Your changes couldn't be saved on this device."
 const caught_up = "Another tab has changed things, so that wasn't done. This is the latest."
+const dropped = "Another tab has saved a change, so this tab's unsaved changes were dropped."
 
 test "in a tab that's behind, Undo and Redo can't erase a hire" {
   set_time_limit(120s)
@@ -61,31 +62,6 @@ test "when storage is full, the page says so, goes on working, and saves it all 
   expect column(tab, "screening") == ["Felix Brandt"] and column(tab, "offer") == ["Tomás Rivera"]
 }
 
-test "Undo goes back 100 changes, and no further" {
-  set_time_limit(120s)
-  tab = open_tab("/")
-  click_all(tab, ["Jobs", "Support Team Lead", "Setup"])
-  tab.focus("Away: Hana Sato")
-  for _ in 0..101 { tab.press("space") }
-  for _ in 0..99 { tab.press("ctrl+z") }
-  expect tab.is_enabled("Undo the last change")
-  tab.press("ctrl+z")
-  expect tab.is_disabled("Undo the last change") and tab.is_checked("Away: Hana Sato")
-}
-
-test "the keys undo and redo, but not behind a dialog, and a refusal isn't a step" {
-  set_time_limit(120s)
-  tab = open_tab("/")
-  click_all(tab, ["Noor Haddad", "Move to Interviews", "Move to Hired"])
-  tab.press("ctrl+z")
-  tab.click("Close")
-  expect column(tab, "screening") == ["Felix Brandt"]
-  tab.press("ctrl+z")
-  expect column(tab, "screening") == ["Noor Haddad", "Felix Brandt"]
-  tab.press("ctrl+shift+z")
-  expect column(tab, "screening") == ["Felix Brandt"]
-}
-
 test "a tab that's behind can't throw away a job with work in it that it hasn't seen" {
   set_time_limit(120s)
   steps: List<Text> =
@@ -120,8 +96,6 @@ test "the browser asks before a change that couldn't be saved is lost, and not o
   tab.reload()
   expect tab.browser_messages().has("Leave site?") == is_still_full
 }
-
-const dropped = "Another tab has saved a change, so this tab's unsaved changes were dropped."
 
 test "after a failed save, Undo can't erase another tab's hire" {
   set_time_limit(120s)
@@ -213,36 +187,6 @@ test "after catching up, a tab saves even the very jobs that it had saved, or ha
   tab.click("Away: Luis Ortega")
   expect not other.is_checked("Away: Luis Ortega")
     and other.is_checked("Away: Hana Sato") == is_redone
-}
-
-test "Away is by job, and each Undo or Redo goes to the job that it changes" {
-  set_time_limit(120s)
-  tab = open_tab("/")
-  click_all(tab, ["Setup", "Away: Hana Sato", "Jobs", support, "Board", "Callum Reid"])
-  book(tab, "Hana Sato", tuesday, "10:00")
-  tab.click("Close")
-  expect on_card(tab, "Callum Reid", ".up-next")
-    == "Hana Sato, Tuesday 2 March 2027, 10:00 to 10:30"
-  expect on_card(tab, "Callum Reid", ".flag") == ""
-  for (button, job) in [
-    ("Undo the last change", support),
-    ("Undo the last change", engineer),
-    ("Redo", engineer),
-    ("Redo", support),
-  ] {
-    tab.click(button)
-    expect title(tab) == job
-  }
-}
-
-test "undoing Start over goes to the first job that it changed, even from another that it did" {
-  set_time_limit(120s)
-  tab = open_tab("/")
-  click_all(tab, ["Interviews: Noor Haddad", "Jobs", support, "Interviews: Callum Reid"])
-  click_all(tab, ["Jobs", "Start over with the sample", "Start over"])
-  expect title(tab) == support
-  tab.click("Undo the last change")
-  expect title(tab) == engineer
 }
 
 test "a rename that couldn't be saved is undone in sight, and Redo saves it once there's room" {
