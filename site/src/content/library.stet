@@ -1,5 +1,6 @@
 // Common skills that come with questions, so that a new job needn't start from nothing.
-import ../rules/words { Words, is_same_name }
+import ../rules/names { is_same_skill }
+import ../rules/words { Words }
 
 data Entry { name: Words, questions: List<Words> }
 
@@ -94,7 +95,7 @@ const entries: List<Entry> = [
 pub fn skill_names() -> List<Words> { entries.map(entry => entry.name) }
 
 pub fn questions_for(name: Str) -> List<Words> {
-  entries.first_where(entry => is_same_name(entry.name, name))?.questions else []
+  entries.first_where(entry => is_same_skill(entry.name, name))?.questions else []
 }
 
 expect questions_for("system DESIGN").size == 3

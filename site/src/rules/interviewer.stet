@@ -1,5 +1,6 @@
+import ./names { is_same_person, is_same_spelling }
 import ./skill { SkillId }
-import ./words { Words, is_same_name, look_alike }
+import ./words { Words }
 
 pub type InterviewerId = distinct Text
 
@@ -11,10 +12,9 @@ pub data Interviewer {
   is_away: Bool = false,
 }
 
-// One person, in whichever jobs list them. `has_double` means that someone whose name looks like
-// theirs was saved as another person, so that the two have to be told apart by their spelling.
-pub data Identity { name: Text, has_double: Bool }
+// One person, in whichever jobs list them. names.stet says what a saved double is.
+pub data Identity { name: Text, has_saved_double: Bool }
 
 pub fn Identity.is_called(self, name: Str) -> Bool {
-  if @has_double { is_same_name(name, @name) } else { look_alike(name, @name) }
+  if @has_saved_double { is_same_spelling(name, @name) } else { is_same_person(name, @name) }
 }

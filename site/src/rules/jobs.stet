@@ -4,32 +4,33 @@ must only panic explicitly
 import ./booking { Booking }
 import ./interviewer { Identity }
 import ./job { Job, JobId, Openings, Refusal }
-import ./words { Words, is_same_name, look_alike }
+import ./names { is_same_person, is_same_spelling }
+import ./words { Words }
 
-// Older saves can have a `near_clash`, and must still open. So the type rules out only a `clash`,
-// and each change below claims that it makes no new near one.
+// The type is checked whenever saved jobs are read, so it can only ask what older saves kept to
+// (see names.stet). The whole rule is kept by each change, which claims to make no new clash.
 pub type Jobs = List<Job>
   where every later in 0..it.size {
-    every earlier in 0..later { are_apart(it[earlier], it[later]) }
+    every earlier in 0..later { are_apart_as_spelled(it[earlier], it[later]) }
   }
 
-// Interviewers in different jobs are one person if their names are the same. Candidates never are.
-fn clash(a: Job, in_a: Booking, b: Job, in_b: Booking) -> Bool {
+// Whether two jobs' bookings need one interviewer at once. Two jobs never share a candidate.
+fn is_clash(a: Job, in_a: Booking, b: Job, in_b: Booking) -> Bool {
   in_a.overlaps(in_b)
-    and is_same_name(a.interviewer_name(in_a.interviewer), b.interviewer_name(in_b.interviewer))
+    and is_same_person(a.interviewer_name(in_a.interviewer), b.interviewer_name(in_b.interviewer))
 }
 
-// The same, for names that look alike. Every clash is a near one too.
-fn near_clash(a: Job, in_a: Booking, b: Job, in_b: Booking) -> Bool {
+// The kind of clash that not even an older save can have.
+fn is_clash_as_spelled(a: Job, in_a: Booking, b: Job, in_b: Booking) -> Bool {
   in_a.overlaps(in_b)
-    and look_alike(a.interviewer_name(in_a.interviewer), b.interviewer_name(in_b.interviewer))
+    and is_same_spelling(a.interviewer_name(in_a.interviewer), b.interviewer_name(in_b.interviewer))
 }
 
-fn are_apart(a: Job, b: Job) -> Bool {
-  a.bookings.all(in_a => b.bookings.all(in_b => not clash(a, in_a, b, in_b)))
+fn are_apart_as_spelled(a: Job, b: Job) -> Bool {
+  a.bookings.all(in_a => b.bookings.all(in_b => not is_clash_as_spelled(a, in_a, b, in_b)))
 }
 
-// At no minute is someone of one name in a booking of each of two jobs.
+// Even in an older save, no minute has one spelling of a name in a booking of each of two jobs.
 pub proof fn nobody_is_in_two_jobs_at_once(jobs: Jobs, earlier: Size, later: Size, minute: Int) {
   require earlier < later < jobs.size
 
@@ -38,7 +39,10 @@ pub proof fn nobody_is_in_two_jobs_at_once(jobs: Jobs, earlier: Size, later: Siz
   claim every in_a in a.bookings {
     every in_b in b.bookings {
       if in_a.start <= minute < in_a.end() and in_b.start <= minute < in_b.end() {
-        not is_same_name(a.interviewer_name(in_a.interviewer), b.interviewer_name(in_b.interviewer))
+        not is_same_spelling(
+          a.interviewer_name(in_a.interviewer),
+          b.interviewer_name(in_b.interviewer),
+        )
       }
     }
   }
@@ -54,7 +58,7 @@ pub fn add_job(edit jobs: Jobs, id: JobId, title: Words, openings: Openings) {
 pub fn remove_job(edit jobs: Jobs, id: JobId) {
   claim identical(jobs, (old jobs).filter(it => it.id != id))
 
-  // allow(slow-guard): As above.
+  // allow(slow-guard): A booking goes once it's rated, so there are few at a time.
   jobs.retain(it => it.id != id)
 }
 
@@ -79,12 +83,12 @@ fn takes_new_time(ours: Booking, now: Job, was: Job) -> Bool {
   )
 }
 
-// Whether each of `other`'s bookings that nearly clashes with one of `now` already did in `was`.
+// Whether each of `other`'s bookings that clashes with one of `now` already did in `was`.
 spec fn has_only_old_clashes(other: Job, now: Job, was: Job) -> Bool {
   every theirs in other.bookings {
     every ours in now.bookings {
-      if near_clash(other, theirs, now, ours) {
-        any earlier in was.bookings { near_clash(other, theirs, was, earlier) }
+      if is_clash(other, theirs, now, ours) {
+        any earlier in was.bookings { is_clash(other, theirs, was, earlier) }
       }
     }
   }
@@ -94,7 +98,7 @@ spec fn has_only_old_clashes(other: Job, now: Job, was: Job) -> Bool {
 fn first_in_the_way(other: Job, now: Job, was: Job) -> Booking? {
   claim if result is some(theirs) {
     other.bookings.has(theirs)
-      and (any ours in now.bookings { near_clash(other, theirs, now, ours) })
+      and (any ours in now.bookings { is_clash(other, theirs, now, ours) })
       and not takes_no_new_time(now, was)
   }
 
@@ -102,7 +106,7 @@ fn first_in_the_way(other: Job, now: Job, was: Job) -> Booking? {
 
   other.bookings.first_where(
     theirs => now.bookings.any(
-      ours => near_clash(other, theirs, now, ours) and takes_new_time(ours, now, was)
+      ours => is_clash(other, theirs, now, ours) and takes_new_time(ours, now, was)
     )
   )
 }
@@ -113,7 +117,7 @@ pub fn put_job(edit jobs: Jobs, at: Size, changed: Job) {
   claim if fails {
     any position, other in old jobs {
       position != at and any theirs in other.bookings {
-        any ours in changed.bookings { near_clash(other, theirs, changed, ours) }
+        any ours in changed.bookings { is_clash(other, theirs, changed, ours) }
       }
     }
   }
@@ -132,10 +136,10 @@ pub fn put_job(edit jobs: Jobs, at: Size, changed: Job) {
 
   for position, other in jobs {
     // The earlier jobs that have been compared are apart from this one.
-    invariant every done in 0..min(position, at) { are_apart(jobs[done], changed) }
+    invariant every done in 0..min(position, at) { are_apart_as_spelled(jobs[done], changed) }
 
     // So are the later ones.
-    invariant every done in at + 1..position { are_apart(changed, jobs[done]) }
+    invariant every done in at + 1..position { are_apart_as_spelled(changed, jobs[done]) }
     invariant every done in 0..position {
       done == at or has_only_old_clashes(jobs[done], changed, was)
     }
@@ -146,11 +150,18 @@ pub fn put_job(edit jobs: Jobs, at: Size, changed: Job) {
     }
 
     // The proof needs to see the type's own check return, in the order that `Jobs` has each pair.
-    is_apart = if position < at { are_apart(other, changed) } else { are_apart(changed, other) }
-    if not is_apart { panic("a clash is a near one, and takes new time") }
+    is_apart = if position < at {
+      are_apart_as_spelled(other, changed)
+    } else {
+      are_apart_as_spelled(changed, other)
+    }
+
+    if not is_apart {
+      panic("the old jobs were apart, so such a clash takes new time and was refused")
+    }
   }
 
-  // allow(slow-guard): As above.
+  // allow(slow-guard): A booking goes once it's rated, so there are few at a time.
   jobs[at] = changed
 }
 
@@ -170,41 +181,43 @@ pub fn identify(jobs: Jobs, name: Str) -> Identity {
   claim every job in jobs {
     every a in job.panel {
       every b in job.panel {
-        if result.is_called(a.name) and result.is_called(b.name) { is_same_name(a.name, b.name) }
+        if result.is_called(a.name) and result.is_called(b.name) {
+          is_same_spelling(a.name, b.name)
+        }
       }
     }
   }
 
   is_listed_twice = jobs.any(job => {
-    alike = job.panel.filter(it => look_alike(it.name, name))
-    alike.any(a => alike.any(b => not is_same_name(a.name, b.name)))
+    alike = job.panel.filter(it => is_same_person(it.name, name))
+    alike.any(a => alike.any(b => not is_same_spelling(a.name, b.name)))
   })
 
   booked = jobs.flat_map(
-    job => job.bookings.filter(it => look_alike(job.interviewer_name(it.interviewer), name))
+    job => job.bookings.filter(it => is_same_person(job.interviewer_name(it.interviewer), name))
   )
   var is_booked_twice = false
   for at, later in booked {
     if booked[..at].any(it => it.overlaps(later)) { is_booked_twice = true }
   }
 
-  Identity { name, has_double: is_listed_twice or is_booked_twice }
+  Identity { name, has_saved_double: is_listed_twice or is_booked_twice }
 }
 
 // Whether this job lists `who`, and someone else whose name looks like `name`. Two who were saved
 // that way can still change their capitals.
 fn is_name_taken(job: Job, who: Identity, name: Str) -> Bool {
   job.lists(who)
-    and job.panel.any(it => look_alike(it.name, name) and not who.is_called(it.name))
-    and not is_same_name(who.name, name)
+    and job.panel.any(it => is_same_person(it.name, name) and not who.is_called(it.name))
+    and not is_same_spelling(who.name, name)
 }
 
 // Whether a rename that turns `was_a` and `was_b` into `a` and `b` puts someone in both at once.
 spec fn gain_a_clash(was_a: Job, a: Job, was_b: Job, b: Job) -> Bool {
   any in_a in a.bookings {
     any in_b in b.bookings {
-      clash(a, in_a, b, in_b)
-        or (near_clash(a, in_a, b, in_b) and not near_clash(was_a, in_a, was_b, in_b))
+      is_clash_as_spelled(a, in_a, b, in_b)
+        or (is_clash(a, in_a, b, in_b) and not is_clash(was_a, in_a, was_b, in_b))
     }
   }
 }
@@ -214,8 +227,8 @@ fn first_new_clash(was_a: Job, a: Job, was_b: Job, b: Job) -> (Booking, Booking)
 
   for in_a in a.bookings {
     for in_b in b.bookings {
-      if near_clash(a, in_a, b, in_b)
-          and (clash(a, in_a, b, in_b) or not near_clash(was_a, in_a, was_b, in_b)) {
+      if is_clash(a, in_a, b, in_b)
+          and (is_clash_as_spelled(a, in_a, b, in_b) or not is_clash(was_a, in_a, was_b, in_b)) {
         return (in_a, in_b)
       }
     }
@@ -238,9 +251,9 @@ pub fn rename_interviewer(edit jobs: Jobs, was: Str, name: Words) {
   }
 
   // It's refused exactly when someone else in one of their jobs has the name, or for a real clash.
-  spec is_taken = not is_same_name(was, name) and any job in old jobs {
+  spec is_taken = not is_same_spelling(was, name) and any job in old jobs {
     job.panel.any(it => person.is_called(it.name))
-      and job.panel.any(it => look_alike(it.name, name) and not person.is_called(it.name))
+      and job.panel.any(it => is_same_person(it.name, name) and not person.is_called(it.name))
   }
 
   spec before = old jobs
@@ -265,8 +278,8 @@ pub fn rename_interviewer(edit jobs: Jobs, was: Str, name: Words) {
   claim every at, job in old jobs {
     every one, a in job.panel {
       every other, b in job.panel {
-        if is_same_name(jobs[at].panel[one].name, jobs[at].panel[other].name) {
-          is_same_name(a.name, b.name)
+        if is_same_spelling(jobs[at].panel[one].name, jobs[at].panel[other].name) {
+          is_same_spelling(a.name, b.name)
         }
       }
     }
@@ -276,8 +289,8 @@ pub fn rename_interviewer(edit jobs: Jobs, was: Str, name: Words) {
   claim every at, job in old jobs {
     every one, a in job.panel {
       every other, b in job.panel {
-        if look_alike(jobs[at].panel[one].name, jobs[at].panel[other].name) {
-          look_alike(a.name, b.name)
+        if is_same_person(jobs[at].panel[one].name, jobs[at].panel[other].name) {
+          is_same_person(a.name, b.name)
         }
       }
     }
@@ -292,7 +305,7 @@ pub fn rename_interviewer(edit jobs: Jobs, was: Str, name: Words) {
   for later, b in renamed {
     // The jobs before this one keep the rule of `Jobs`, and each is now compared with this one.
     invariant every done in 0..later {
-      every earlier in 0..done { are_apart(renamed[earlier], renamed[done]) }
+      every earlier in 0..done { are_apart_as_spelled(renamed[earlier], renamed[done]) }
     }
 
     invariant every done in 0..later {
@@ -303,7 +316,7 @@ pub fn rename_interviewer(edit jobs: Jobs, was: Str, name: Words) {
 
     for earlier in 0..later {
       // So far, this job is apart from each, and has gained no clash with any.
-      invariant every done in 0..earlier { are_apart(renamed[done], b) }
+      invariant every done in 0..earlier { are_apart_as_spelled(renamed[done], b) }
       invariant every done in 0..earlier {
         not gain_a_clash(jobs[done], renamed[done], jobs[later], b)
       }
@@ -314,10 +327,10 @@ pub fn rename_interviewer(edit jobs: Jobs, was: Str, name: Words) {
       }
 
       // As in `put_job`, the proof needs to see this return.
-      if not are_apart(a, b) { panic("any clash would have been a new one") }
+      if not are_apart_as_spelled(a, b) { panic("any clash would have been a new one") }
     }
   }
 
-  // allow(slow-guard): As above.
+  // allow(slow-guard): A booking goes once it's rated, so there are few at a time.
   jobs = renamed
 }

@@ -1,9 +1,9 @@
 // Changes to what a job asks for, and to who does the asking.
 import ./interviewer { Interviewer, InterviewerId }
 import ./job { Job, Refusal }
+import ./names { is_same_person, is_same_skill }
 import ./plan { booking_count, workload }
 import ./skill { Skill, SkillId }
-import ./words { is_same_name, look_alike }
 
 pub fn save_skill(edit job: Job, skill: Skill) {
   claim if fails { identical(job, old job) } else { job.skills.has(skill) }
@@ -12,7 +12,7 @@ pub fn save_skill(edit job: Job, skill: Skill) {
   claim identical(job.bookings, old job.bookings)
   claim job.openings == old job.openings
 
-  if job.skills.any(other => other.id != skill.id and is_same_name(other.name, skill.name)) {
+  if job.skills.any(other => other.id != skill.id and is_same_skill(other.name, skill.name)) {
     fail Refusal.name_taken
   }
 
@@ -40,17 +40,17 @@ pub fn save_interviewer(edit job: Job, person: Interviewer) {
   claim (job.skills, job.openings) == old (job.skills, job.openings)
   claim identical(job.bookings, old job.bookings)
 
-  // It's refused exactly when it would give someone a name that looks like another's. So two who
-  // were saved with such names can still be edited.
+  // It's refused exactly when it would give someone another's name. So saved doubles, who keep
+  // theirs, can still be edited.
   claim fails
     == ((every was in old job.panel { was.id != person.id or was.name != person.name })
       and any other in old job.panel {
-        other.id != person.id and look_alike(other.name, person.name)
+        other.id != person.id and is_same_person(other.name, person.name)
       })
 
   keeps_name = job.panel.any(it => it.id == person.id and it.name == person.name)
   if not keeps_name
-      and job.panel.any(it => it.id != person.id and look_alike(it.name, person.name)) {
+      and job.panel.any(it => it.id != person.id and is_same_person(it.name, person.name)) {
     fail Refusal.name_taken
   }
 

@@ -4,7 +4,8 @@ import widgets/toasts
 import ../content/sample
 import ../rules/job { Job, JobId, Openings, Refusal }
 import ../rules/jobs as all_jobs { Jobs }
-import ../rules/words { Words, is_same_name, look_alike }
+import ../rules/names { is_same_person, is_same_spelling }
+import ../rules/words { Words }
 import ./history
 import ./refusals { explain }
 import ./saved_jobs
@@ -38,7 +39,7 @@ pub fn rename_interviewer(was: Str, name: Words) -> Bool {
 pub fn objection_to_rename(was: Str, name: Words) -> Text? {
   // This runs at each key, so don't compare all the bookings for a name that nobody else has.
   is_anothers = saved_jobs.jobs.any(
-    job => job.panel.any(it => look_alike(it.name, name) and not is_same_name(it.name, was))
+    job => job.panel.any(it => is_same_person(it.name, name) and not is_same_spelling(it.name, was))
   )
   if not is_anothers { return none }
 

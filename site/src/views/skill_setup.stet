@@ -7,9 +7,10 @@ import widgets/dialog
 import ../content/library
 import ../rules/candidate { CandidateId }
 import ../rules/job { Job }
+import ../rules/names { is_same_skill }
 import ../rules/pipeline { caught_out_by }
 import ../rules/skill { Skill, SkillId }
-import ../rules/words { is_same_name, read_words }
+import ../rules/words { read_words }
 import ../state/settings
 import ./exception { ExceptionDialog }
 import ./field_draft { field_draft }
@@ -61,7 +62,7 @@ view SkillAdder(job: Job, on.add: Skill) {
   var typed = ""
   live suggestions = library.skill_names().filter(
     name => text_search.contains(name, @typed)
-      and not job.skills.any(it => is_same_name(it.name, name))
+      and not job.skills.any(it => is_same_skill(it.name, name))
   )
 
   fn add(take text: Text) {
