@@ -3,7 +3,7 @@ import ./candidate { CandidateId }
 import ./helpers { booking_of, judge, optional }
 import ./interviewer { Interviewer }
 import ./job { JobId }
-import ./jobs { Jobs, add_job, change_job, rename_interviewer }
+import ./jobs { Jobs, add_job, change_job, rename_interviewer, try_rename }
 import ./setup
 import ./spellings { Style }
 
@@ -67,9 +67,11 @@ test "adding and renaming agree with a plain model" (rounds: List<(Entry, Spelli
     wanted =
       model.map(it => if it.spelling.name == was.name { Entry { ..it, spelling: now } } else { it })
     if is_sound(wanted) {
+      try_rename(all, was.typed(), now.typed())
       rename_interviewer(edit all, was.typed(), now.typed())
       model = wanted
     } else {
+      expect try_rename(all, was.typed(), now.typed()) fails _
       expect rename_interviewer(edit all, was.typed(), now.typed()) fails _
     }
 

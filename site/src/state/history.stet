@@ -2,7 +2,7 @@
 import extra/undo { History }
 import widgets/toasts
 import ../rules/job { Job, JobId }
-import ../rules/jobs { Jobs }
+import ../rules/jobs { Jobs, was_anyone_renamed }
 import ./saved_jobs
 import ./shown
 
@@ -59,13 +59,6 @@ fn return_to(all: Jobs) {
 // That's the first job that differs. But a rename can reach several, and is already in sight if the
 // one that's showing is among them.
 fn job_to_show(before: Jobs, after: Jobs, showing: Job?) -> JobId? {
-  if showing is some(was) and after.any(now => now.id == was.id and has_rename(was, now)) {
-    return none
-  }
-
+  if showing is some(job) and after.any(it => was_anyone_renamed(job, it)) { return none }
   after.first_where(it => not before.has(it))?.id
-}
-
-fn has_rename(was: Job, now: Job) -> Bool {
-  was.panel.any(person => now.panel.any(it => it.id == person.id and it.name != person.name))
 }

@@ -3,8 +3,7 @@ import page
 import widgets/toasts
 import ../content/sample
 import ../rules/job { Job, JobId, Openings, Refusal }
-import ../rules/jobs as all_jobs { Jobs }
-import ../rules/names { is_same_person, is_same_spelling }
+import ../rules/jobs { Jobs }
 import ../rules/words { Words }
 import ./history
 import ./refusals { explain }
@@ -13,13 +12,13 @@ import ./shown
 
 pub fn add_job(title: Words, openings: Openings) -> Bool {
   id = JobId(page.uuid())
-  was_added = change_jobs("", all => all_jobs.add_job(edit all, id, title, openings))
+  was_added = change_jobs("", all => jobs.add_job(edit all, id, title, openings))
   if was_added { shown.pick(id) }
   was_added
 }
 
 pub fn remove_job(id: JobId) {
-  change_jobs("The job was deleted.", all => all_jobs.remove_job(edit all, id))
+  change_jobs("The job was deleted.", all => jobs.remove_job(edit all, id))
 }
 
 pub fn start_over() {
@@ -27,24 +26,16 @@ pub fn start_over() {
 }
 
 pub fn rename_interviewer(was: Str, name: Words) -> Bool {
-  who = all_jobs.identify(saved_jobs.jobs, was)
-  count = saved_jobs.jobs.count(it => it.lists(who))
+  count = jobs.count_listing(saved_jobs.jobs, was)
   change_jobs(
     "{was} was renamed to {name} in {count.with_noun("job", "jobs")}.",
-    all => all_jobs.rename_interviewer(edit all, was, name),
+    all => jobs.rename_interviewer(edit all, was, name),
   )
 }
 
 // Says why `rename_interviewer` would refuse this, without making the change.
 pub fn objection_to_rename(was: Str, name: Words) -> Text? {
-  // This runs at each key, so don't compare all the bookings for a name that nobody else has.
-  is_anothers = saved_jobs.jobs.any(
-    job => job.panel.any(it => is_same_person(it.name, name) and not is_same_spelling(it.name, was))
-  )
-  if not is_anothers { return none }
-
-  var all: Jobs = copy saved_jobs.jobs
-  all_jobs.rename_interviewer(edit all, was, name) catch refusal { return explain(refusal) }
+  jobs.try_rename(saved_jobs.jobs, was, name) catch refusal { return explain(refusal) }
   none
 }
 
@@ -52,13 +43,13 @@ pub fn objection_to_rename(was: Str, name: Words) -> Text? {
 // the change, this says why and returns false.
 pub fn change(news: Str, make_change: pure fn(edit Job) fails Refusal) -> ignorable Bool {
   id = copy (shown.job?.id else return false)
-  change_jobs(news, all => all_jobs.change_job(edit all, id, make_change))
+  change_jobs(news, all => jobs.change_job(edit all, id, make_change))
 }
 
 // Says why `change` would refuse this, without making it.
 pub fn objection(make_change: pure fn(edit Job) fails Refusal) -> Text? {
   var all: Jobs = copy saved_jobs.jobs
-  all_jobs.change_job(edit all, try shown.job?.id, make_change) catch refusal {
+  jobs.change_job(edit all, try shown.job?.id, make_change) catch refusal {
     return explain(refusal)
   }
 
