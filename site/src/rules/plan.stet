@@ -135,6 +135,10 @@ fn is_booked(job: Job, candidate: Candidate, skill: Skill) -> Bool {
   job.bookings.any(it => it.candidate == candidate.id and it.questions.has(skill.id))
 }
 
+fn is_staffed(job: Job, candidate: Candidate, skill: Skill) -> Bool {
+  job.panel.any(person => can_ask(person, candidate, skill))
+}
+
 // `room` is how many skills there's time for.
 pub fn next_interview(job: Job, candidate: Candidate, room: Size) -> Plan {
   claim result.topics.size <= room and (result.later.is_empty() or result.topics.size == room)
@@ -166,72 +170,17 @@ pub fn next_interview(job: Job, candidate: Candidate, room: Size) -> Plan {
       .filter(skill => not is_booked(job, candidate, skill))
       .filter(skill => not is_staffed(job, candidate, skill))
 
-  // No gap is forgotten.
-  claim every skill in job.skills {
-    finding(candidate, skill.id) is :established(_)
-      or result.topics.any(topic => topic.skill == skill)
-      or result.later.has(skill)
-      or result.unstaffed.has(skill)
-      or result.booked.has(skill)
-  }
-
   claim result.booked
     == gaps(job, candidate).filter(skill => times_booked(job, candidate, skill) > 0)
-
-  // Each gap is exactly one of these: in one booking, proposed, left for later, or without anyone
-  // to ask.
-  claim every skill in job.skills {
-    if finding(candidate, skill.id) is not :established(_)
-        and job.skills.count(it => it == skill) == 1 {
-      times_booked(job, candidate, skill)
-          + result.topics.map(topic => topic.skill).count(it => it == skill)
-          + result.later.count(it => it == skill)
-          + result.unstaffed.count(it => it == skill)
-        == 1
-    }
-  }
 
   unknown = gaps(job, candidate)
   booked = unknown.filter(skill => is_booked(job, candidate, skill))
   unbooked = unknown.filter(skill => not is_booked(job, candidate, skill))
   staffed = unbooked.filter(skill => is_staffed(job, candidate, skill))
   unstaffed = unbooked.filter(skill => not is_staffed(job, candidate, skill))
-
-  // No split of the gaps loses one.
   prove every skill in staffed { finding(candidate, skill.id) is not :established(_) }
-  prove every skill in job.skills {
-    finding(candidate, skill.id) is :established(_) or unknown.has(skill)
-  }
-
-  prove every skill in unknown {
-    staffed.has(skill) or unstaffed.has(skill) or booked.has(skill)
-  }
 
   agenda = staffed[..min(room, staffed.size)]
-
-  // Nor does any split put a gap on both sides.
-  prove every skill in job.skills {
-    finding(candidate, skill.id) is :established(_)
-      or unknown.count(it => it == skill) == job.skills.count(it => it == skill)
-  }
-
-  prove every skill in job.skills {
-    unbooked.count(it => it == skill)
-      == if times_booked(job, candidate, skill) == 0 { unknown.count(it => it == skill) } else { 0 }
-  }
-
-  prove every skill in job.skills {
-    staffed.count(it => it == skill) + unstaffed.count(it => it == skill)
-      == unbooked.count(it => it == skill)
-  }
-
-  prove every skill in job.skills {
-    agenda.count(it => it == skill) + staffed[agenda.size..].count(it => it == skill)
-      == staffed.count(it => it == skill)
-  }
-
-  prove every skill in job.skills { times_booked(job, candidate, skill) <= 1 }
-
   var topics = List<Topic>()
   for at, skill in agenda {
     invariant topics.map(topic => topic.skill) == agenda[..at]
@@ -239,15 +188,55 @@ pub fn next_interview(job: Job, candidate: Candidate, room: Size) -> Plan {
     topics.push(Topic { skill, interviewer: choose(job, candidate, agenda[at..], topics) })
   }
 
-  prove every skill in staffed {
-    topics.any(topic => topic.skill == skill) or staffed[agenda.size..].has(skill)
-  }
-
   Plan { topics, later: staffed[agenda.size..], unstaffed, booked }
 }
 
-fn is_staffed(job: Job, candidate: Candidate, skill: Skill) -> Bool {
-  job.panel.any(person => can_ask(person, candidate, skill))
+// What the claims about a plan's lists come to, for any one skill that's untested or disputed.
+pub proof fn no_gap_is_forgotten(
+  job: Job,
+  candidate: Candidate,
+  room: Size,
+  plan: Plan,
+  skill: Skill,
+) {
+  require next_interview(job, candidate, room) returns _
+  require identical(plan, next_interview(job, candidate, room))
+  require gaps(job, candidate) returns _  // It has, since `next_interview` calls it.
+  require job.skills.has(skill) and finding(candidate, skill.id) is not :established(_)
+
+  claim plan.topics.any(topic => topic.skill == skill)
+    or plan.later.has(skill)
+    or plan.unstaffed.has(skill)
+    or plan.booked.has(skill)
+
+  // It's exactly one of these: in one booking, proposed, left for later, or without anyone to ask.
+  claim if job.skills.count(it => it == skill) == 1 {
+    times_booked(job, candidate, skill)
+        + plan.topics.map(topic => topic.skill).count(it => it == skill)
+        + plan.later.count(it => it == skill)
+        + plan.unstaffed.count(it => it == skill)
+      == 1
+  }
+
+  // Each split of the gaps keeps every copy of the skill, on one side or the other.
+  spec unknown = gaps(job, candidate)
+  spec unbooked = unknown.filter(it => not is_booked(job, candidate, it))
+  spec staffed = unbooked.filter(it => is_staffed(job, candidate, it))
+  spec proposed = plan.topics.map(topic => topic.skill)
+  prove plan.unstaffed == unbooked.filter(it => not is_staffed(job, candidate, it))
+  prove proposed + plan.later == staffed
+  prove plan.booked == unknown.filter(it => times_booked(job, candidate, it) > 0)
+  prove unknown.has(skill)
+  prove unknown.count(it => it == skill) == job.skills.count(it => it == skill)
+  prove times_booked(job, candidate, skill) == if is_booked(job, candidate, skill) { 1 } else { 0 }
+  prove unbooked.count(it => it == skill)
+    == if is_booked(job, candidate, skill) { 0 } else { unknown.count(it => it == skill) }
+  prove staffed.count(it => it == skill) + plan.unstaffed.count(it => it == skill)
+    == unbooked.count(it => it == skill)
+  prove proposed.count(it => it == skill) + plan.later.count(it => it == skill)
+    == staffed.count(it => it == skill)
+  prove staffed.has(skill) or plan.unstaffed.has(skill) or plan.booked.has(skill)
+  prove if staffed.has(skill) { proposed.has(skill) or plan.later.has(skill) }
 }
 
 pub fn Plan.sessions(self) -> List<Session> {
