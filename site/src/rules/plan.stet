@@ -72,7 +72,7 @@ spec fn scorecards_by(job: Job, id: InterviewerId) -> Int {
 }
 
 // How many scorecards someone has written for this job.
-pub fn workload(job: Job, id: InterviewerId) -> Int {
+pub fn scorecard_count(job: Job, id: InterviewerId) -> Int {
   claim result == scorecards_by(job, id)
 
   job.candidates.sum(candidate => candidate.scorecards.count(card => card.interviewer == id))
@@ -121,7 +121,7 @@ fn choose(job: Job, candidate: Candidate, remaining: [Skill], so_far: [Topic]) -
   able.min_by(person => {
     is_extra = not so_far.any(topic => topic.interviewer.id == person.id)
     reach = remaining.count(skill => can_ask(person, candidate, skill))
-    (is_extra, -reach, booking_count(job, person.id), workload(job, person.id))
+    (is_extra, -reach, booking_count(job, person.id), scorecard_count(job, person.id))
   }) else panic("only a skill that someone can ask about is on the agenda")
 }
 

@@ -2,7 +2,7 @@
 import ./interviewer { Interviewer, InterviewerId }
 import ./job { Job, Refusal }
 import ./names { is_same_person, is_same_skill }
-import ./plan { booking_count, workload }
+import ./plan { booking_count, scorecard_count }
 import ./skill { Skill, SkillId }
 
 pub fn save_skill(edit job: Job, skill: Skill) {
@@ -80,7 +80,7 @@ pub fn remove_interviewer(edit job: Job, id: InterviewerId) {
   claim (job.skills, job.openings) == old (job.skills, job.openings)
   claim identical(job.bookings, old job.bookings)
 
-  if workload(job, id) > 0 { fail Refusal.has_scorecards }
+  if scorecard_count(job, id) > 0 { fail Refusal.has_scorecards }
   if booking_count(job, id) > 0 { fail Refusal.has_bookings }
   job.panel.retain(person => person.id != id)
 }

@@ -23,4 +23,4 @@ pub fn rename(tab: BrowserTab, was: Str, name: Str) {
 }
 
 pub fn panel(tab: BrowserTab) -> List<Text> { tab.texts(css(".interviewer strong")) }
-pub fn workloads(tab: BrowserTab) -> List<Text> { tab.texts(css(".workload")) }
+pub fn scorecard_counts(tab: BrowserTab) -> List<Text> { tab.texts(css(".scorecard-count")) }

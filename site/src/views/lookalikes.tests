@@ -3,7 +3,7 @@ import test_tabs { BrowserTab, css, open_tab }
 import ../testing/booking_steps { booked, enter_time, refusal, times, tuesday }
 import ../testing/older_saves { saved_before_lookalikes }
 import ../testing/panel_steps {
-  add_interviewer, begin_rename, engineer, go_to_setup, panel, rename, support, workloads,
+  add_interviewer, begin_rename, engineer, go_to_setup, panel, rename, scorecard_counts, support,
 }
 import ../testing/reading { column }
 import ../testing/steps { click_all, open_saved }
@@ -81,7 +81,7 @@ test "jobs that were saved with lookalikes open, lose nothing, and can be edited
   tab = open_saved(saved_before_lookalikes)
   expect tab.count(css(".unread")) == 0
   click_all(tab, ["Interviews: Noor Haddad", "Setup"])
-  expect workloads(tab) == [5, 4, 5, 2, 9, 0].map(count => "{count} scorecards")
+  expect scorecard_counts(tab) == [5, 4, 5, 2, 9, 0].map(count => "{count} scorecards")
   for name in ["Maya Okafor", "Maya  Okafor"] { tab.click(in_row_of(name, "[role=switch]")) }
   click_all(tab, ["Delete Debugging", "Delete"])
   tab.reload()

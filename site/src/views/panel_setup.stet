@@ -4,7 +4,7 @@ import text_search
 import widgets/combobox { MultiSelect, Option }
 import ../rules/interviewer { Interviewer }
 import ../rules/job { Job }
-import ../rules/plan { workload }
+import ../rules/plan { scorecard_count }
 import ../rules/skill { SkillId }
 import ../rules/words { read_words }
 import ../state/settings
@@ -45,8 +45,8 @@ view InterviewerRow(job: Job, person: Interviewer) {
       <Avatar class="face" name={person.name} aria-hidden="true"/>
       <p>
         <strong>{person.name}</strong>
-        <small class="workload">
-          {workload(job, person.id).with_noun("scorecard", "scorecards")}
+        <small class="scorecard-count">
+          {scorecard_count(job, person.id).with_noun("scorecard", "scorecards")}
         </small>
       </p>
       <label>

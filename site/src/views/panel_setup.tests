@@ -1,5 +1,5 @@
 import test_tabs { BrowserTab, css, open_tab, role }
-import ../testing/panel_steps { add_interviewer }
+import ../testing/panel_steps { add_interviewer, scorecard_counts }
 
 with test_tabs
 
@@ -35,5 +35,5 @@ test "only an interviewer who has written no scorecard can be deleted" {
   tab.click("Delete Kit Marlowe")
   tab.click("Delete Maya Okafor")
   expect tab.is_visible("Their name is on scorecards, so mark them as away instead.")
-  expect tab.texts(css(".workload")) == [5, 4, 5, 2, 9].map(count => "{count} scorecards")
+  expect scorecard_counts(tab) == [5, 4, 5, 2, 9].map(count => "{count} scorecards")
 }

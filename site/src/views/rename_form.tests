@@ -4,7 +4,7 @@ import ../testing/booking_steps {
 }
 import ../testing/candidate_steps { sign_exception }
 import ../testing/panel_steps {
-  add_interviewer, begin_rename, engineer, go_to_setup, panel, rename, support, workloads,
+  add_interviewer, begin_rename, engineer, go_to_setup, panel, rename, scorecard_counts, support,
 }
 import ../testing/reading { on_card }
 import ../testing/steps { click_all, do_unheard }
@@ -34,7 +34,7 @@ test "a rename reaches both of her jobs, is one step to undo, and outlasts a rel
   tab.type("Name", "  Hana Lindqvist ")
   tab.click("Save")
   expect tab.is_visible("Hana Sato was renamed to Hana Lindqvist in 2 jobs.")
-  expect panel(tab)[4] == "Hana Lindqvist" and workloads(tab)[4] == "9 scorecards"
+  expect panel(tab)[4] == "Hana Lindqvist" and scorecard_counts(tab)[4] == "9 scorecards"
   click_all(tab, ["Board", "Noor Haddad"])
   expect tab.texts(css("[data-skill=Communication] .finding")) == ["4.0"]
   expect tab.has_text(css("[data-skill=Communication] .opinion"), "Hana Lindqvist:")
@@ -43,7 +43,7 @@ test "a rename reaches both of her jobs, is one step to undo, and outlasts a rel
   click_all(tab, ["Close", "Jobs", support])
   expect on_card(tab, "Callum Reid", ".up-next") == "Next: Hana Lindqvist on Customer empathy"
   tab.click("Setup")
-  expect panel(tab)[0] == "Hana Lindqvist" and workloads(tab)[0] == "1 scorecard"
+  expect panel(tab)[0] == "Hana Lindqvist" and scorecard_counts(tab)[0] == "1 scorecard"
 
   tab.click("Undo the last change")
   expect tab.is_disabled("Undo the last change")
@@ -105,9 +105,10 @@ test "a rename finds them under other capitals, and frees the old name for someo
   rename(tab, "Luis Ortega", "Luis Vega")
   add_interviewer(tab, "Luis Ortega")
   expect panel(tab)[3..] == ["Luis Vega", "Hana Sato", "Luis Ortega"]
-  expect workloads(tab)[3..] == ["2 scorecards", "9 scorecards", "0 scorecards"]
+  expect scorecard_counts(tab)[3..] == ["2 scorecards", "9 scorecards", "0 scorecards"]
   tab.click("Delete Luis Ortega")
-  expect panel(tab)[3..] == ["Luis Vega", "Hana Sato"] and workloads(tab)[3] == "2 scorecards"
+  expect panel(tab)[3..] == ["Luis Vega", "Hana Sato"]
+    and scorecard_counts(tab)[3] == "2 scorecards"
   go_to_setup(tab, support)
   expect panel(tab) == ["Hana Sato", "Priya Raman", "Luis Vega"]
 }
