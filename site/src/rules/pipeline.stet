@@ -165,7 +165,7 @@ pub fn remove_scorecard(edit job: Job, id: CandidateId, position: Size) {
 }
 
 // Whether `now` has this exception for the skill, or none, and is otherwise just as they were.
-spec fn differs_by_exception(
+pub spec fn differs_by_exception(
   was: Candidate,
   now: Candidate,
   skill: SkillId,
@@ -212,67 +212,4 @@ pub fn remove_exception(edit job: Job, id: CandidateId, skill: SkillId) {
   var candidate = find(job, id)
   _ = candidate.exceptions.swap_remove(skill)
   job.update_candidate(candidate)
-}
-
-fn is_caught_out(candidate: Candidate, skill: Skill) -> Bool {
-  candidate.holds_offer() and candidate.is_held_up_by(skill)
-}
-
-// Those who hold an offer, and would need an exception if the job listed this skill.
-pub fn caught_out_by(job: Job, skill: Skill) -> List<Candidate> {
-  claim result == job.candidates.filter(it => it.holds_offer() and it.is_held_up_by(skill))
-
-  job.candidates.filter(candidate => is_caught_out(candidate, skill))
-}
-
-// Someone whose offer needs the exception gets it, and anyone else is left alone.
-spec fn is_excepted_if_needed(
-  was: Candidate,
-  now: Candidate,
-  skill: Skill,
-  exception: Exception,
-) -> Bool {
-  if was.holds_offer() and was.is_held_up_by(skill) {
-    differs_by_exception(was, now, skill.id, exception)
-  } else {
-    identical(now, was)
-  }
-}
-
-// Requires a skill after offers have gone out, with the same exception for each that needs one.
-pub fn require_late(edit job: Job, skill: Skill, exception: NewException) {
-  // What's signed is either on someone's record, or refused.
-  claim if succeeds {
-    job.candidates.any(it => it.exceptions.get(skill.id) == exception)
-  }
-
-  // It's refused only if nobody needs it, and never stops halfway.
-  claim succeeds == any it in old job.candidates { it.holds_offer() and it.is_held_up_by(skill) }
-  claim if fails { identical(job, old job) } else { job.skills.has(skill) }
-  claim every at, other in old job.skills { other.id == skill.id or job.skills.get(at) == other }
-  claim (job.title, job.openings, job.panel) == old (job.title, job.openings, job.panel)
-  claim identical(job.bookings, old job.bookings)
-  claim job.candidates.size == old job.candidates.size
-  claim every at, was in old job.candidates {
-    is_excepted_if_needed(was, job.candidates[at], skill, exception)
-  }
-
-  // The form for this stays open with nobody to name only if someone else has signed first.
-  if caught_out_by(job, skill).is_empty() { fail Refusal.already_excepted }
-
-  before = copy job.candidates
-  for done, candidate in before {
-    invariant job.candidates.size == before.size and identical(job.bookings, old job.bookings)
-    invariant every at in 0..done {
-      is_excepted_if_needed(before[at], job.candidates[at], skill, exception)
-    }
-
-    invariant every at in done..before.size { identical(job.candidates[at], before[at]) }
-
-    if is_caught_out(candidate, skill) {
-      attach_exception(edit job, candidate.id, skill.id, exception)
-    }
-  }
-
-  job.put_skill(skill)
 }

@@ -1,4 +1,4 @@
-import ./helpers { booking_of, card, job_with, optional, person, required }
+import ./helpers { booking_of, card, job_with, person, required }
 
 const ada = CandidateId("Ada")
 const bo = CandidateId("Bo")
@@ -42,16 +42,6 @@ test "a hire who backs out frees the opening, and comes back without an offer" {
   move(edit job, bo, :offer)
   bring_back(edit job, ada)
   expect find(job, ada).is_at(:interviews)
-}
-
-test "a late requirement gives an exception only to the offers that need one" {
-  rated = person("Bo", [card("Ivo", [("SQL", 3)])])
-  var job = job_with([optional("SQL")], [person("Ada"), rated, person("Cy")], openings: 2)
-  move(edit job, ada, :offer)
-  move(edit job, bo, :offer)
-  require_late(edit job, required("SQL"), excuse)
-  expect job.skills == [required("SQL")]
-  expect job.candidates.map(it => it.exceptions.size) == [1, 0, 0]
 }
 
 test "someone who's moved back holds no opening, and a new offer is checked like a first one" {

@@ -2,7 +2,7 @@
 import page
 import ../rules/interviewer { Interviewer, InterviewerId }
 import ../rules/job { Openings }
-import ../rules/pipeline
+import ../rules/late_requirement
 import ../rules/setup
 import ../rules/signing { NewException }
 import ../rules/skill { Skill, SkillId }
@@ -23,7 +23,7 @@ pub fn save_skill(skill: Skill) -> ignorable Bool {
 pub fn require_late(skill: Skill, exception: NewException) -> Bool {
   workspace.change(
     "{skill.name} is now required.",
-    job => pipeline.require_late(edit job, skill, exception),
+    job => late_requirement.require_late(edit job, skill, exception),
   )
 }
 

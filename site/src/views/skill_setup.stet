@@ -5,17 +5,15 @@ import extra/sortable { Sortable }
 import widgets/combobox { Combobox }
 import widgets/dialog
 import ../content/library
-import ../rules/candidate { CandidateId }
 import ../rules/job { Job }
+import ../rules/late_requirement { caught_out_by }
 import ../rules/names { is_same_skill }
-import ../rules/pipeline { caught_out_by }
 import ../rules/skill { Skill, SkillId }
 import ../rules/words { read_words }
 import ../state/settings
-import ./exception { ExceptionDialog }
 import ./field_draft { field_draft }
 import ./form_dialog { FormDialog }
-import ./wording { listed }
+import ./late_requirement_form { LateRequirementForm }
 
 pub view SkillSetup(job: Job) {
   // A skill that can't be required until an exception is written for the offers that are out.
@@ -49,7 +47,7 @@ pub view SkillSetup(job: Job) {
     <SkillAdder job={job} on.add={save(value)}/>
   </section>
   if @late is some(id) and job.skill(id) is some(skill) {
-    <LateRequirement
+    <LateRequirementForm
       key={id}
       job={job}
       skill={Skill { ..skill, is_required: true }}
@@ -92,41 +90,6 @@ view SkillAdder(job: Job, on.add: Skill) {
     </Combobox>
     <button disabled={read_words(@typed) is none}>"Add skill"</button>
   </form>
-}
-
-view LateRequirement(job: Job, skill: Skill, on.close) {
-  live needing = caught_out_by(job, skill)
-
-  // Those who last needed it. If they no longer do, but one still has an offer and no rating, then
-  // another tab has signed first, and the form stays so that its text isn't lost.
-  var named: List<CandidateId> = @needing.map(it => it.id)
-  live has_unrated_offer = job.candidates.any(
-    it => @named.has(it.id) and it.holds_offer() and not it.is_rated_on(skill.id)
-  )
-
-  task follow_other_tabs {
-    restart on @needing, @has_unrated_offer
-
-    if not @needing.is_empty() {
-      @named = @needing.map(it => it.id)
-    } else if not @has_unrated_offer {
-      on.close()
-    }
-  }
-
-  <ExceptionDialog
-    skill_name={skill.name}
-    on.sign={if settings.require_late(skill, value) { on.close() }}
-    on.close={on.close()}
-  >
-    if @needing.is_empty() {
-      "Someone else has signed first, so their exception stays, and yours can't be attached."
-    } else {
-      names = listed(@needing.map(it => "{it.name}"))
-      "You've already made an offer to {names} with {skill.name} unrated. "
-      "To require it now, write an exception for them. Otherwise it stays a bonus skill."
-    }
-  </ExceptionDialog>
 }
 
 view SkillRow(job: Job, skill: Skill, on.toggle: Bool) {

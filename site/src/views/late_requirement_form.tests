@@ -5,6 +5,7 @@ import ../rules/candidate { Candidate, CandidateId, Exception }
 import ../rules/helpers { card, job_with, optional, person, required }
 import ../rules/job { Job }
 import ../rules/jobs { Jobs }
+import ../rules/late_requirement { require_late }
 import ../rules/pipeline
 import ../rules/skill { SkillId }
 import ../testing/candidate_steps { add_scorecard, reason_field, write_exception }
@@ -54,6 +55,7 @@ test "an exception that's signed second is refused with a reason, and keeps its 
   tab.click("Attach exception")
   expect tab.is_visible(refusal) and tab.value(reason_field) == mine
   expect not tab.has_text(css("dialog"), "an offer to with")
+  expect tab.has_text(css("dialog"), "Someone else has signed first, so their exception stays")
   expect is_saved(tab, theirs) and not is_saved(tab, mine)
   tab.click("Cancel")
   expect tab.is_checked("Required: Mentoring")
@@ -81,10 +83,7 @@ fn apply(edit job: Job, event: Event) {
         :take_back => pipeline.move(edit job, id, :interviews)
       }
     }
-    :signs => pipeline.require_late(edit job, required("SQL"), Exception {
-      reason: theirs,
-      signed_by: "Mo",
-    })
+    :signs => require_late(edit job, required("SQL"), Exception { reason: theirs, signed_by: "Mo" })
   }
 }
 
