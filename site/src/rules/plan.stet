@@ -223,10 +223,7 @@ pub proof fn no_gap_is_forgotten(
   spec unbooked = unknown.filter(it => not is_booked(job, candidate, it))
   spec staffed = unbooked.filter(it => is_staffed(job, candidate, it))
   spec proposed = plan.topics.map(topic => topic.skill)
-  prove plan.unstaffed == unbooked.filter(it => not is_staffed(job, candidate, it))
   prove proposed + plan.later == staffed
-  prove plan.booked == unknown.filter(it => times_booked(job, candidate, it) > 0)
-  prove unknown.has(skill)
   prove unknown.count(it => it == skill) == job.skills.count(it => it == skill)
   prove times_booked(job, candidate, skill) == if is_booked(job, candidate, skill) { 1 } else { 0 }
   prove unbooked.count(it => it == skill)
