@@ -1,7 +1,31 @@
 import test_tabs { css, open_tab }
-import ./testing/reading { column, openings }
+import ./testing/booking_steps { book, tuesday }
+import ./testing/reading { column, on_card, openings }
+import ./testing/steps { click_all }
 
 with test_tabs
+
+test "README.md's example takes Amara Diallo from a locked offer to an offer" {
+  set_time_limit(120s)
+  tab = open_tab("/")
+  expect on_card(tab, "Amara Diallo", ".standing") == "1 required skill to test"
+  tab.click("Offer: Amara Diallo")
+  expect tab.has_text(css("dialog"), "Nobody has rated Security.")
+  expect tab.has_text(css("dialog"), "There's doubt about System design.")
+  expect tab.is_disabled("Make the offer")
+  tab.click("Plan an interview")
+  expect tab.texts(css(".session h4")) == ["Luis Ortega", "Maya Okafor"]
+  expect tab.texts(css(".topic strong")) == ["Security", "System design", "Mentoring"]
+  book(tab, "Luis Ortega", tuesday, "10:00")
+  tab.click("Enter ratings: Luis Ortega with Amara Diallo")
+  click_all(tab, ["Security: Meets the bar", "System design: Meets the bar", "Save scorecard"])
+  tab.click("Close")
+  expect on_card(tab, "Amara Diallo", ".finding") == "3.0 3.5 3.0 4.0 3.0 Untested"
+  expect on_card(tab, "Amara Diallo", ".standing") == "Ready for an offer"
+  tab.click("Offer: Amara Diallo")
+  expect column(tab, "offer") == ["Ingrid Solberg", "Amara Diallo"]
+  expect openings(tab) == "3 openings: 1 hired, 2 offered, 0 free"
+}
 
 test "every section fits a phone" {
   tab = open_tab("/")
