@@ -1,6 +1,7 @@
 // All of the jobs, with the one rule that spans them: no interviewer is in two bookings at once.
 must only panic explicitly
 
+// Renaming has to keep that rule too, and uses the private checks below.
 part renaming
 
 import ./booking { Booking }

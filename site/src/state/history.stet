@@ -17,8 +17,7 @@ internal fn record(take before: Jobs, news: Str) {
   announce(news)
 }
 
-// Undo puts back every job as it was, so it would erase what another tab has done since. This is
-// called whenever that happens.
+// Called when another tab has saved. Undo puts back every job as it was, so it would erase that.
 internal fn forget() {
   announce.stop()
   @steps.clear()

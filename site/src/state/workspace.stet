@@ -1,4 +1,4 @@
-// Every change to the jobs comes through here, to be saved or refused, or just tried out.
+// Every edit to the jobs comes through here, to be saved or refused, or just tried out.
 import page
 import widgets/toasts
 import ../content/sample
